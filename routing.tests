@@ -1,0 +1,33 @@
+fn via(proxy: Str, wielder: Str, steps: Size) -> Route { Route { proxy, wielder, steps } }
+
+test "someone who is active doesn't use their proxies" {
+  routes = find_routes(Map.of_pairs([("Ann", ["Bo"])]), ["Bo", "Ann"])
+  expect routes["Ann"] == Route { proxy: none, wielder: "Ann", steps: 0 }
+}
+
+test "a proxy who is absent passes it on" {
+  routes = find_routes(Map.of_pairs([("Ann", ["Bo"]), ("Bo", ["Cy"])]), ["Cy"])
+  expect routes["Ann"] == via("Bo", "Cy", 2) and routes["Bo"] == via("Cy", "Cy", 1)
+}
+
+test "a shorter chain beats a better rank" {
+  routes = find_routes(Map.of_pairs([("Ann", ["Bo", "Di"]), ("Bo", ["Cy"])]), ["Cy", "Di"])
+  expect routes["Ann"] == via("Di", "Di", 1)
+}
+
+test "rank breaks a tie, whichever proxy the search meets first" {
+  proxies: Proxies = Map.of_pairs([("Ann", ["Bo", "Cy"]), ("Bo", ["Di"]), ("Cy", ["Ed"])])
+  expect find_routes(proxies, ["Di", "Ed"])["Ann"] == via("Bo", "Di", 2)
+  expect find_routes(proxies, ["Ed", "Di"])["Ann"] == via("Bo", "Di", 2)
+}
+
+test "a loop is left by its way out" {
+  routes = find_routes(Map.of_pairs([("Ann", ["Ann", "Bo"]), ("Bo", ["Ann", "Cy"])]), ["Cy"])
+  expect routes["Ann"] == via("Bo", "Cy", 2)
+}
+
+test "a closed loop and a dead end have no routes" {
+  proxies: Proxies = Map.of_pairs([("Ann", ["Bo"]), ("Bo", ["Ann"]), ("Cy", ["Di"])])
+  expect find_routes(proxies, ["Ed"]).keys() == ["Ed"]
+  expect find_routes(proxies, []).is_empty()
+}
