@@ -2,6 +2,11 @@
 
 pub module
 
+import ./outcome
+import ./routing { Proxies, find_routes }
+
+pub type Outcome = outcome.Outcome
+
 // A member and their standing instructions. Names and topics are compared exactly as they're
 // spelled.
 pub data Member {
@@ -13,12 +18,13 @@ pub data Member {
   by_topic: Map<Text, List<Text>> = Map(),
 }
 
-// Why a list of members was refused.
+// Why the input was refused.
 pub type Problem =
   | duplicate_member(Text)
   | negative_weight(Text)
   | total_too_large
   | unknown_proxy(UnknownProxy)
+  | unknown_member(Text)
 
 pub data UnknownProxy { member: Text, proxy: Text }
 
@@ -29,6 +35,7 @@ Problem is Shown {
       :negative_weight(name) => "{name} has a negative weight"
       :total_too_large => "the weights add up to more than {Int.max_value()}"
       :unknown_proxy(unknown) => "{unknown.member}'s proxy {unknown.proxy} isn't a member"
+      :unknown_member(name) => "{name} isn't a member"
     }
   }
 }
@@ -53,6 +60,23 @@ pub fn Association.new(members: [Member]) -> Association fails Problem {
   }
 
   Association { members: by_name, total }
+}
+
+// Works out who wields each member's weight on a topic, when the members in `active` act directly.
+pub fn Association.resolve(self, topic: Str, active: [Text]) -> Outcome fails Problem {
+  if active.first_where(name => not @members.has(name)) is some(name) { fail :unknown_member(name) }
+
+  weights = Map.of_pairs(@members.map((name, member) => (name, member.weight)))
+  outcome.tally(weights, active, find_routes(@first_choices(topic), active))
+}
+
+fn Association.first_choices(self, topic: Str) -> Proxies {
+  Map.of_pairs(@members.map((name, member) => (name, member.first_choices(topic))))
+}
+
+// A member's proxies for the topic, or their general ones if they have none for it.
+fn Member.first_choices(self, topic: Str) -> List<Text> {
+  if @by_topic.get(topic) is some(ranked) and not ranked.is_empty() { ranked } else { @general }
 }
 
 // Someone whom this member names, on any topic, and who isn't a member.

@@ -35,3 +35,58 @@ test "a problem's message says whom it's about" {
   expect "{Problem.negative_weight("Ann")}" == "Ann has a negative weight"
   expect "{Problem.total_too_large}" == "the weights add up to more than 9223372036854775807"
 }
+
+test "weight gathers at the active people, and the rest is unused" {
+  club = Association.new([
+    member("Ann", 1, ["Bo"]),
+    member("Bo", 2, ["Cy"]),
+    member("Cy", 4, ["Di"]),
+    member("Di", 8),
+    member("Flo", 16, ["Ed"]),
+    member("Ed", 32, ["Flo"]),
+    member("Gus", 0),
+  ])
+
+  vote = club.resolve("budget", ["Di", "Cy"])
+  expect vote.wielded.into_list() == [("Di", 8), ("Cy", 7)]
+  expect vote.unused == 48 and vote.stranded == ["Flo", "Ed", "Gus"]
+}
+
+test "someone who is listed twice as active counts once" {
+  vote = Association.new([member("Ann", 3), member("Bo", 0)]).resolve("", ["Ann", "Bo", "Ann"])
+  expect vote.wielded.into_list() == [("Ann", 3), ("Bo", 0)]
+}
+
+test "with nobody active, all the weight is unused" {
+  vote = Association.new([member("Ann", 3, ["Bo"]), member("Bo", 1)]).resolve("budget", [])
+  expect vote.wielded.is_empty() and vote.unused == 4
+  expect Association.new([]).resolve("budget", []).unused == 0
+}
+
+test "only a member can be active" {
+  club = Association.new([member("Ann", 1)])
+  expect club.resolve("budget", ["Ann", "Zed"]) fails :unknown_member("Zed")
+}
+
+test "the largest total can all go one way" {
+  club = Association.new([member("Ann", Int.max_value() - 1, ["Bo"]), member("Bo", 1)])
+  expect club.resolve("budget", ["Bo"]).wielded["Bo"] == Int.max_value()
+  expect club.resolve("budget", []).unused == Int.max_value()
+}
+
+test "a topic proxy beats a nearer general one, on that topic alone" {
+  club = Association.new([
+    member("Ann", 1, ["Di"], budget: ["Bo"]),
+    member("Bo", 0, ["Cy"]),
+    member("Cy", 0),
+    member("Di", 0),
+  ])
+
+  expect club.resolve("budget", ["Cy", "Di"]).wielded["Cy"] == 1
+  expect club.resolve("garden", ["Cy", "Di"]).wielded["Di"] == 1
+}
+
+test "an empty list for a topic is the same as none" {
+  club = Association.new([member("Ann", 1, ["Bo"], budget: []), member("Bo", 2)])
+  expect club.resolve("budget", ["Bo"]).wielded["Bo"] == 3
+}
