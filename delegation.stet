@@ -6,6 +6,7 @@ import ./outcome
 import ./routing { Proxies, find_routes }
 
 pub type Outcome = outcome.Outcome
+pub type UnknownMember = outcome.UnknownMember
 
 // A member and their standing instructions. Names and topics are compared exactly as they're
 // spelled.
@@ -18,13 +19,12 @@ pub data Member {
   by_topic: Map<Text, List<Text>> = Map(),
 }
 
-// Why the input was refused.
+// Why a list of members was refused.
 pub type Problem =
   | duplicate_member(Text)
   | negative_weight(Text)
   | total_too_large
   | unknown_proxy(UnknownProxy)
-  | unknown_member(Text)
 
 pub data UnknownProxy { member: Text, proxy: Text }
 
@@ -35,7 +35,6 @@ Problem is Shown {
       :negative_weight(name) => "{name} has a negative weight"
       :total_too_large => "the weights add up to more than {Int.max_value()}"
       :unknown_proxy(unknown) => "{unknown.member}'s proxy {unknown.proxy} isn't a member"
-      :unknown_member(name) => "{name} isn't a member"
     }
   }
 }
@@ -63,8 +62,10 @@ pub fn Association.new(members: [Member]) -> Association fails Problem {
 }
 
 // Works out who wields each member's weight on a topic, when the members in `active` act directly.
-pub fn Association.resolve(self, topic: Str, active: [Text]) -> Outcome fails Problem {
-  if active.first_where(name => not @members.has(name)) is some(name) { fail :unknown_member(name) }
+pub fn Association.resolve(self, topic: Str, active: [Text]) -> Outcome fails UnknownMember {
+  if active.first_where(name => not @members.has(name)) is some(name) {
+    fail UnknownMember { name }
+  }
 
   weights = Map.of_pairs(@members.map((name, member) => (name, member.weight)))
   outcome.tally(weights, active, find_routes(@first_choices(topic), active))

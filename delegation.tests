@@ -49,7 +49,7 @@ test "weight gathers at the active people, and the rest is unused" {
 
   vote = club.resolve("budget", ["Di", "Cy"])
   expect vote.wielded.into_list() == [("Di", 8), ("Cy", 7)]
-  expect vote.unused == 48 and vote.stranded == ["Flo", "Ed", "Gus"]
+  expect vote.unused == 48 and vote.stranded.keys() == ["Flo", "Ed", "Gus"]
 }
 
 test "someone who is listed twice as active counts once" {
@@ -65,7 +65,7 @@ test "with nobody active, all the weight is unused" {
 
 test "only a member can be active" {
   club = Association.new([member("Ann", 1)])
-  expect club.resolve("budget", ["Ann", "Zed"]) fails :unknown_member("Zed")
+  expect club.resolve("budget", ["Ann", "Zed"]) fails UnknownMember { name: "Zed" }
 }
 
 test "the largest total can all go one way" {
@@ -89,4 +89,27 @@ test "a topic proxy beats a nearer general one, on that topic alone" {
 test "an empty list for a topic is the same as none" {
   club = Association.new([member("Ann", 1, ["Bo"], budget: []), member("Bo", 2)])
   expect club.resolve("budget", ["Bo"]).wielded["Bo"] == 3
+}
+
+test "a chain runs from a member to their wielder" {
+  club = Association.new([
+    member("Ann", 1, ["Bo"]),
+    member("Bo", 1, ["Ann", "Di", "Cy"]),
+    member("Cy", 1),
+    member("Di", 1),
+  ])
+
+  vote = club.resolve("budget", ["Cy"])
+  expect vote.chain("Ann") == ["Ann", "Bo", "Cy"] and vote.wielder("Ann") == "Cy"
+  expect vote.chain("Cy") == ["Cy"] and vote.wielder("Cy") == "Cy"
+  expect vote.chain("Di") is none and vote.wielder("Di") is none
+  expect vote.chains().keys() == ["Cy", "Bo", "Ann"]
+  expect vote.chains().values().map(chain => chain.join(" ")) == ["Cy", "Bo Cy", "Ann Bo Cy"]
+}
+
+test "asking about someone who isn't a member fails" {
+  vote = Association.new([member("Ann", 1)]).resolve("budget", [])
+  expect vote.chain("ann") fails UnknownMember { name: "ann" }
+  expect vote.wielder("ann") fails UnknownMember { name: "ann" }
+  expect "{UnknownMember { name: "ann" }}" == "ann isn't a member"
 }

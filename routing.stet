@@ -59,3 +59,10 @@ fn best_route(ranked: [Text], routes: Routes, steps: Size) -> Route {
 
   panic("the search only reaches someone from one of their proxies")
 }
+
+// The chain of someone who has a route, from them to their wielder.
+pub fn follow(routes: Routes, name: Str) -> List<Text> {
+  var chain: List<Text> = [name]
+  while routes[chain[chain.size - 1]].proxy is some(proxy) { chain.push(proxy) }
+  chain
+}
