@@ -68,16 +68,31 @@ pub fn Association.resolve(self, topic: Str, active: [Text]) -> Outcome fails Un
   }
 
   weights = Map.of_pairs(@members.map((name, member) => (name, member.weight)))
-  outcome.tally(weights, active, find_routes(@first_choices(topic), active))
+  outcome.tally(weights, active, find_routes(@applicable(topic, active), active))
 }
 
-fn Association.first_choices(self, topic: Str) -> Proxies {
-  Map.of_pairs(@members.map((name, member) => (name, member.first_choices(topic))))
+// The proxies that apply to each member. Those are their first choices, unless no chain of first
+// choices leads from them to an active person.
+fn Association.applicable(self, topic: Str, active: [Text]) -> Proxies {
+  var proxies = Proxies()
+  for name, member in @members { proxies[name] = member.first_choices(topic) }
+
+  preferred = find_routes(proxies, active)
+  for name, member in @members {
+    if not preferred.has(name) { proxies[name] = member.all_choices(topic) }
+  }
+
+  proxies
 }
 
 // A member's proxies for the topic, or their general ones if they have none for it.
 fn Member.first_choices(self, topic: Str) -> List<Text> {
   if @by_topic.get(topic) is some(ranked) and not ranked.is_empty() { ranked } else { @general }
+}
+
+// A member's proxies for the topic, and then their general ones.
+fn Member.all_choices(self, topic: Str) -> List<Text> {
+  if @by_topic.get(topic) is some(ranked) { ranked + @general } else { @general }
 }
 
 // Someone whom this member names, on any topic, and who isn't a member.

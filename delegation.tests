@@ -113,3 +113,39 @@ test "asking about someone who isn't a member fails" {
   expect vote.wielder("ann") fails UnknownMember { name: "ann" }
   expect "{UnknownMember { name: "ann" }}" == "ann isn't a member"
 }
+
+test "a general proxy stands in for an absent topic proxy" {
+  club =
+    Association.new([member("Ann", 1, ["Cy"], budget: ["Bo"]), member("Bo", 1), member("Cy", 1)])
+  expect club.resolve("budget", ["Cy", "Bo"]).chain("Ann") == ["Ann", "Bo"]
+  expect club.resolve("budget", ["Cy"]).chain("Ann") == ["Ann", "Cy"]
+}
+
+test "a general proxy is a way out of a loop of topic proxies" {
+  club = Association.new([
+    member("Ann", 1, budget: ["Bo"]),
+    member("Bo", 1, ["Cy"], budget: ["Ann"]),
+    member("Cy", 1),
+  ])
+
+  expect club.resolve("budget", ["Cy"]).chain("Ann") == ["Ann", "Bo", "Cy"]
+}
+
+test "after a fallback the shorter chain wins, and a topic proxy wins a tie" {
+  club = Association.new([
+    member("Ann", 1, ["Cy"], budget: ["Bo"]),
+    member("Bo", 1, ["Di"], budget: ["Flo"]),
+    member("Cy", 1, ["Ed"]),
+    member("Di", 1),
+    member("Ed", 1),
+    member("Flo", 1),
+  ])
+
+  expect club.resolve("budget", ["Ed", "Di"]).chain("Ann") == ["Ann", "Bo", "Di"]
+  expect club.resolve("budget", ["Cy", "Di"]).chain("Ann") == ["Ann", "Cy"]
+}
+
+test "a proxy for another topic is never a fallback" {
+  club = Association.new([member("Ann", 1, budget: ["Bo"]), member("Bo", 1)])
+  expect club.resolve("garden", ["Bo"]).chain("Ann") is none
+}
