@@ -15,11 +15,13 @@ pub type Routes = Map<Text, Route>
 // none of them is never visited, so neither needs any special treatment.
 pub fn find_routes(proxies: Proxies, active: [Text]) -> Routes {
   delegators = delegators_by_proxy(proxies)
-  var routes = Routes(), frontier = copy active, steps: Size = 0
+  var routes = Routes()
   for name in active {
     routes[name] = Route { proxy: none, wielder: name, steps: 0 }
   }
 
+  // These are the people whose chains have exactly `steps` steps, each listed once.
+  var frontier = routes.keys(), steps: Size = 0
   while not frontier.is_empty() {
     var reached = List<Text>()
     for proxy in frontier {

@@ -1,0 +1,52 @@
+// Resolves large associations in the shapes that would overflow a recursive search's stack, or take
+// a careless one quadratic time.
+
+import delegation { Association, Member }
+
+const size = 200_000
+
+fn name(number: Int) -> Text { "member {number}" }
+
+fn check(holds: Bool, what: Str) {
+  if not holds { panic("not true: {what}") }
+}
+
+// Everyone names the next member, and the last names the first.
+fn one_long_loop() {
+  club = Association.new(List.filled_by(size, at => {
+    Member { name: name(at), weight: 1, general: [name((at + 1) % size)] }
+  }))
+
+  vote = club.resolve("budget", [name(0)])
+  check(vote.wielded[name(0)] == size, "the one active member carries everything")
+  check(vote.chain(name(1))?.size == size, "the longest chain has everyone on it")
+  check(club.resolve("budget", []).unused == size, "a closed loop's weight is unused")
+}
+
+// Everyone falls back from a loop to one member, who is listed as active again and again.
+fn one_popular_fallback() {
+  club = Association.new(List.filled_by(size, at => {
+    by_topic: Map<Text, List<Text>> = Map.of_pairs([("budget", [name(max(at - 1, 1))])])
+    Member { name: name(at), weight: 1, general: [name(0)], by_topic }
+  }))
+
+  vote = club.resolve("budget", List.filled(size, name(0)))
+  check(vote.wielded[name(0)] == size, "the general proxy carries everything")
+  check(vote.chains().size == size, "everyone has a chain")
+}
+
+// One member ranks everyone, and the worse-ranked half are active.
+fn one_long_ranking() {
+  everyone = List.filled_by(size, at => name(at))
+  var members = everyone.map(each => Member { name: each, weight: 1 })
+  members[0].general = everyone
+  vote = Association.new(members).resolve("budget", everyone[size / 2..].reversed())
+  check(vote.wielder(name(0)) == name(size / 2), "the best-ranked active proxy is chosen")
+  check(vote.unused == size / 2 - 1, "the absentees' weight is unused")
+}
+
+fn main() {
+  one_long_loop()
+  one_popular_fallback()
+  one_long_ranking()
+}
