@@ -14,6 +14,7 @@ pub type Outcome {
   // would take n² / 2 names.
   routes: Routes,
 }
+  claim routing.is_linked(@routes)
 
 pub data UnknownMember { name: Text }
 
@@ -22,6 +23,8 @@ UnknownMember is Shown {
 }
 
 pub fn tally(weights: Map<Text, Int>, active: [Text], take routes: Routes) -> Outcome {
+  proved require routing.is_linked(routes)
+
   var wielded = Map.of(active, name => (name, 0)), unused = 0, stranded = Set<Text>()
   for name, weight in weights {
     if routes.get(name) is some(route) {

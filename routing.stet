@@ -1,8 +1,13 @@
 // Finds each person's shortest chain of proxies to someone who is active. This module knows nothing
 // of weights or topics.
 
+part terms/routing
+
 // Each person's proxies, best first.
 pub type Proxies = Map<Text, List<Text>>
+
+// For each person, those who name them as a proxy.
+type Delegators = Map<Text, List<Text>>
 
 // The first step of a person's chain, and where the chain ends. The rest of it is the proxy's
 // route. Someone who is active has no proxy, and is their own wielder.
@@ -14,37 +19,94 @@ pub type Routes = Map<Text, Route>
 // Searches backward from the active people, one step at a time. A loop or an absentee that leads to
 // none of them is never visited, so neither needs any special treatment.
 pub fn find_routes(proxies: Proxies, active: [Text]) -> Routes {
+  claim are_best_routes(proxies, active, result)
+  claim terminates
+
   delegators = delegators_by_proxy(proxies)
   var routes = Routes()
-  for name in active {
+  for at, name in active {
+    invariant every each in active[..at] { routes.has(each) }
+    invariant every each, route in routes {
+      active.has(each) and route.proxy is none and route.wielder == each and route.steps == 0
+    }
+
     routes[name] = Route { proxy: none, wielder: name, steps: 0 }
   }
 
   // These are the people whose chains have exactly `steps` steps, each listed once.
   var frontier = routes.keys(), steps: Size = 0
   while not frontier.is_empty() {
-    var reached = List<Text>()
-    for proxy in frontier {
-      names = delegators.get(proxy) else continue
-      for name in names {
-        if routes.has(name) { continue }
-        routes[name] = best_route(proxies[name], routes, steps)
-        reached.push(name)
-      }
-    }
+    invariant is_linked(routes) and keeps_active(active, routes) and follows_rank(proxies, routes)
+    invariant every _, route in routes { route.steps <= steps }
+    invariant is_level(routes, steps, frontier)
+    invariant is_shortest_below(proxies, routes, steps)
+    invariant steps + frontier.size <= routes.size
+    decreases (1 << 56) - steps
 
-    frontier = reached
+    frontier = add_level(proxies, delegators, edit routes, frontier, steps)
     steps += 1
   }
 
   routes
 }
 
-// For each person, those who name them as a proxy.
-fn delegators_by_proxy(proxies: Proxies) -> Map<Text, List<Text>> {
-  var delegators = Map<Text, List<Text>>()
+// Gives a route to everyone who has none yet and names someone on the frontier, and returns them.
+fn add_level(
+  proxies: Proxies,
+  delegators: Delegators,
+  edit routes: Routes,
+  frontier: [Text],
+  steps: Size,
+) -> List<Text> {
+  proved require is_reverse(proxies, delegators)
+  proved require is_linked(routes) and follows_rank(proxies, routes)
+  proved require every _, route in routes { route.steps <= steps }
+  proved require is_level(routes, steps, frontier)
+  proved require steps < routes.size
+  claim is_linked(routes) and follows_rank(proxies, routes)
+  claim adds_level(old routes, routes, steps + 1, result)
+  claim routes_delegators_of(delegators, routes, frontier)
+
+  var reached = List<Text>()
+  for at, proxy in frontier {
+    invariant is_linked(routes) and follows_rank(proxies, routes)
+    invariant adds_level(old routes, routes, steps + 1, reached)
+    invariant routes_delegators_of(delegators, routes, frontier[..at])
+
+    names = delegators.get(proxy) else continue
+    for name_at, name in names {
+      invariant is_linked(routes) and follows_rank(proxies, routes)
+      invariant adds_level(old routes, routes, steps + 1, reached)
+      invariant routes_delegators_of(delegators, routes, frontier[..at])
+      invariant every done in names[..name_at] { routes.has(done) }
+
+      if routes.has(name) { continue }
+      routes[name] = best_route(proxies[name], routes, steps)
+      reached.push(name)
+    }
+  }
+
+  reached
+}
+
+fn delegators_by_proxy(proxies: Proxies) -> Delegators {
+  claim is_reverse(proxies, result)
+
+  var delegators = Delegators()
   for name, ranked in proxies {
-    for proxy in ranked { delegators.get_or_insert(proxy, []).push(name) }
+    invariant only_has_delegators(proxies, delegators)
+    invariant every done, named in proxies { _rest.has(done) or is_listed(delegators, done, named) }
+
+    spec before = delegators
+    for at, proxy in ranked {
+      invariant only_has_delegators(proxies, delegators)
+        and is_listed(delegators, name, ranked[..at])
+      invariant every each, names in before {
+        every done in names { delegators.has(each) and delegators[each].has(done) }
+      }
+
+      delegators.get_or_insert(proxy, []).push(name)
+    }
   }
 
   delegators
@@ -53,18 +115,33 @@ fn delegators_by_proxy(proxies: Proxies) -> Map<Text, List<Text>> {
 // The route through the best-ranked proxy whose own chain has this many steps. That needn't be the
 // proxy from whom the search arrived.
 fn best_route(ranked: [Text], routes: Routes, steps: Size) -> Route {
+  proved require any proxy in ranked { routes.has(proxy) and routes[proxy].steps == steps }
+  proved require steps < routes.size
+  claim result.steps == steps + 1 and leads_on(routes, result)
+  claim is_best_ranked(ranked, routes, result)
+
   for proxy in ranked {
     if routes.get(proxy) is some(onward) and onward.steps == steps {
       return Route { proxy, wielder: onward.wielder, steps: steps + 1 }
     }
   }
 
-  panic("the search only reaches someone from one of their proxies")
+  never
 }
 
 // The chain of someone who has a route, from them to their wielder.
 pub fn follow(routes: Routes, name: Str) -> List<Text> {
+  proved require is_linked(routes) and routes.has(name)
+  claim is_trail(routes, name, result)
+  claim terminates
+
   var chain: List<Text> = [name]
-  while routes[chain[chain.size - 1]].proxy is some(proxy) { chain.push(proxy) }
+  while routes[chain[chain.size - 1]].proxy is some(proxy) {
+    invariant starts_trail(routes, name, chain)
+    decreases routes[name].steps + 1 - chain.size
+
+    chain.push(proxy)
+  }
+
   chain
 }
