@@ -2,22 +2,15 @@
 
 pub module
 
+import ./instructions {
+  Members, all_choices, first_choices, names_only, total_weight, unknown_proxy,
+}
 import ./outcome
 import ./routing { Proxies, find_routes }
 
+pub type Member = instructions.Member
 pub type Outcome = outcome.Outcome
 pub type UnknownMember = outcome.UnknownMember
-
-// A member and their standing instructions. Names and topics are compared exactly as they're
-// spelled.
-pub data Member {
-  name: Text,
-  weight: Int,
-  // The proxies for any topic, best first.
-  general: List<Text> = [],
-  // The proxies for particular topics, best first.
-  by_topic: Map<Text, List<Text>> = Map(),
-}
 
 // Why a list of members was refused.
 pub type Problem =
@@ -41,10 +34,31 @@ Problem is Shown {
 
 // Members whose weights and instructions have been checked, in the order that they were given.
 pub type Association { pub readonly members: Map<Text, Member>, pub readonly total: Int }
+  claim every _, member in @members { member.weight >= 0 }
+  claim @total == total_weight(@members)
 
 pub fn Association.new(members: [Member]) -> Association fails Problem {
-  var by_name = Map<Text, Member>(), total = 0
-  for member in members {
+  spec names = members.map(member => member.name)
+
+  // Just the lists that have none of the four problems are accepted.
+  claim succeeds
+    == ((every at, name in names { not names[..at].has(name) })
+      and (every member in members { member.weight >= 0 and names_only(member, names) })
+      and members.sum(member => member.weight) <= Int.max_value())
+
+  // Every member is kept as they were given.
+  claim if succeeds {
+    result.members.keys() == names and identical(result.members.values(), members)
+  }
+
+  claim if succeeds { result.total == members.sum(member => member.weight) }
+
+  var by_name = Members(), total = 0
+  for at, member in members {
+    invariant by_name.keys() == names[..at] and identical(by_name.values(), members[..at])
+    invariant total == members[..at].sum(each => each.weight) and total == total_weight(by_name)
+    invariant every each in members[..at] { each.weight >= 0 }
+
     if by_name.has(member.name) { fail :duplicate_member(member.name) }
     if member.weight < 0 { fail :negative_weight(member.name) }
     total = total.checked_add(member.weight) else fail :total_too_large
@@ -53,7 +67,7 @@ pub fn Association.new(members: [Member]) -> Association fails Problem {
 
   // A misspelled proxy would look like an absentee, and the weight would quietly go elsewhere.
   for member in members {
-    if member.unknown_proxy(by_name) is some(proxy) {
+    if unknown_proxy(member, by_name) is some(proxy) {
       fail :unknown_proxy(UnknownProxy { member: member.name, proxy })
     }
   }
@@ -67,40 +81,19 @@ pub fn Association.resolve(self, topic: Str, active: [Text]) -> Outcome fails Un
     fail UnknownMember { name }
   }
 
-  weights = Map.of_pairs(@members.map((name, member) => (name, member.weight)))
-  outcome.tally(weights, active, find_routes(@applicable(topic, active), active))
+  outcome.tally(@members, active, find_routes(@applicable(topic, active), active))
 }
 
 // The proxies that apply to each member. Those are their first choices, unless no chain of first
 // choices leads from them to an active person.
 fn Association.applicable(self, topic: Str, active: [Text]) -> Proxies {
   var proxies = Proxies()
-  for name, member in @members { proxies[name] = member.first_choices(topic) }
+  for name, member in @members { proxies[name] = first_choices(member, topic) }
 
   preferred = find_routes(proxies, active)
   for name, member in @members {
-    if not preferred.has(name) { proxies[name] = member.all_choices(topic) }
+    if not preferred.has(name) { proxies[name] = all_choices(member, topic) }
   }
 
   proxies
-}
-
-// A member's proxies for the topic, or their general ones if they have none for it.
-fn Member.first_choices(self, topic: Str) -> List<Text> {
-  if @by_topic.get(topic) is some(ranked) and not ranked.is_empty() { ranked } else { @general }
-}
-
-// A member's proxies for the topic, and then their general ones.
-fn Member.all_choices(self, topic: Str) -> List<Text> {
-  if @by_topic.get(topic) is some(ranked) { ranked + @general } else { @general }
-}
-
-// Someone whom this member names, on any topic, and who isn't a member.
-fn Member.unknown_proxy(self, members: Map<Text, Member>) -> Text? {
-  if @general.first_where(proxy => not members.has(proxy)) is some(proxy) { return proxy }
-  for _, ranked in @by_topic {
-    if ranked.first_where(proxy => not members.has(proxy)) is some(proxy) { return proxy }
-  }
-
-  none
 }

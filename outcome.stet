@@ -1,5 +1,6 @@
 // Where the members' weight ends up, and how it gets there.
 
+import ./instructions { Member, Members, total_weight }
 import ./routing { Routes, follow }
 
 // Who wields the members' weight on one topic.
@@ -12,7 +13,7 @@ pub type Outcome {
   pub readonly stranded: Set<Text>,
   // Chains share their tails, so only their first steps are kept. Written out, a line of n members
   // would take n² / 2 names.
-  routes: Routes,
+  internal readonly routes: Routes,
 }
   claim routing.is_linked(@routes)
 
@@ -22,15 +23,48 @@ UnknownMember is Shown {
   fn text(self) -> Text { "{@name} isn't a member" }
 }
 
-pub fn tally(weights: Map<Text, Int>, active: [Text], take routes: Routes) -> Outcome {
-  proved require routing.is_linked(routes)
+pub fn tally(members: Members, active: [Text], take routes: Routes) -> Outcome {
+  proved require routing.is_linked(routes) and routing.keeps_active(active, routes)
+  proved require every _, member in members { member.weight >= 0 }
+  proved require total_weight(members) <= Int.max_value()
+  claim identical(result.routes, old routes)
+  claim result.wielded.values().sum() + result.unused == total_weight(members)
+  claim every name in active { result.wielded.has(name) }
+  claim every name, weight in result.wielded {
+    active.has(name) and weight == weight_reaching(members.entry_list(), result.routes, name)
+  }
+
+  claim every name, member in members {
+    if active.has(name) { result.wielded[name] >= member.weight }
+  }
+
+  claim result.unused == weight_reaching(members.entry_list(), result.routes, none)
+  claim every name: Text {
+    result.stranded.has(name) == (members.has(name) and not result.routes.has(name))
+  }
 
   var wielded = Map.of(active, name => (name, 0)), unused = 0, stranded = Set<Text>()
-  for name, weight in weights {
+  spec var done = 0
+  for name, member in members {
+    invariant 0 <= done <= members.size
+      and identical(_rest.entry_list(), members.entry_list()[done..])
+    invariant wielded.values().sum() + unused
+      == members.entry_list()[..done].sum(entry => entry.value.weight)
+    invariant every each in active { wielded.has(each) }
+    invariant every each, weight in wielded {
+      active.has(each) and weight == weight_reaching(members.entry_list()[..done], routes, each)
+    }
+
+    invariant unused == weight_reaching(members.entry_list()[..done], routes, none)
+    invariant every each: Text {
+      stranded.has(each) == (members.has(each) and not _rest.has(each) and not routes.has(each))
+    }
+
+    spec done += 1
     if routes.get(name) is some(route) {
-      wielded[route.wielder] += weight
+      wielded[route.wielder] += member.weight
     } else {
-      unused += weight
+      unused += member.weight
       stranded.add(name)
     }
   }
@@ -61,4 +95,17 @@ pub fn Outcome.chains(self) -> Map<Text, List<Text>> {
 // A misspelled name mustn't pass for a member whose weight is unused.
 fn Outcome.check_member(self, name: Str) fails UnknownMember {
   if not @routes.has(name) and not @stranded.has(name) { fail UnknownMember { name } }
+}
+
+// The weight of the members whose routes end at this person, or for none, who have no route.
+pub spec fn weight_reaching(
+  members: [MapEntry<Text, Member>],
+  routes: Routes,
+  wielder: Text?,
+) -> Int {
+  members.sum(entry => if routes.get(entry.key)?.wielder == wielder {
+    entry.value.weight
+  } else {
+    0
+  })
 }

@@ -1,0 +1,63 @@
+// One member's weight and standing instructions.
+
+// Names and topics are compared exactly as they're spelled.
+pub data Member {
+  name: Text,
+  weight: Int,
+  // The proxies for any topic, best first.
+  general: List<Text> = [],
+  // The proxies for particular topics, best first.
+  by_topic: Map<Text, List<Text>> = Map(),
+}
+
+pub type Members = Map<Text, Member>
+
+// A member's proxies for the topic, or their general ones if they have none for it.
+pub fn first_choices(member: Member, topic: Str) -> [Text] {
+  claim result
+    == if topic_proxies(member, topic).size > 0 {
+      topic_proxies(member, topic)
+    } else {
+      member.general
+    }
+
+  if member.by_topic.get(topic) is some(ranked) and not ranked.is_empty() {
+    ranked
+  } else {
+    member.general
+  }
+}
+
+// A member's proxies for the topic, and then their general ones.
+pub fn all_choices(member: Member, topic: Str) -> List<Text> {
+  claim result == topic_proxies(member, topic) + member.general
+
+  if member.by_topic.get(topic) is some(ranked) { ranked + member.general } else { member.general }
+}
+
+// Someone whom this member names, on any topic, and who isn't a member.
+pub fn unknown_proxy(member: Member, members: Members) -> Text? {
+  claim (result is none) == names_only(member, members.keys())
+
+  if member.general.first_where(proxy => not members.has(proxy)) is some(proxy) { return proxy }
+  for _, ranked in member.by_topic {
+    if ranked.first_where(proxy => not members.has(proxy)) is some(proxy) { return proxy }
+  }
+
+  none
+}
+
+pub spec fn topic_proxies(member: Member, topic: Str) -> [Text] {
+  if member.by_topic.get(topic) is some(ranked) { ranked } else { [] }
+}
+
+// All of this member's proxies, on every topic, are among these names.
+pub spec fn names_only(member: Member, names: [Text]) -> Bool {
+  (every proxy in member.general { names.has(proxy) }) and every _, ranked in member.by_topic {
+    every proxy in ranked { names.has(proxy) }
+  }
+}
+
+pub spec fn total_weight(members: Members) -> Int {
+  members.entry_list().sum(entry => entry.value.weight)
+}
