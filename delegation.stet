@@ -3,10 +3,12 @@
 pub module
 
 import ./instructions {
-  Members, all_choices, first_choices, names_only, total_weight, unknown_proxy,
+  Members, all_choices, first_choices, names_only, topic_proxies, total_weight, unknown_proxy,
 }
 import ./outcome
-import ./routing { Proxies, find_routes }
+import ./routing { Proxies, Routes, are_best_routes, find_routes, is_best_ranked }
+
+part terms/delegation, proofs/delegation
 
 pub type Member = instructions.Member
 pub type Outcome = outcome.Outcome
@@ -77,20 +79,93 @@ pub fn Association.new(members: [Member]) -> Association fails Problem {
 
 // Works out who wields each member's weight on a topic, when the members in `active` act directly.
 pub fn Association.resolve(self, topic: Str, active: [Text]) -> Outcome fails UnknownMember {
+  claim fails == active.any(name => not @members.has(name))
+  claim terminates
+
+  // The weight wielded and the weight unused add up to the total.
+  claim if succeeds { result.wielded.values().sum() + result.unused == @total }
+
+  // Whoever acts directly keeps their own weight.
+  claim if succeeds {
+    every name in active {
+      result.routes.get(name)?.wielder == name
+        and result.wielded.has(name)
+        and result.wielded[name] >= @members[name].weight
+    }
+  }
+
+  // Only active people carry weight, and each carries just the weight that's routed to them.
+  claim if succeeds {
+    every name, weight in result.wielded {
+      active.has(name)
+        and weight == outcome.weight_reaching(@members.entry_list(), result.routes, name)
+    }
+  }
+
+  // The stranded members are those who have no route, and the unused weight is theirs.
+  claim if succeeds {
+    result.unused == outcome.weight_reaching(@members.entry_list(), result.routes, none)
+      and every name: Text {
+        result.stranded.has(name) == (@members.has(name) and not result.routes.has(name))
+      }
+  }
+
+  // A member has a route if any chain of topic or general proxies reaches an active person.
+  claim if succeeds {
+    every chain: Chain {
+      if is_named_chain(@members, topic, active, chain.names) { result.routes.has(chain.names[0]) }
+    }
+  }
+
+  // No chain of applicable proxies is shorter than a member's route.
+  claim if succeeds {
+    every chain: Chain {
+      if is_applicable_chain(@members, topic, active, chain.names) {
+        result.routes.get(chain.names[0]) is some(route) and route.steps <= chain.names.size - 1
+      }
+    }
+  }
+
+  // A route ends at an active person. It goes by an applicable proxy, and rank breaks a tie.
+  claim if succeeds {
+    every name, route in result.routes {
+      active.has(route.wielder)
+        and (route.proxy is none
+          or is_best_ranked(applicable_to(@members, topic, active, name), result.routes, route))
+    }
+  }
+
+  // Nobody's topic proxies are passed over while first choices lead from one to an active person.
+  claim if succeeds {
+    every name, member in @members {
+      if topic_proxies(member, topic).size > 0
+          and has_preferred_chain(@members, topic, active, name)
+          and not active.has(name) {
+        result.routes.get(name)?.proxy is some(proxy) and topic_proxies(member, topic).has(proxy)
+      }
+    }
+  }
+
   if active.first_where(name => not @members.has(name)) is some(name) {
     fail UnknownMember { name }
   }
 
-  outcome.tally(@members, active, find_routes(@applicable(topic, active), active))
+  proxies = @applicable(topic, active)
+  routes = find_routes(proxies, active)
+  proof covers_every_chain(@members, topic, active, proxies, routes)
+  outcome.tally(@members, active, routes)
 }
 
 // The proxies that apply to each member. Those are their first choices, unless no chain of first
 // choices leads from them to an active person.
 fn Association.applicable(self, topic: Str, active: [Text]) -> Proxies {
+  claim are_applicable(@members, topic, active, result)
+
   var proxies = Proxies()
   for name, member in @members { proxies[name] = first_choices(member, topic) }
 
   preferred = find_routes(proxies, active)
+  proof finds_who_falls_back(@members, topic, active, proxies, preferred)
   for name, member in @members {
     if not preferred.has(name) { proxies[name] = all_choices(member, topic) }
   }

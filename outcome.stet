@@ -74,6 +74,9 @@ pub fn tally(members: Members, active: [Text], take routes: Routes) -> Outcome {
 
 // The active person who carries this member's weight, or none if it's unused.
 pub fn Outcome.wielder(self, name: Str) -> Text? fails UnknownMember {
+  claim fails == (not @routes.has(name) and not @stranded.has(name))
+  claim if succeeds { result == @routes.get(name)?.wielder }
+
   @check_member(name)
   @routes.get(name)?.wielder
 }
@@ -81,12 +84,21 @@ pub fn Outcome.wielder(self, name: Str) -> Text? fails UnknownMember {
 // Everyone from this member to their wielder, or none if their weight is unused. The chain of
 // someone who acts directly is just their own name.
 pub fn Outcome.chain(self, name: Str) -> List<Text>? fails UnknownMember {
+  claim fails == (not @routes.has(name) and not @stranded.has(name))
+  claim if succeeds { (result is not none) == @routes.has(name) }
+  claim if succeeds and result is some(chain) {
+    routing.is_trail(@routes, name, chain) and chain.last() == @routes[name].wielder
+  }
+
   @check_member(name)
   if @routes.has(name) { follow(@routes, name) } else { none }
 }
 
 // The chain of every member who has one, shortest first.
 pub fn Outcome.chains(self) -> Map<Text, List<Text>> {
+  claim every name, _ in @routes { result.has(name) }
+  claim every name, chain in result { routing.is_trail(@routes, name, chain) }
+
   var chains = Map<Text, List<Text>>()
   for name, _ in @routes { chains[name] = follow(@routes, name) }
   chains

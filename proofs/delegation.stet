@@ -1,0 +1,149 @@
+// The search's claims are about single steps. These lemmas extend them to whole chains.
+
+part of delegation
+
+// A search over first choices reaches just the members who needn't fall back.
+proof fn finds_who_falls_back(
+  members: Members,
+  topic: Str,
+  active: [Text],
+  proxies: Proxies,
+  routes: Routes,
+) {
+  require are_first_choices(members, topic, proxies), are_best_routes(proxies, active, routes)
+  claim every name, _ in members {
+    routes.has(name) == has_preferred_chain(members, topic, active, name)
+  }
+
+  prove every name, _ in routes { has_preferred_chain(members, topic, active, name) } by {
+    route_is_preferred(members, topic, active, proxies, routes, name)
+  }
+
+  prove every chain: Chain {
+    if is_preferred_chain(members, topic, active, chain.names) { routes.has(chain.names[0]) }
+  } by {
+    preferred_chain_is_found(members, topic, active, proxies, routes, chain.names)
+  }
+}
+
+// A search over the applicable proxies misses no chain, and none of theirs is shorter.
+proof fn covers_every_chain(
+  members: Members,
+  topic: Str,
+  active: [Text],
+  proxies: Proxies,
+  routes: Routes,
+) {
+  require are_applicable(members, topic, active, proxies), are_best_routes(proxies, active, routes)
+  claim every chain: Chain {
+    if is_named_chain(members, topic, active, chain.names) { routes.has(chain.names[0]) }
+  } by {
+    named_chain_is_found(members, topic, active, proxies, routes, chain.names)
+  }
+
+  claim every chain: Chain {
+    if is_applicable_chain(members, topic, active, chain.names) {
+      routes.has(chain.names[0]) and routes[chain.names[0]].steps < chain.names.size
+    }
+  } by {
+    no_chain_is_shorter(members, topic, active, proxies, routes, chain.names)
+  }
+}
+
+// A preferred chain's start has a route, under any proxies that include the first choices.
+proof fn preferred_chain_is_found(
+  members: Members,
+  topic: Str,
+  active: [Text],
+  proxies: Proxies,
+  routes: Routes,
+  names: [Text],
+) {
+  require are_first_choices(members, topic, proxies)
+    or are_applicable(members, topic, active, proxies)
+  require are_best_routes(proxies, active, routes)
+  require is_preferred_chain(members, topic, active, names)
+  claim routes.has(names[0])
+
+  if names.size > 1 {
+    preferred_chain_is_found(members, topic, active, proxies, routes, names[1..])
+    prove proxies.has(names[0]) and proxies[names[0]].has(names[1])
+  }
+}
+
+// A route over first choices spells out a preferred chain.
+proof fn route_is_preferred(
+  members: Members,
+  topic: Str,
+  active: [Text],
+  proxies: Proxies,
+  routes: Routes,
+  name: Text,
+) {
+  require are_first_choices(members, topic, proxies), are_best_routes(proxies, active, routes)
+  require routes.has(name)
+  claim has_preferred_chain(members, topic, active, name)
+  decreases routes[name].steps
+
+  if routes[name].proxy is some(proxy) {
+    route_is_preferred(members, topic, active, proxies, routes, proxy)
+    prove members.has(name) and first_choices(members[name], topic).has(proxy)
+    prove every rest: Chain {
+      if is_preferred_chain(members, topic, active, rest.names) and rest.names[0] == proxy {
+        has_preferred_chain(members, topic, active, name)
+      }
+    } by {
+      show_preferred_chain(members, topic, active, Chain { names: [name] + rest.names })
+    }
+  } else {
+    show_preferred_chain(members, topic, active, Chain { names: [name] })
+  }
+}
+
+proof fn show_preferred_chain(members: Members, topic: Str, active: [Text], chain: Chain) {
+  require is_preferred_chain(members, topic, active, chain.names)
+  claim has_preferred_chain(members, topic, active, chain.names[0])
+}
+
+proof fn no_chain_is_shorter(
+  members: Members,
+  topic: Str,
+  active: [Text],
+  proxies: Proxies,
+  routes: Routes,
+  names: [Text],
+) {
+  require are_applicable(members, topic, active, proxies), are_best_routes(proxies, active, routes)
+  require is_applicable_chain(members, topic, active, names)
+  claim routes.has(names[0]) and routes[names[0]].steps < names.size
+
+  if names.size > 1 {
+    no_chain_is_shorter(members, topic, active, proxies, routes, names[1..])
+    prove proxies.has(names[0]) and proxies[names[0]].has(names[1])
+  }
+}
+
+// A member either has a preferred chain, or may use any proxy that they named.
+proof fn named_chain_is_found(
+  members: Members,
+  topic: Str,
+  active: [Text],
+  proxies: Proxies,
+  routes: Routes,
+  names: [Text],
+) {
+  require are_applicable(members, topic, active, proxies), are_best_routes(proxies, active, routes)
+  require is_named_chain(members, topic, active, names)
+  claim routes.has(names[0])
+
+  if has_preferred_chain(members, topic, active, names[0]) {
+    prove every chain: Chain {
+      if is_preferred_chain(members, topic, active, chain.names) { routes.has(chain.names[0]) }
+    } by {
+      preferred_chain_is_found(members, topic, active, proxies, routes, chain.names)
+    }
+  } else if names.size > 1 {
+    named_chain_is_found(members, topic, active, proxies, routes, names[1..])
+    prove proxies.has(names[0]) and proxies[names[0]].has(names[1])
+  }
+}
