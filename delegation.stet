@@ -2,6 +2,8 @@
 
 pub module
 
+must only panic explicitly
+
 import ./instructions {
   Members, all_choices, first_choices, names_only, topic_proxies, total_weight, unknown_proxy,
 }
