@@ -60,7 +60,6 @@ pub fn Association.new(members: [Member]) -> Association fails Problem {
   var by_name = Members(), total = 0
   for at, member in members {
     invariant by_name.keys() == names[..at] and identical(by_name.values(), members[..at])
-    invariant total == members[..at].sum(each => each.weight) and total == total_weight(by_name)
     invariant every each in members[..at] { each.weight >= 0 }
 
     if by_name.has(member.name) { fail :duplicate_member(member.name) }

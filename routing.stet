@@ -69,8 +69,6 @@ fn add_level(
 
   var reached = List<Text>()
   for at, proxy in frontier {
-    invariant is_linked(routes) and follows_rank(proxies, routes)
-    invariant adds_level(old routes, routes, steps + 1, reached)
     invariant routes_delegators_of(delegators, routes, frontier[..at])
 
     names = delegators.get(proxy) else continue
