@@ -2,7 +2,8 @@
 
 pub module
 
-must only panic explicitly
+must not panic
+must terminate
 
 import ./instructions {
   Members, all_choices, first_choices, names_only, topic_proxies, total_weight, unknown_proxy,
@@ -44,6 +45,9 @@ pub type Association { pub readonly members: Map<Text, Member>, pub readonly tot
 pub fn Association.new(members: [Member]) -> Association fails Problem {
   spec names = members.map(member => member.name)
 
+  claim terminates
+  claim never panics
+
   // Just the lists that have none of the four problems are accepted.
   claim succeeds
     == ((every at, name in names { not names[..at].has(name) })
@@ -82,6 +86,7 @@ pub fn Association.new(members: [Member]) -> Association fails Problem {
 pub fn Association.resolve(self, topic: Str, active: [Text]) -> Outcome fails UnknownMember {
   claim fails == active.any(name => not @members.has(name))
   claim terminates
+  claim never panics
 
   // The weight wielded and the weight unused add up to the total.
   claim if succeeds { result.wielded.values().sum() + result.unused == @total }

@@ -74,6 +74,8 @@ pub fn tally(members: Members, active: [Text], take routes: Routes) -> Outcome {
 
 // The active person who carries this member's weight, or none if it's unused.
 pub fn Outcome.wielder(self, name: Str) -> Text? fails UnknownMember {
+  claim terminates
+  claim never panics
   claim fails == (not @routes.has(name) and not @stranded.has(name))
   claim if succeeds { result == @routes.get(name)?.wielder }
 
@@ -84,6 +86,8 @@ pub fn Outcome.wielder(self, name: Str) -> Text? fails UnknownMember {
 // Everyone from this member to their wielder, or none if their weight is unused. The chain of
 // someone who acts directly is just their own name.
 pub fn Outcome.chain(self, name: Str) -> List<Text>? fails UnknownMember {
+  claim terminates
+  claim never panics
   claim fails == (not @routes.has(name) and not @stranded.has(name))
   claim if succeeds { (result is not none) == @routes.has(name) }
   claim if succeeds and result is some(chain) {
@@ -96,6 +100,8 @@ pub fn Outcome.chain(self, name: Str) -> List<Text>? fails UnknownMember {
 
 // The chain of every member who has one, shortest first.
 pub fn Outcome.chains(self) -> Map<Text, List<Text>> {
+  claim terminates
+  claim never panics
   claim every name, _ in @routes { result.has(name) }
   claim every name, chain in result { routing.is_trail(@routes, name, chain) }
 

@@ -1,6 +1,10 @@
 // Finds each person's shortest chain of proxies to someone who is active. This module knows nothing
 // of weights or topics.
 
+// delegation.stet's line covers this module too, but without this one `stet add` tells importers
+// that the search's step counter could overflow.
+must not panic
+
 part terms/routing
 
 // Each person's proxies, best first.
@@ -133,11 +137,12 @@ pub fn follow(routes: Routes, name: Str) -> List<Text> {
   claim is_trail(routes, name, result)
   claim terminates
 
+  // The loop counts its steps, so that an importer's `must terminate` can see that it ends.
   var chain: List<Text> = [name]
-  while routes[chain[chain.size - 1]].proxy is some(proxy) {
-    invariant starts_trail(routes, name, chain)
-    decreases routes[name].steps + 1 - chain.size
+  for step in 0..routes[name].steps {
+    invariant starts_trail(routes, name, chain) and chain.size == step + 1
 
+    proxy = routes[chain[step]].proxy else never
     chain.push(proxy)
   }
 
