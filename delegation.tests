@@ -57,6 +57,32 @@ test "someone who is listed twice as active counts once" {
   expect vote.wielded.into_list() == [("Ann", 3), ("Bo", 0)]
 }
 
+test "the wielders are in the order that they were first listed as active" {
+  club = Association.new([
+    member("Ann", 1, ["Di"]),
+    member("Bo", 8),
+    member("Cy", 2),
+    member("Di", 4),
+    member("Ed", 0),
+  ])
+
+  vote = club.resolve("budget", ["Cy", "Ed", "Bo", "Cy", "Di", "Ed"])
+  expect vote.wielded.into_list() == [("Cy", 2), ("Ed", 0), ("Bo", 8), ("Di", 5)]
+}
+
+test "an outsider with a weight of 0 can carry weight, pass it on, or be absent" {
+  club =
+    Association.new([member("Ann", 3, ["Lawyer"]), member("Lawyer", 0, ["Bo"]), member("Bo", 1)])
+  expect club.resolve("budget", ["Lawyer"]).wielded.into_list() == [("Lawyer", 3)]
+
+  passed_on = club.resolve("budget", ["Bo"])
+  expect passed_on.wielded.into_list() == [("Bo", 4)]
+  expect passed_on.chain("Ann") == ["Ann", "Lawyer", "Bo"] and passed_on.wielder("Lawyer") == "Bo"
+
+  absent = club.resolve("budget", ["Ann"])
+  expect absent.stranded.keys() == ["Lawyer", "Bo"] and absent.chain("Lawyer") is none
+}
+
 test "with nobody active, all the weight is unused" {
   vote = Association.new([member("Ann", 3, ["Bo"]), member("Bo", 1)]).resolve("budget", [])
   expect vote.wielded.is_empty() and vote.unused == 4
@@ -107,6 +133,22 @@ test "a chain runs from a member to their wielder" {
   expect vote.chains().values().map(chain => chain.join(" ")) == ["Cy", "Bo Cy", "Ann Bo Cy"]
 }
 
+test "the chains come shortest first, whoever their wielders are" {
+  club = Association.new([
+    member("Ann", 1, ["Bo"]),
+    member("Bo", 1, ["Cy"]),
+    member("Cy", 1, ["Di"]),
+    member("Di", 1),
+    member("Ed", 1, ["Flo"]),
+    member("Flo", 1, ["Gus"], budget: ["Hal"]),
+    member("Gus", 1),
+    member("Hal", 1),
+  ])
+
+  chains = club.resolve("budget", ["Di", "Gus"]).chains()
+  expect chains.values().map(chain => chain.size) == [1, 1, 2, 2, 3, 3, 4]
+}
+
 test "asking about someone who isn't a member fails" {
   vote = Association.new([member("Ann", 1)]).resolve("budget", [])
   expect vote.chain("ann") fails UnknownMember { name: "ann" }
@@ -143,6 +185,12 @@ test "after a fallback the shorter chain wins, and a topic proxy wins a tie" {
 
   expect club.resolve("budget", ["Ed", "Di"]).chain("Ann") == ["Ann", "Bo", "Di"]
   expect club.resolve("budget", ["Cy", "Di"]).chain("Ann") == ["Ann", "Cy"]
+}
+
+test "topics are compared exactly" {
+  club =
+    Association.new([member("Ann", 1, ["Cy"], budget: ["Bo"]), member("Bo", 1), member("Cy", 1)])
+  expect club.resolve(each("Budget", "budget ", "budge", ""), ["Bo", "Cy"]).wielder("Ann") == "Cy"
 }
 
 test "a proxy for another topic is never a fallback" {

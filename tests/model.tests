@@ -61,6 +61,12 @@ fn check_against_model(members: [Member], topic: Str, active: [Text]) {
   expect vote.wielded == wielded and vote.chains() == chains
   expect vote.stranded.keys() == stranded.map(member => member.name)
   expect vote.unused == stranded.sum(member => member.weight)
+
+  // `==` ignores a Map's order, so that's checked separately.
+  var listed = List<Text>()
+  for name in active { listed.push_unique(name) }
+  expect vote.wielded.keys() == listed
+  expect vote.chains().values().map(chain => chain.size).is_sorted()
 }
 
 // Up to three names, which may repeat.
@@ -68,26 +74,35 @@ fn pick_names(edit rng: random.Rng, member_count: Size) -> List<Text> {
   List.filled_by(rng.below(4), _ => "m{rng.below(member_count)}")
 }
 
+// For each topic, a member may have no entry, an empty one, or one with proxies.
+fn pick_member(edit rng: random.Rng, number: Int, member_count: Size) -> Member {
+  // A weight is 0 or a bit of its own, so a sum shows exactly whose weights are in it.
+  weight = if rng.below(4) == 0 { 0 } else { 1 << number }
+  var member = Member { name: "m{number}", weight, general: pick_names(edit rng, member_count) }
+  for topic in ["budget", "garden"] {
+    if rng.below(3) > 0 { member.by_topic[topic] = pick_names(edit rng, member_count) }
+  }
+
+  member
+}
+
+fn check_random_association(edit rng: random.Rng) {
+  size = 1 + rng.below(9)
+  var members = List.filled_by(size, number => pick_member(edit rng, number, size))
+  active = pick_names(edit rng, size)
+  for topic in ["budget", "garden", "other"] {
+    rng.shuffle(edit members)
+    check_against_model(members, topic, active)
+  }
+}
+
 test "random associations match the model, in any order" {
   var rng = random.new(1)
-  for _ in 0..1500 {
-    size = 1 + rng.below(9)
+  for _ in 0..3000 { check_random_association(edit rng) }
+}
 
-    // Each weight is a different bit, so a sum shows exactly whose weights are in it.
-    var members = List.filled_by(size, number => Member {
-      name: "m{number}",
-      weight: 1 << number,
-      general: pick_names(edit rng, size),
-      by_topic: Map.of_pairs([
-        ("budget", pick_names(edit rng, size)),
-        ("garden", pick_names(edit rng, size)),
-      ]),
-    })
-
-    active = pick_names(edit rng, size)
-    for topic in ["budget", "garden", "other"] {
-      rng.shuffle(edit members)
-      check_against_model(members, topic, active)
-    }
-  }
+// This lets `stet test --for 5m` try associations that the fixed seed never draws.
+test "an association from any seed matches the model" (seed: u64) {
+  var rng = random.new(seed)
+  check_random_association(edit rng)
 }
