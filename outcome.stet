@@ -16,6 +16,7 @@ pub type Outcome {
   internal readonly routes: Routes,
 }
   claim routing.is_linked(@routes)
+  claim routing.is_shortest_first(@routes)
 
 pub data UnknownMember { name: Text }
 
@@ -25,6 +26,7 @@ UnknownMember is Shown {
 
 pub fn tally(members: Members, active: [Text], take routes: Routes) -> Outcome {
   proved require routing.is_linked(routes) and routing.keeps_active(active, routes)
+  proved require routing.is_shortest_first(routes)
   proved require every _, member in members { member.weight >= 0 }
   proved require total_weight(members) <= Int.max_value()
   claim identical(result.routes, old routes)
@@ -104,9 +106,20 @@ pub fn Outcome.chains(self) -> Map<Text, List<Text>> {
   claim never panics
   claim every name, _ in @routes { result.has(name) }
   claim every name, chain in result { routing.is_trail(@routes, name, chain) }
+  claim every at in 1..result.size { result.value_at(at - 1).size <= result.value_at(at).size }
 
   var chains = Map<Text, List<Text>>()
-  for name, _ in @routes { chains[name] = follow(@routes, name) }
+  for name, _ in @routes {
+    invariant chains.size <= @routes.size
+      and identical(_rest.entry_list(), @routes.entry_list()[chains.size..])
+    invariant every each, _ in chains { not _rest.has(each) }
+    invariant every at, entry in chains.entry_list() {
+      entry.value.size == @routes.entry_list()[at].value.steps + 1
+    }
+
+    chains[name] = follow(@routes, name)
+  }
+
   chains
 }
 

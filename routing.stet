@@ -24,6 +24,7 @@ pub type Routes = Map<Text, Route>
 // none of them is never visited, so neither needs any special treatment.
 pub fn find_routes(proxies: Proxies, active: [Text]) -> Routes {
   claim are_best_routes(proxies, active, result)
+  claim is_shortest_first(result)
   claim terminates
 
   delegators = delegators_by_proxy(proxies)
@@ -43,6 +44,7 @@ pub fn find_routes(proxies: Proxies, active: [Text]) -> Routes {
     invariant is_linked(routes) and keeps_active(active, routes) and follows_rank(proxies, routes)
     invariant every _, route in routes { route.steps <= steps }
     invariant is_level(routes, steps, frontier)
+    invariant is_shortest_first(routes)
     invariant is_shortest_below(proxies, routes, steps)
     invariant steps + frontier.size <= routes.size
     decreases (1 << 56) - steps
@@ -66,9 +68,11 @@ fn add_level(
   proved require is_linked(routes) and follows_rank(proxies, routes)
   proved require every _, route in routes { route.steps <= steps }
   proved require is_level(routes, steps, frontier)
+  proved require is_shortest_first(routes)
   proved require steps < routes.size
   claim is_linked(routes) and follows_rank(proxies, routes)
   claim adds_level(old routes, routes, steps + 1, result)
+  claim is_shortest_first(routes)
   claim routes_delegators_of(delegators, routes, frontier)
 
   var reached = List<Text>()
@@ -79,11 +83,16 @@ fn add_level(
     for name_at, name in names {
       invariant is_linked(routes) and follows_rank(proxies, routes)
       invariant adds_level(old routes, routes, steps + 1, reached)
+      invariant is_shortest_first(routes)
       invariant routes_delegators_of(delegators, routes, frontier[..at])
       invariant every done in names[..name_at] { routes.has(done) }
 
       if routes.has(name) { continue }
+      prove every entry in routes.entry_list() { entry.value.steps <= steps + 1 }
+      spec before = routes.entry_list()
       routes[name] = best_route(proxies[name], routes, steps)
+      prove identical(routes.entry_list()[..before.size], before) and routes.size == before.size + 1
+      prove routes.entry_list()[before.size].value.steps == steps + 1
       reached.push(name)
     }
   }

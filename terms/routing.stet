@@ -59,6 +59,12 @@ pub spec fn is_best_ranked(ranked: [Text], routes: Routes, route: Route) -> Bool
   }
 }
 
+// No route is listed before a shorter one.
+pub spec fn is_shortest_first(routes: Routes) -> Bool {
+  entries = routes.entry_list()
+  every at in 1..entries.size { entries[at - 1].value.steps <= entries[at].value.steps }
+}
+
 // The chain is what you get by following the routes from this person to the end.
 pub spec fn is_trail(routes: Routes, name: Str, chain: [Text]) -> Bool {
   starts_trail(routes, name, chain) and chain.size == routes[name].steps + 1
