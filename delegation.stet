@@ -116,6 +116,12 @@ pub fn Association.resolve(self, topic: Str, active: [Text]) -> Outcome fails Un
       }
   }
 
+  // The wielders are in the order of `active`, and the stranded are in the order of the members.
+  claim if succeeds {
+    result.wielded.keys() == outcome.without_repeats(active)
+      and result.stranded.keys() == @members.keys().filter(name => not result.routes.has(name))
+  }
+
   // A member has a route if any chain of topic or general proxies reaches an active person.
   claim if succeeds {
     every chain: Chain {

@@ -45,7 +45,19 @@ pub fn tally(members: Members, active: [Text], take routes: Routes) -> Outcome {
     result.stranded.has(name) == (members.has(name) and not result.routes.has(name))
   }
 
-  var wielded = Map.of(active, name => (name, 0)), unused = 0, stranded = Set<Text>()
+  claim result.wielded.keys() == without_repeats(active)
+  claim result.stranded.keys() == members.keys().filter(name => not result.routes.has(name))
+
+  var wielded = Map<Text, Int>()
+  for at, name in active {
+    invariant wielded.keys() == without_repeats(active[..at])
+    invariant every each in active[..at] { wielded.has(each) }
+    invariant every each, weight in wielded { active[..at].has(each) and weight == 0 }
+
+    wielded[name] = 0
+  }
+
+  var unused = 0, stranded = Set<Text>()
   spec var done = 0
   for name, member in members {
     invariant 0 <= done <= members.size
@@ -61,6 +73,9 @@ pub fn tally(members: Members, active: [Text], take routes: Routes) -> Outcome {
     invariant every each: Text {
       stranded.has(each) == (members.has(each) and not _rest.has(each) and not routes.has(each))
     }
+
+    invariant wielded.keys() == without_repeats(active)
+    invariant stranded.keys() == members.keys()[..done].filter(each => not routes.has(each))
 
     spec done += 1
     if routes.get(name) is some(route) {
@@ -139,4 +154,11 @@ pub spec fn weight_reaching(
   } else {
     0
   })
+}
+
+// Each of these names once, in the place where it first appears.
+pub spec fn without_repeats(names: [Text]) -> [Text] {
+  last = names.last() else return []
+  earlier = names[..names.size - 1]
+  if earlier.has(last) { without_repeats(earlier) } else { without_repeats(earlier) + [last] }
 }
