@@ -6,7 +6,8 @@ must not panic
 must terminate
 
 import ./instructions {
-  Members, all_choices, first_choices, names_only, topic_proxies, total_weight, unknown_proxy,
+  Members, all_choices, first_choices, has_named, names_only, topic_proxies, total_weight,
+  unknown_proxy,
 }
 import ./outcome
 import ./routing { Proxies, Routes, are_best_routes, find_routes, is_best_ranked }
@@ -54,6 +55,26 @@ pub fn Association.new(members: [Member]) -> Association fails Problem {
       and (every member in members { member.weight >= 0 and names_only(member, names) })
       and members.sum(member => member.weight) <= Int.max_value())
 
+  // A refusal reports a problem that's really there, and blames the right member.
+  claim if fails :duplicate_member(name) {
+    any at, each in names { each == name and names[..at].has(name) }
+  }
+
+  claim if fails :negative_weight(name) {
+    any member in members { member.name == name and member.weight < 0 }
+  }
+
+  // A negative weight that's further down the list doesn't make up for the ones before it.
+  claim if fails :total_too_large {
+    members.sum(member => max(member.weight, 0)) > Int.max_value()
+  }
+
+  claim if fails :unknown_proxy(unknown) {
+    not names.has(unknown.proxy) and any member in members {
+      member.name == unknown.member and has_named(member, unknown.proxy)
+    }
+  }
+
   // Every member is kept as they were given.
   claim if succeeds {
     result.members.keys() == names and identical(result.members.values(), members)
@@ -85,6 +106,7 @@ pub fn Association.new(members: [Member]) -> Association fails Problem {
 // Works out who wields each member's weight on a topic, when the members in `active` act directly.
 pub fn Association.resolve(self, topic: Str, active: [Text]) -> Outcome fails UnknownMember {
   claim fails == active.any(name => not @members.has(name))
+  claim if fails UnknownMember { name } { active.has(name) and not @members.has(name) }
   claim terminates
   claim never panics
 

@@ -38,6 +38,7 @@ pub fn all_choices(member: Member, topic: Str) -> List<Text> {
 // Someone whom this member names, on any topic, and who isn't a member.
 pub fn unknown_proxy(member: Member, members: Members) -> Text? {
   claim (result is none) == names_only(member, members.keys())
+  claim if result is some(proxy) { has_named(member, proxy) and not members.has(proxy) }
 
   if member.general.first_where(proxy => not members.has(proxy)) is some(proxy) { return proxy }
   for _, ranked in member.by_topic {
@@ -49,6 +50,11 @@ pub fn unknown_proxy(member: Member, members: Members) -> Text? {
 
 pub spec fn topic_proxies(member: Member, topic: Str) -> [Text] {
   if member.by_topic.get(topic) is some(ranked) { ranked } else { [] }
+}
+
+// This is one of the member's proxies, in general or on some topic.
+pub spec fn has_named(member: Member, proxy: Text) -> Bool {
+  member.general.has(proxy) or any _, ranked in member.by_topic { ranked.has(proxy) }
 }
 
 // All of this member's proxies, on every topic, are among these names.
