@@ -5,7 +5,7 @@
 // that the search's step counter could overflow.
 must not panic
 
-part terms/routing
+part terms/routing, proofs/routing
 
 // Each person's proxies, best first.
 pub type Proxies = Map<Text, List<Text>>

@@ -1,0 +1,89 @@
+// This file is only here for its proofs. The claims of `resolve` are about routes, which a caller
+// never sees. These are about what a caller does see, and use none of the package's own terms.
+
+import ./delegation { Association, Member }
+import ./routing { tail_is_trail, trail_is_unique }
+
+// Every member gets an answer, and nobody else does.
+pub proof fn only_members_are_answered(club: Association, topic: Str, active: [Text], name: Text) {
+  claim if club.resolve(topic, active) returns vote {
+    (vote.wielder(name) succeeds) == club.members.has(name)
+      and (vote.chain(name) succeeds) == club.members.has(name)
+      and (club.members.has(name) or not (vote.chains().has(name) or vote.stranded.has(name)))
+  }
+}
+
+// However I ask where my weight went, I get the same answer.
+pub proof fn answers_agree(club: Association, topic: Str, active: [Text], name: Text) {
+  claim if club.resolve(topic, active) returns vote and vote.chain(name) returns chain {
+    vote.wielder(name) == chain?.last()
+      and vote.chains().get(name) == chain
+      and vote.stranded.has(name) == (chain is none)
+  }
+
+  if club.resolve(topic, active) returns vote
+      and vote.chain(name) returns some(chain)
+      and vote.chains() returns chains {
+    trail_is_unique(vote.routes, name, chain, chains[name])
+  }
+}
+
+// If I act directly, my weight goes to nobody else.
+pub proof fn acting_keeps_my_weight(club: Association, topic: Str, active: [Text], name: Text) {
+  claim if club.resolve(topic, active) returns vote and active.has(name) {
+    vote.wielder(name) == name and vote.chain(name) == [name]
+  }
+}
+
+// My weight is only ever handed to someone whom its holder named, for this topic or in general. It
+// meets nobody twice, and it stops at the first active person.
+pub proof fn weight_only_goes_where_it_was_sent(
+  club: Association,
+  topic: Str,
+  active: [Text],
+  name: Text,
+) {
+  claim if club.resolve(topic, active) returns vote and vote.chain(name) returns some(chain) {
+    chain.first() == name
+      and (every at in 1..chain.size {
+        club.members.get(chain[at - 1]) is some(holder) and trusts(holder, topic, chain[at])
+      })
+      and (every at, each in chain { not chain[..at].has(each) })
+      and every at, each in chain { active.has(each) == (at == chain.size - 1) }
+  }
+
+  if club.resolve(topic, active) returns vote {
+    prove every each, route in vote.routes {
+      if route.proxy is some(proxy) {
+        club.members.has(each) and trusts(club.members[each], topic, proxy)
+      }
+    }
+  }
+}
+
+// My proxy passes my weight on the same way as their own.
+pub proof fn proxies_treat_all_weight_alike(
+  club: Association,
+  topic: Str,
+  active: [Text],
+  name: Text,
+) {
+  claim if club.resolve(topic, active) returns vote
+      and vote.chain(name) returns some(chain)
+      and chain.size > 1 {
+    vote.chain(chain[1]) is some(onward) and onward == chain[1..]
+  }
+
+  if club.resolve(topic, active) returns vote
+      and vote.chain(name) returns some(chain)
+      and chain.size > 1 {
+    tail_is_trail(vote.routes, name, chain)
+    if vote.chain(chain[1]) returns some(onward) {
+      trail_is_unique(vote.routes, chain[1], onward, chain[1..])
+    }
+  }
+}
+
+spec fn trusts(member: Member, topic: Str, proxy: Text) -> Bool {
+  member.general.has(proxy) or (member.by_topic.get(topic) is some(ranked) and ranked.has(proxy))
+}
