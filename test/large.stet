@@ -3,7 +3,10 @@
 
 import delegation { Association, Member }
 
-const size = 200_000
+const size = 500_000
+
+// Each shape takes about a second. This leaves room for a slow machine, but not for quadratic time.
+const time_limit = 15s
 
 fn name(number: Int) -> Text { "member {number}" }
 
@@ -20,6 +23,10 @@ fn one_long_loop() {
   vote = club.resolve("budget", [name(0)])
   check(vote.wielded[name(0)] == size, "the one active member carries everything")
   check(vote.chain(name(1))?.size == size, "the longest chain has everyone on it")
+  for at in 0..size {
+    check(vote.wielder(name(at)) == name(0), "everyone has the same wielder")
+  }
+
   check(club.resolve("budget", []).unused == size, "a closed loop's weight is unused")
 }
 
@@ -45,8 +52,28 @@ fn one_long_ranking() {
   check(vote.unused == size / 2 - 1, "the absentees' weight is unused")
 }
 
+// The members are in pairs, and each names both of the pair before. So the number of shortest
+// chains doubles with every pair.
+fn a_tie_at_every_step() {
+  club = Association.new(List.filled_by(size, at => {
+    pair = at - at % 2
+    general: List<Text> = if pair == 0 { [] } else { [name(pair - 1), name(pair - 2)] }
+    Member { name: name(at), weight: 1, general }
+  }))
+
+  vote = club.resolve("budget", [name(0), name(1)])
+  check(vote.wielded.values() == [1, size - 1], "every tie goes to the better rank")
+}
+
+fn in_time<E>(shape: fn() fails E) fails E {
+  started = Clock.monotonic()
+  shape()
+  check(Clock.monotonic() - started < time_limit, "the shape is resolved in time")
+}
+
 fn main() {
-  one_long_loop()
-  one_popular_fallback()
-  one_long_ranking()
+  in_time(one_long_loop)
+  in_time(one_popular_fallback)
+  in_time(one_long_ranking)
+  in_time(a_tie_at_every_step)
 }
