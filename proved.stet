@@ -1,8 +1,8 @@
 // This file is only here for its proofs. The claims of `resolve` are about routes, which a caller
-// never sees. These are about what a caller does see, and use none of the package's own terms.
+// never sees. The claims here are about what a caller does see, and share no terms with those.
 
 import ./delegation { Association, Member }
-import ./routing { tail_is_trail, trail_is_unique }
+import ./routing { trail_is_unique }
 
 // Every member gets an answer, and nobody else does.
 pub proof fn only_members_are_answered(club: Association, topic: Str, active: [Text], name: Text) {
@@ -76,11 +76,9 @@ pub proof fn proxies_treat_all_weight_alike(
 
   if club.resolve(topic, active) returns vote
       and vote.chain(name) returns some(chain)
-      and chain.size > 1 {
-    tail_is_trail(vote.routes, name, chain)
-    if vote.chain(chain[1]) returns some(onward) {
-      trail_is_unique(vote.routes, chain[1], onward, chain[1..])
-    }
+      and chain.size > 1
+      and vote.chain(chain[1]) returns some(onward) {
+    trail_is_unique(vote.routes, chain[1], onward, chain[1..])
   }
 }
 

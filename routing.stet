@@ -76,16 +76,15 @@ fn add_level(
   claim routes_delegators_of(delegators, routes, frontier)
 
   var reached = List<Text>()
-  for at, proxy in frontier {
-    invariant routes_delegators_of(delegators, routes, frontier[..at])
-
+  for proxy in frontier {
     names = delegators.get(proxy) else continue
     for name_at, name in names {
       invariant is_linked(routes) and follows_rank(proxies, routes)
       invariant adds_level(old routes, routes, steps + 1, reached)
-      invariant is_shortest_first(routes)
-      invariant routes_delegators_of(delegators, routes, frontier[..at])
       invariant every done in names[..name_at] { routes.has(done) }
+
+      // A new route goes at the end, and none before it is longer.
+      invariant is_shortest_first(routes)
 
       if routes.has(name) { continue }
       prove every entry in routes.entry_list() { entry.value.steps <= steps + 1 }
