@@ -19,4 +19,5 @@ So a member can't keep their general proxies out of a topic altogether. And if a
 
 ## Other rules
 - Whoever is handed weight passes it on the same way as their own, so a chain's tail is the next person's chain.
+- In `chains()`, chains of the same length come in no promised order.
 - If the input has several faults, only one is reported.

@@ -35,8 +35,8 @@ demo/main.stet is a longer example. Build it with `stet build demo/main.stet -o 
 |-|-|
 | `Association.new(members)` | The checked `members` and their `total`. It fails with a `Problem` for a repeated name, a negative weight, a total that doesn't fit in an Int, or a proxy who isn't a member. |
 | `club.resolve(topic, active)` | An `Outcome`, which has the rest of this table. |
-| `vote.wielded` | The weight that each active person carries, including their own. |
-| `vote.unused`, `vote.stranded` | The weight that reaches nobody, and whose it is. |
+| `vote.wielded` | The weight that each active person carries, including their own, in the order that they first appear in `active`. |
+| `vote.unused`, `vote.stranded` | The weight that reaches nobody, and whose it is, in the order of the members. |
 | `vote.wielder(name)` | Who carries a member's weight, or none if it's unused. |
 | `vote.chain(name)` | Everyone from a member to their wielder, or none if their weight is unused. |
 | `vote.chains()` | All the chains by member, shortest first. |
@@ -47,6 +47,7 @@ demo/main.stet is a longer example. Build it with `stet build demo/main.stet -o 
 - Names and topics are compared exactly. On a topic that nobody has mentioned, the general proxies apply.
 - Naming yourself, or repeating a proxy or an active person, is allowed.
 - Resolving takes time in proportion to the members and their proxies. Chains are only written out when you ask, which takes as much room as they have names: about n² / 2 for `chains()` on one line of n members.
+- Your program can say `must terminate`. To prove that it can't panic, put `claim never panics` on `main`. Its `must not panic` line may be refused, since Stet doesn't always apply this package's claims there.
 
 ## What's proved
 For every association, topic and list of active members:
@@ -56,6 +57,20 @@ For every association, topic and list of active members:
 - Only active people carry weight, and each carries exactly the weights of the members whose chains end at them.
 - Each chain goes by applicable proxies to an active person, no such chain is shorter, and ties go by rank.
 - A member's weight goes to one of their topic proxies whenever they aren't active, and a chain of first choices leads from one of those to an active person.
-- The calls fail in just the cases listed above, `resolve` always ends, and no lookup or sum can panic. Running out of memory isn't covered.
+- On a chain, everyone named the next, for this topic or in general. Nobody is on it twice, only the last is active, and its tail is the next person's chain.
+- `wielder`, `chain`, `chains()` and `stranded` agree about every member, and have no answer for anyone else.
+- `wielded`, `stranded` and `chains()` are in the orders given above.
+- The calls fail in just the cases listed above. When `Association.new` or `resolve` fails, the problem is really there, and any name in it is the right one.
+- Every call ends, and none can panic.
 
-The order of `wielded`, `stranded` and `chains()`, the error messages and the speed are only tested. The tests also compare random associations with a model that lists every chain, and resolve associations of 200,000 members.
+The claims are on the calls themselves, and in proved.stet. They stop here:
+- They don't cover running out of memory, or how long a call takes.
+- "Applicable" means what "How a chain is chosen" says. That's one reading of the spec, and NOTES.md has the others.
+- They say nothing of the order in `chains()` of two chains of the same length, or of which problem is reported when there are several.
+
+## What's only tested
+- The error messages, and the name in the failure of `wielder` or `chain`.
+- The speed. test/large.stet resolves four awkward shapes of 500,000 members, each within a time limit.
+- That `stet add` warns of no panic or endless loop, and that an importer can prove as much for itself (test/importer.sh).
+
+The tests also compare random associations with a model that lists every chain. No rule relies on a check at run time.
