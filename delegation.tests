@@ -1,3 +1,5 @@
+import tasks
+
 fn member(name: Str, weight: Int, general: [Text] = [], budget: List<Text>? = none) -> Member {
   var made = Member { name, weight, general }
   if budget is some(ranked) { made.by_topic["budget"] = ranked }
@@ -196,4 +198,25 @@ test "topics are compared exactly" {
 test "a proxy for another topic is never a fallback" {
   club = Association.new([member("Ann", 1, budget: ["Bo"]), member("Bo", 1)])
   expect club.resolve("garden", ["Bo"]).chain("Ann") is none
+}
+
+// The inputs that this is given are under 1 MB.
+fn wielded_in_16_mb(club: Association, wielder: Text) -> Int {
+  tasks.isolated(limits: tasks.Limits { memory: 16 << 20 }, () => {
+    club.resolve("budget", [wielder]).wielded[wielder]
+  })
+}
+
+test "a wielder's long name isn't copied for each member whose weight they carry" {
+  long = "x".repeat(100_000)
+  var members = List.filled_by(1000, at => member("m{at}", 1, ["Ann"]))
+  members.extend([member("Ann", 1, [long]), member(long, 1)])
+  expect wielded_in_16_mb(Association.new(members), long) == 1002
+}
+
+test "a member's long name isn't copied for each of their proxies" {
+  long = "x".repeat(100_000)
+  var members = List.filled_by(1000, at => member("m{at}", 1))
+  members.push(member(long, 1, members.map(each => each.name)))
+  expect wielded_in_16_mb(Association.new(members), "m0") == 2
 }
