@@ -1,0 +1,74 @@
+// Resolving should cost in proportion to the size of its input. This gives one member a huge name,
+// in each place where the input only has to spell it a few times. Copying, hashing or comparing
+// that name once for each member of the crowd would go through 400 GB.
+
+import delegation { Association, Member }
+import tasks
+
+const crowd_size = 50_000
+const name_size = 8 << 20
+
+// Each case takes about a tenth of a second.
+const limits = tasks.Limits { cpu: :total(3s), memory: 32 * name_size }
+
+// The follower names the ranker, who names the whole crowd, including the bystander. They all name
+// the hub, who names the relay, who names the top.
+type Place = follower | ranker | bystander | relay | top
+
+// How everyone gives those proxies. In a fallback they're general, and the topic's lead nowhere.
+type Instructions = general | by_topic | fallback
+type Turnout = nobody | crowd | top
+
+fn member(name: Text, proxies: [Text], instructions: Instructions) -> Member {
+  var made = Member { name, weight: 1 }
+  match instructions {
+    :general => made.general = proxies
+    :by_topic => made.by_topic["budget"] = proxies
+    :fallback => {
+      made.general = proxies
+      made.by_topic["budget"] = [name]
+    }
+  }
+
+  made
+}
+
+fn check_cost(long: Place, instructions: Instructions, turnout: Turnout) {
+  names = Map.of(Place.all, place => {
+    (place, if place == long { "x".repeat(name_size) } else { "the {place.name}" })
+  })
+
+  var crowd = List.filled_by(crowd_size, at => "member {at}")
+  crowd[0] = names[:bystander]
+
+  var members = crowd.map(name => member(name, ["the hub"], instructions))
+  members.extend([
+    member(names[:follower], [names[:ranker]], instructions),
+    member(names[:ranker], crowd, instructions),
+    member("the hub", [names[:relay]], instructions),
+    member(names[:relay], [names[:top]], instructions),
+    member(names[:top], [], instructions),
+  ])
+
+  club = Association.new(members)
+  (active, expected): (List<Text>, Int) = match turnout {
+    :nobody => ([], club.total)
+    :crowd => (crowd, 3)
+    :top => ([names[:top]], 0)
+  }
+
+  what = "a long name for the {long.name}, {instructions.name} proxies, {turnout.name} active"
+  unused = tasks.isolated(limits: limits, () => club.resolve("budget", active).unused) catch e {
+    panic("{what}: {e}")
+  }
+
+  if unused != expected { panic("{what}: {unused} is unused, and not {expected}") }
+}
+
+fn main() {
+  for long in Place.all {
+    for instructions in Instructions.all {
+      for turnout in Turnout.all { check_cost(long, instructions, turnout) }
+    }
+  }
+}
