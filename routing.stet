@@ -10,8 +10,9 @@ part terms/routing, proofs/routing
 // Each person's proxies, best first.
 pub type Proxies = Map<Text, List<Text>>
 
-// For each person, those who name them as a proxy.
-type Delegators = Map<Text, List<Text>>
+// For each person, those who name them as a proxy, as positions in the Proxies. A name can be long,
+// so it mustn't be copied or hashed once for each of its owner's proxies.
+type Delegators = Map<Text, List<Size>>
 
 // The first step of a person's chain, and where the chain ends. The rest of it is the proxy's
 // route. Someone who is active has no proxy, and is their own wielder.
@@ -40,16 +41,20 @@ pub fn find_routes(proxies: Proxies, active: [Text]) -> Routes {
 
   // These are the people whose chains have exactly `steps` steps, each listed once.
   var frontier = routes.keys(), steps: Size = 0
+
+  // For each position in `proxies`, whether the search has come across that person.
+  var is_met = List.filled(proxies.size, false)
   while not frontier.is_empty() {
     invariant is_linked(routes) and keeps_active(active, routes) and follows_rank(proxies, routes)
     invariant every _, route in routes { route.steps <= steps }
     invariant is_level(routes, steps, frontier)
     invariant is_shortest_first(routes)
     invariant is_shortest_below(proxies, routes, steps)
+    invariant have_routes(proxies, is_met, routes)
     invariant steps + frontier.size <= routes.size
     decreases (1 << 56) - steps
 
-    frontier = add_level(proxies, delegators, edit routes, frontier, steps)
+    frontier = add_level(proxies, delegators, edit routes, edit is_met, frontier, steps)
     steps += 1
   }
 
@@ -61,10 +66,11 @@ fn add_level(
   proxies: Proxies,
   delegators: Delegators,
   edit routes: Routes,
+  edit is_met: List<Bool>,
   frontier: [Text],
   steps: Size,
 ) -> List<Text> {
-  proved require is_reverse(proxies, delegators)
+  proved require is_reverse(proxies, delegators) and have_routes(proxies, is_met, routes)
   proved require is_linked(routes) and follows_rank(proxies, routes)
   proved require every _, route in routes { route.steps <= steps }
   proved require is_level(routes, steps, frontier)
@@ -73,23 +79,29 @@ fn add_level(
   claim is_linked(routes) and follows_rank(proxies, routes)
   claim adds_level(old routes, routes, steps + 1, result)
   claim is_shortest_first(routes)
-  claim routes_delegators_of(delegators, routes, frontier)
+  claim routes_delegators_of(proxies, delegators, routes, frontier)
+  claim have_routes(proxies, is_met, routes)
 
   var reached = List<Text>()
   for proxy in frontier {
-    names = delegators.get(proxy) else continue
-    for name_at, name in names {
+    positions = delegators.get(proxy) else continue
+    for at, position in positions {
       invariant is_linked(routes) and follows_rank(proxies, routes)
       invariant adds_level(old routes, routes, steps + 1, reached)
-      invariant every done in names[..name_at] { routes.has(done) }
+      invariant have_routes(proxies, is_met, routes)
+      invariant every done in positions[..at] { routes.has(proxies.key_at(done)) }
 
       // A new route goes at the end, and none before it is longer.
       invariant is_shortest_first(routes)
 
-      if routes.has(name) { continue }
+      if is_met[position] { continue }
+      is_met[position] = true
+
+      name = proxies.key_at(position)
+      if routes.has(name) { continue }  // They're active.
       prove every entry in routes.entry_list() { entry.value.steps <= steps + 1 }
       spec before = routes.entry_list()
-      routes[name] = best_route(proxies[name], routes, steps)
+      routes[name] = best_route(proxies.value_at(position), routes, steps)
       prove identical(routes.entry_list()[..before.size], before) and routes.size == before.size + 1
       prove routes.entry_list()[before.size].value.steps == steps + 1
       reached.push(name)
@@ -103,19 +115,20 @@ fn delegators_by_proxy(proxies: Proxies) -> Delegators {
   claim is_reverse(proxies, result)
 
   var delegators = Delegators()
-  for name, ranked in proxies {
+  for position in 0..proxies.size {
     invariant only_has_delegators(proxies, delegators)
-    invariant every done, named in proxies { _rest.has(done) or is_listed(delegators, done, named) }
+    invariant every done in 0..position { is_listed(delegators, done, proxies.value_at(done)) }
 
+    ranked = proxies.value_at(position)
     spec before = delegators
     for at, proxy in ranked {
       invariant only_has_delegators(proxies, delegators)
-        and is_listed(delegators, name, ranked[..at])
-      invariant every each, names in before {
-        every done in names { delegators.has(each) and delegators[each].has(done) }
+        and is_listed(delegators, position, ranked[..at])
+      invariant every each, positions in before {
+        every done in positions { delegators.has(each) and delegators[each].has(done) }
       }
 
-      delegators.get_or_insert(proxy, []).push(name)
+      delegators.get_or_insert(proxy, []).push(position)
     }
   }
 

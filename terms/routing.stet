@@ -86,17 +86,24 @@ spec fn starts_trail(routes: Routes, name: Str, chain: [Text]) -> Bool {
 
 spec fn is_reverse(proxies: Proxies, delegators: Delegators) -> Bool {
   only_has_delegators(proxies, delegators)
-    and every name, ranked in proxies { is_listed(delegators, name, ranked) }
+    and every at in 0..proxies.size { is_listed(delegators, at, proxies.value_at(at)) }
 }
 
 spec fn only_has_delegators(proxies: Proxies, delegators: Delegators) -> Bool {
-  every proxy, names in delegators {
-    every name in names { proxies.has(name) and proxies[name].has(proxy) }
+  every proxy, positions in delegators {
+    every at in positions { at < proxies.size and proxies.value_at(at).has(proxy) }
   }
 }
 
-spec fn is_listed(delegators: Delegators, name: Text, ranked: [Text]) -> Bool {
-  every proxy in ranked { delegators.has(proxy) and delegators[proxy].has(name) }
+spec fn is_listed(delegators: Delegators, position: Size, ranked: [Text]) -> Bool {
+  every proxy in ranked { delegators.has(proxy) and delegators[proxy].has(position) }
+}
+
+// Everyone whom the search has met has a route.
+spec fn have_routes(proxies: Proxies, is_met: [Bool], routes: Routes) -> Bool {
+  is_met.size == proxies.size and every at in 0..proxies.size {
+    if is_met[at] { routes.has(proxies.key_at(at)) }
+  }
 }
 
 // Like is_shortest, for the proxies whose routes have fewer steps than this.
@@ -126,11 +133,16 @@ spec fn adds_level(before: Routes, after: Routes, steps: Int, names: [Text]) -> 
     and every name, route in after { before.has(name) or route.steps == steps }
 }
 
-// Everyone who names one of these proxies has a route.
-spec fn routes_delegators_of(delegators: Delegators, routes: Routes, proxies: [Text]) -> Bool {
-  every proxy in proxies {
-    if delegators.get(proxy) is some(names) {
-      every name in names { routes.has(name) }
+// Everyone who names one of these people has a route.
+spec fn routes_delegators_of(
+  proxies: Proxies,
+  delegators: Delegators,
+  routes: Routes,
+  names: [Text],
+) -> Bool {
+  every name in names {
+    if delegators.get(name) is some(positions) {
+      every at in positions { at < proxies.size and routes.has(proxies.key_at(at)) }
     }
   }
 }
