@@ -116,7 +116,7 @@ pub fn Association.resolve(self, topic: Str, active: [Text]) -> Outcome fails Un
   // Whoever acts directly keeps their own weight.
   claim if succeeds {
     every name in active {
-      result.routes.get(name)?.wielder == name
+      outcome.wielder_of(result, name) == name
         and result.wielded.has(name)
         and result.wielded[name] >= @members[name].weight
     }
@@ -124,9 +124,9 @@ pub fn Association.resolve(self, topic: Str, active: [Text]) -> Outcome fails Un
 
   // Only active people carry weight, and each carries just the weight that's routed to them.
   claim if succeeds {
-    every name, weight in result.wielded {
-      active.has(name)
-        and weight == outcome.weight_reaching(@members.entry_list(), result.routes, name)
+    every at, entry in result.wielded.entry_list() {
+      active.has(entry.key)
+        and entry.value == outcome.weight_reaching(@members.entry_list(), result.routes, at)
     }
   }
 
@@ -163,7 +163,8 @@ pub fn Association.resolve(self, topic: Str, active: [Text]) -> Outcome fails Un
   // A route ends at an active person. It goes by an applicable proxy, and rank breaks a tie.
   claim if succeeds {
     every name, route in result.routes {
-      active.has(route.wielder)
+      outcome.wielder_of(result, name) is some(wielder)
+        and active.has(wielder)
         and (route.proxy is none
           or is_best_ranked(applicable_to(@members, topic, active, name), result.routes, route))
     }
@@ -185,9 +186,10 @@ pub fn Association.resolve(self, topic: Str, active: [Text]) -> Outcome fails Un
   }
 
   proxies = @applicable(topic, active)
-  routes = find_routes(proxies, active)
+  wielders = outcome.distinct(active)
+  routes = find_routes(proxies, wielders.keys())
   proof covers_every_chain(@members, topic, active, proxies, routes)
-  outcome.tally(@members, active, routes)
+  outcome.tally(@members, wielders, routes)
 }
 
 // The proxies that apply to each member. Those are their first choices, unless no chain of first

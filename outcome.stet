@@ -12,10 +12,11 @@ pub type Outcome {
   // The members whose weight that is, in the order they were given.
   pub readonly stranded: Set<Text>,
   // Chains share their tails, so only their first steps are kept. Written out, a line of n members
-  // would take n² / 2 names.
+  // would take n² / 2 names. A route's wielder is a position in `wielded`.
   internal readonly routes: Routes,
 }
   claim routing.is_linked(@routes)
+  claim routing.numbers_wielders(@wielded.keys(), @routes)
   claim routing.is_shortest_first(@routes)
 
 pub data UnknownMember { name: Text }
@@ -24,20 +25,35 @@ UnknownMember is Shown {
   fn text(self) -> Text { "{@name} isn't a member" }
 }
 
-pub fn tally(members: Members, active: [Text], take routes: Routes) -> Outcome {
-  proved require routing.is_linked(routes) and routing.keeps_active(active, routes)
+pub fn distinct(names: [Text]) -> Set<Text> {
+  claim result.keys() == without_repeats(names)
+  claim every name: Text { result.keys().has(name) == names.has(name) }
+
+  var kept = Set<Text>()
+  for at, name in names {
+    invariant kept.keys() == without_repeats(names[..at])
+    invariant every each: Text { kept.has(each) == names[..at].has(each) }
+
+    kept.add(name)
+  }
+
+  kept
+}
+
+pub fn tally(members: Members, wielders: Set<Text>, take routes: Routes) -> Outcome {
+  proved require routing.is_linked(routes) and routing.keeps_active(wielders.keys(), routes)
+  proved require routing.numbers_wielders(wielders.keys(), routes)
   proved require routing.is_shortest_first(routes)
   proved require every _, member in members { member.weight >= 0 }
   proved require total_weight(members) <= Int.max_value()
   claim identical(result.routes, old routes)
   claim result.wielded.values().sum() + result.unused == total_weight(members)
-  claim every name in active { result.wielded.has(name) }
-  claim every name, weight in result.wielded {
-    active.has(name) and weight == weight_reaching(members.entry_list(), result.routes, name)
+  claim every at, weight in result.wielded.values() {
+    weight == weight_reaching(members.entry_list(), result.routes, at)
   }
 
   claim every name, member in members {
-    if active.has(name) { result.wielded[name] >= member.weight }
+    if wielders.has(name) { result.wielded[name] >= member.weight }
   }
 
   claim result.unused == weight_reaching(members.entry_list(), result.routes, none)
@@ -45,16 +61,15 @@ pub fn tally(members: Members, active: [Text], take routes: Routes) -> Outcome {
     result.stranded.has(name) == (members.has(name) and not result.routes.has(name))
   }
 
-  claim result.wielded.keys() == without_repeats(active)
+  claim result.wielded.keys() == wielders.keys()
   claim result.stranded.keys() == members.keys().filter(name => not result.routes.has(name))
 
   var wielded = Map<Text, Int>()
-  for at, name in active {
-    invariant wielded.keys() == without_repeats(active[..at])
-    invariant every each in active[..at] { wielded.has(each) }
-    invariant every each, weight in wielded { active[..at].has(each) and weight == 0 }
+  for at in 0..wielders.size {
+    invariant wielded.keys() == wielders.keys()[..at]
+    invariant every weight in wielded.values() { weight == 0 }
 
-    wielded[name] = 0
+    wielded[wielders.key_at(at)] = 0
   }
 
   var unused = 0, stranded = Set<Text>()
@@ -62,11 +77,18 @@ pub fn tally(members: Members, active: [Text], take routes: Routes) -> Outcome {
   for name, member in members {
     invariant 0 <= done <= members.size
       and identical(_rest.entry_list(), members.entry_list()[done..])
+    invariant wielded.keys() == wielders.keys()
     invariant wielded.values().sum() + unused
       == members.entry_list()[..done].sum(entry => entry.value.weight)
-    invariant every each in active { wielded.has(each) }
-    invariant every each, weight in wielded {
-      active.has(each) and weight == weight_reaching(members.entry_list()[..done], routes, each)
+    invariant every at, weight in wielded.values() {
+      weight == weight_reaching(members.entry_list()[..done], routes, at)
+    }
+
+    invariant unused >= 0 and every weight in wielded.values() { weight >= 0 }
+    invariant every each, own in members {
+      if not _rest.has(each) and routes.get(each) is some(route) {
+        wielded.values()[route.wielder] >= own.weight
+      }
     }
 
     invariant unused == weight_reaching(members.entry_list()[..done], routes, none)
@@ -74,12 +96,11 @@ pub fn tally(members: Members, active: [Text], take routes: Routes) -> Outcome {
       stranded.has(each) == (members.has(each) and not _rest.has(each) and not routes.has(each))
     }
 
-    invariant wielded.keys() == without_repeats(active)
     invariant stranded.keys() == members.keys()[..done].filter(each => not routes.has(each))
 
     spec done += 1
     if routes.get(name) is some(route) {
-      wielded[route.wielder] += member.weight
+      wielded.value_at(route.wielder) += member.weight
     } else {
       unused += member.weight
       stranded.add(name)
@@ -94,10 +115,11 @@ pub fn Outcome.wielder(self, name: Str) -> Text? fails UnknownMember {
   claim terminates
   claim never panics
   claim fails == (not @routes.has(name) and not @stranded.has(name))
-  claim if succeeds { result == @routes.get(name)?.wielder }
+  claim if succeeds { result == wielder_of(self, name) }
 
   @check_member(name)
-  @routes.get(name)?.wielder
+  route = try @routes.get(name)
+  @wielded.key_at(route.wielder)
 }
 
 // Everyone from this member to their wielder, or none if their weight is unused. The chain of
@@ -108,7 +130,7 @@ pub fn Outcome.chain(self, name: Str) -> List<Text>? fails UnknownMember {
   claim fails == (not @routes.has(name) and not @stranded.has(name))
   claim if succeeds { (result is not none) == @routes.has(name) }
   claim if succeeds and result is some(chain) {
-    routing.is_trail(@routes, name, chain) and chain.last() == @routes[name].wielder
+    routing.is_trail(@routes, name, chain) and chain.last() == wielder_of(self, name)
   }
 
   @check_member(name)
@@ -143,11 +165,17 @@ fn Outcome.check_member(self, name: Str) fails UnknownMember {
   if not @routes.has(name) and not @stranded.has(name) { fail UnknownMember { name } }
 }
 
-// The weight of the members whose routes end at this person, or for none, who have no route.
+// The name of the wielder on this member's route.
+pub spec fn wielder_of(vote: Outcome, name: Str) -> Text? {
+  route = try vote.routes.get(name)
+  vote.wielded.keys().get(route.wielder)
+}
+
+// The weight of the members whose routes have this wielder, or for none, who have no route.
 pub spec fn weight_reaching(
   members: [MapEntry<Text, Member>],
   routes: Routes,
-  wielder: Text?,
+  wielder: Int?,
 ) -> Int {
   members.sum(entry => if routes.get(entry.key)?.wielder == wielder {
     entry.value.weight

@@ -11,12 +11,8 @@ pub spec fn are_best_routes(proxies: Proxies, active: [Text], routes: Routes) ->
 
 // Every route ends where it starts, or goes on to one that's a step shorter. So none can loop.
 pub spec fn is_linked(routes: Routes) -> Bool {
-  every name, route in routes {
-    if route.proxy is none {
-      route.wielder == name and route.steps == 0
-    } else {
-      leads_on(routes, route)
-    }
+  every _, route in routes {
+    if route.proxy is none { route.steps == 0 } else { leads_on(routes, route) }
   }
 }
 
@@ -30,7 +26,14 @@ spec fn leads_on(routes: Routes, route: Route) -> Bool {
 // Routes end at active people, and never pass through one.
 pub spec fn keeps_active(active: [Text], routes: Routes) -> Bool {
   (every name in active { routes.has(name) and routes[name].proxy is none })
-    and every _, route in routes { active.has(route.wielder) }
+    and every name, route in routes { route.proxy is not none or active.has(name) }
+}
+
+// A route's wielder is the position in this list of the person at its end.
+pub spec fn numbers_wielders(wielders: [Text], routes: Routes) -> Bool {
+  every name, route in routes {
+    route.wielder < wielders.size and (route.proxy is not none or wielders[route.wielder] == name)
+  }
 }
 
 // Whoever names a proxy who has a route has one too, and it's at most a step longer.
