@@ -60,7 +60,7 @@ For every association, topic and list of active members:
 - On a chain, everyone named the next, for this topic or in general. Nobody is on it twice, only the last is active, and its tail is the next person's chain.
 - `wielder`, `chain`, `chains()` and `stranded` agree about every member, and have no answer for anyone else.
 - `wielded`, `stranded` and `chains()` are in the orders given above.
-- The calls fail in just the cases listed above. When `Association.new` or `resolve` fails, the problem is really there, and any name in it is the right one.
+- The calls fail in just the cases listed above. When one fails, the problem is really there, and any name in it is the right one.
 - Every call ends, and none can panic.
 
 The claims are on the calls themselves, and in proved.stet. They stop here:
@@ -69,7 +69,7 @@ The claims are on the calls themselves, and in proved.stet. They stop here:
 - They say nothing of the order in `chains()` of two chains of the same length, or of which problem is reported when there are several.
 
 ## What's only tested
-- The error messages, and the name in the failure of `wielder` or `chain`.
+- The error messages.
 - The speed. test/large.stet resolves four awkward shapes of 500,000 members, each within a time limit.
 - That `stet add` warns of no panic or endless loop, and that an importer can prove as much for itself (test/importer.sh).
 

@@ -115,6 +115,7 @@ pub fn Outcome.wielder(self, name: Str) -> Text? fails UnknownMember {
   claim terminates
   claim never panics
   claim fails == (not @routes.has(name) and not @stranded.has(name))
+  claim if fails UnknownMember { name: unknown } { unknown == name }
   claim if succeeds { result == wielder_of(self, name) }
 
   @check_member(name)
@@ -128,6 +129,7 @@ pub fn Outcome.chain(self, name: Str) -> List<Text>? fails UnknownMember {
   claim terminates
   claim never panics
   claim fails == (not @routes.has(name) and not @stranded.has(name))
+  claim if fails UnknownMember { name: unknown } { unknown == name }
   claim if succeeds { (result is not none) == @routes.has(name) }
   claim if succeeds and result is some(chain) {
     routing.is_trail(@routes, name, chain) and chain.last() == wielder_of(self, name)
