@@ -6,8 +6,8 @@ must not panic
 must terminate
 
 import ./instructions {
-  Members, all_choices, first_choices, has_named, names_only, topic_proxies, total_weight,
-  unknown_proxy,
+  Members, all_choices, first_choices, has_named, names_only, preferred_proxies, topic_proxies,
+  total_weight, unknown_proxy,
 }
 import ./outcome
 import ./routing { Proxies, Routes, are_best_routes, find_routes, is_best_ranked }

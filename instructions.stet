@@ -14,12 +14,7 @@ pub type Members = Map<Text, Member>
 
 // A member's proxies for the topic, or their general ones if they have none for it.
 pub fn first_choices(member: Member, topic: Str) -> [Text] {
-  claim result
-    == if topic_proxies(member, topic).size > 0 {
-      topic_proxies(member, topic)
-    } else {
-      member.general
-    }
+  claim result == preferred_proxies(member, topic)
 
   if member.by_topic.get(topic) is some(ranked) and not ranked.is_empty() {
     ranked
@@ -50,6 +45,11 @@ pub fn unknown_proxy(member: Member, members: Members) -> Text? {
 
 pub spec fn topic_proxies(member: Member, topic: Str) -> [Text] {
   if member.by_topic.get(topic) is some(ranked) { ranked } else { [] }
+}
+
+pub spec fn preferred_proxies(member: Member, topic: Str) -> [Text] {
+  specific = topic_proxies(member, topic)
+  if specific.size > 0 { specific } else { member.general }
 }
 
 // This is one of the member's proxies, in general or on some topic.

@@ -87,7 +87,7 @@ proof fn route_is_preferred(
 
   if routes[name].proxy is some(proxy) {
     route_is_preferred(members, topic, active, proxies, routes, proxy)
-    prove members.has(name) and first_choices(members[name], topic).has(proxy)
+    prove members.has(name) and preferred_proxies(members[name], topic).has(proxy)
     prove every rest: Chain {
       if is_preferred_chain(members, topic, active, rest.names) and rest.names[0] == proxy {
         has_preferred_chain(members, topic, active, name)
