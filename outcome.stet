@@ -25,19 +25,12 @@ UnknownMember is Shown {
   fn text(self) -> Text { "{@name} isn't a member" }
 }
 
+// `Set.of`, with the two facts about it that the proofs of `resolve` need.
 pub fn distinct(names: [Text]) -> Set<Text> {
   claim result.keys() == without_repeats(names)
   claim every name: Text { result.keys().has(name) == names.has(name) }
 
-  var kept = Set<Text>()
-  for at, name in names {
-    invariant kept.keys() == without_repeats(names[..at])
-    invariant every each: Text { kept.has(each) == names[..at].has(each) }
-
-    kept.add(name)
-  }
-
-  kept
+  Set.of(names)
 }
 
 pub fn tally(members: Members, wielders: Set<Text>, take routes: Routes) -> Outcome {
