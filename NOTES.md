@@ -9,6 +9,10 @@
 
 So a member can't keep their general proxies out of a topic altogether. And if a member's topic proxies only reach an active person by someone's fallback, that member falls back too, and a general proxy with a shorter chain wins.
 
+**That lets one member's unused instruction move another's weight.** Cy and Di are active. Ann names Bo for the budget and Cy in general, and Bo names Di in general. On the budget, Ann's chain is Ann > Bo > Di. If Bo now names an absentee for the budget, or just himself, his own chain is still Bo > Di, but Ann's becomes Ann > Cy.
+
+Should Ann stay with Bo? The rule could be that a member falls back only after their topic proxies have done so and still reach nobody. It would then have to say who falls back in a loop of topic proxies, such as everyone on it. If topic proxies only won ties, Ann's weight would go to Cy both times.
+
 ## Rules that must always hold
 1. The weight wielded and the weight unused add up exactly to the total.
 2. If I act directly, I keep my own weight, whomever I've named.

@@ -46,8 +46,8 @@ demo/main.stet is a longer example. Build it with `stet build demo/main.stet -o 
 - Weights are whole numbers, so scale fractions first. To let an outsider be a proxy, make them a member with a weight of 0.
 - Names and topics are compared exactly. On a topic that nobody has mentioned, the general proxies apply.
 - Naming yourself, or repeating a proxy or an active person, is allowed.
-- Resolving takes time in proportion to the members and their proxies. Chains are only written out when you ask, which takes as much room as they have names: about n² / 2 for `chains()` on one line of n members.
-- Your program can say `must terminate`. To prove that it can't panic, put `claim never panics` on `main`. Its `must not panic` line may be refused, since Stet doesn't always apply this package's claims there.
+- Resolving takes time and memory in proportion to the size of its input, however long any one name is. Chains are only written out when you ask, which takes as much room as they have names: about n² / 2 for `chains()` on one line of n members.
+- Your program can say `must terminate`. To prove that it can't panic, put `claim never panics` on `main`. `must only panic explicitly` works too. But expect `must not panic` to be refused if you call `resolve`, since Stet doesn't apply this package's proofs there.
 
 ## What's proved
 For every association, topic and list of active members:
@@ -70,7 +70,7 @@ The claims are on the calls themselves, and in proved.stet. They stop here:
 
 ## What's only tested
 - The error messages.
-- The speed. test/large.stet resolves four awkward shapes of 500,000 members, each within a time limit.
+- The speed. test/large.stet resolves four awkward shapes of 500,000 members, each within a time limit. test/long_names.stet limits the time and memory when one name is huge.
 - That `stet add` warns of no panic or endless loop, and that an importer can prove as much for itself (test/importer.sh).
 
 The tests also compare random associations with a model that lists every chain. No rule relies on a check at run time.
