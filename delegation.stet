@@ -5,16 +5,20 @@ pub module
 must not panic
 must terminate
 
+import ./displacing { find_displacements }
 import ./instructions {
   Members, all_choices, first_choices, has_named, names_only, preferred_proxies, topic_proxies,
   total_weight, unknown_proxy,
 }
+import ./limits { check_limits }
 import ./outcome
 import ./routing { Proxies, Routes, are_best_routes, find_routes, is_best_ranked }
 
 part terms/delegation, proofs/delegation
 
+pub type Limits = limits.Limits
 pub type Member = instructions.Member
+pub type NegativeLimit = limits.NegativeLimit
 pub type Outcome = outcome.Outcome
 pub type UnknownMember = outcome.UnknownMember
 
@@ -110,6 +114,9 @@ pub fn Association.resolve(self, topic: Str, active: [Text]) -> Outcome fails Un
   claim terminates
   claim never panics
 
+  // Without limits, everyone follows their route.
+  claim if succeeds { result.displacements.is_empty() }
+
   // The weight wielded and the weight unused add up to the total.
   claim if succeeds { result.wielded.values().sum() + result.unused == @total }
 
@@ -126,13 +133,15 @@ pub fn Association.resolve(self, topic: Str, active: [Text]) -> Outcome fails Un
   claim if succeeds {
     every at, entry in result.wielded.entry_list() {
       active.has(entry.key)
-        and entry.value == outcome.weight_reaching(@members.entry_list(), result.routes, at)
+        and entry.value
+          == outcome.weight_reaching(@members.entry_list(), result.routes, result.displacements, at)
     }
   }
 
   // The stranded members are those who have no route, and the unused weight is theirs.
   claim if succeeds {
-    result.unused == outcome.weight_reaching(@members.entry_list(), result.routes, none)
+    result.unused
+        == outcome.weight_reaching(@members.entry_list(), result.routes, result.displacements, none)
       and every name: Text {
         result.stranded.has(name) == (@members.has(name) and not result.routes.has(name))
       }
@@ -189,7 +198,24 @@ pub fn Association.resolve(self, topic: Str, active: [Text]) -> Outcome fails Un
   wielders = outcome.distinct(active)
   routes = find_routes(proxies, wielders.keys())
   proof covers_every_chain(@members, topic, active, proxies, routes)
-  outcome.tally(@members, wielders, routes)
+  outcome.tally(@members, wielders, routes, displacements: Map(), names: [])
+}
+
+// Like `resolve`, with limits on what each active person may carry. A member's personal pair
+// replaces the one for everyone.
+pub fn Association.resolve_within(
+  self,
+  topic: Str,
+  active: [Text],
+  everyone: Limits,
+  personal: Map<Text, Limits> = Map(),
+) -> Outcome fails UnknownMember | NegativeLimit {
+  check_limits(@members, everyone, personal)
+  usual = @resolve(topic, active)
+  wielders = outcome.distinct(active)
+  displacements = find_displacements(@members, topic, wielders, usual.routes, everyone, personal)
+  if displacements.is_empty() { return usual }
+  outcome.tally(@members, wielders, usual.routes, displacements, @members.keys())
 }
 
 // The proxies that apply to each member. Those are their first choices, unless no chain of first

@@ -1,6 +1,7 @@
 // Where the members' weight ends up, and how it gets there.
 
 import ./instructions { Member, Members, total_weight }
+import ./placement { Detour }
 import ./routing { Routes, follow }
 
 // Who wields the members' weight on one topic.
@@ -11,13 +12,24 @@ pub type Outcome {
   pub readonly unused: Int,
   // The members whose weight that is, in the order they were given.
   pub readonly stranded: Set<Text>,
-  // Chains share their tails, so only their first steps are kept. Written out, a line of n members
-  // would take n² / 2 names. A route's wielder is a position in `wielded`.
+  // The part of the unused weight that belongs to displaced members.
+  pub readonly displaced_unused: Int,
+  // The usual chains share their tails, so only their first steps are kept. Written out, a line of
+  // n members would take n² / 2 names. A route's wielder is a position in `wielded`.
   internal readonly routes: Routes,
+  // The members who don't follow their routes, in the order they were given.
+  internal readonly displacements: Displacements,
+  // The names of the positions on a detour. It's empty if nobody is displaced.
+  internal readonly names: List<Text>,
 }
   claim routing.is_linked(@routes)
   claim routing.numbers_wielders(@wielded.keys(), @routes)
   claim routing.is_shortest_first(@routes)
+
+// There's no detour if the member found no room.
+pub data Displacement { usual_wielder: Size, detour: Detour? }
+
+pub type Displacements = Map<Text, Displacement>
 
 pub data UnknownMember { name: Text }
 
@@ -33,29 +45,39 @@ pub fn distinct(names: [Text]) -> Set<Text> {
   Set.of(names)
 }
 
-pub fn tally(members: Members, wielders: Set<Text>, take routes: Routes) -> Outcome {
+pub fn tally(
+  members: Members,
+  wielders: Set<Text>,
+  take routes: Routes,
+  take displacements: Displacements,
+  take names: List<Text>,
+) -> Outcome {
   proved require routing.is_linked(routes) and routing.keeps_active(wielders.keys(), routes)
   proved require routing.numbers_wielders(wielders.keys(), routes)
   proved require routing.is_shortest_first(routes)
   proved require every _, member in members { member.weight >= 0 }
   proved require total_weight(members) <= Int.max_value()
   claim identical(result.routes, old routes)
+  claim identical(result.displacements, old displacements) and result.names == old names
   claim result.wielded.values().sum() + result.unused == total_weight(members)
   claim every at, weight in result.wielded.values() {
-    weight == weight_reaching(members.entry_list(), result.routes, at)
+    weight == weight_reaching(members.entry_list(), result.routes, result.displacements, at)
   }
 
   claim every name, member in members {
     if wielders.has(name) { result.wielded[name] >= member.weight }
   }
 
-  claim result.unused == weight_reaching(members.entry_list(), result.routes, none)
+  claim result.unused
+    == weight_reaching(members.entry_list(), result.routes, result.displacements, none)
   claim every name: Text {
-    result.stranded.has(name) == (members.has(name) and not result.routes.has(name))
+    result.stranded.has(name)
+      == (members.has(name) and seat_of(result.routes, result.displacements, name) is none)
   }
 
   claim result.wielded.keys() == wielders.keys()
-  claim result.stranded.keys() == members.keys().filter(name => not result.routes.has(name))
+  claim result.stranded.keys()
+    == members.keys().filter(name => seat_of(result.routes, result.displacements, name) is none)
 
   var wielded = Map<Text, Int>()
   for at in 0..wielders.size {
@@ -65,7 +87,7 @@ pub fn tally(members: Members, wielders: Set<Text>, take routes: Routes) -> Outc
     wielded[wielders.key_at(at)] = 0
   }
 
-  var unused = 0, stranded = Set<Text>()
+  var unused = 0, displaced_unused = 0, stranded = Set<Text>()
   spec var done = 0
   for name, member in members {
     invariant 0 <= done <= members.size
@@ -74,33 +96,46 @@ pub fn tally(members: Members, wielders: Set<Text>, take routes: Routes) -> Outc
     invariant wielded.values().sum() + unused
       == members.entry_list()[..done].sum(entry => entry.value.weight)
     invariant every at, weight in wielded.values() {
-      weight == weight_reaching(members.entry_list()[..done], routes, at)
+      weight == weight_reaching(members.entry_list()[..done], routes, displacements, at)
     }
 
     invariant unused >= 0 and every weight in wielded.values() { weight >= 0 }
     invariant every each, own in members {
-      if not _rest.has(each) and routes.get(each) is some(route) {
-        wielded.values()[route.wielder] >= own.weight
+      if not _rest.has(each) and seat_of(routes, displacements, each) is some(seat) {
+        wielded.values()[seat] >= own.weight
       }
     }
 
-    invariant unused == weight_reaching(members.entry_list()[..done], routes, none)
+    invariant unused == weight_reaching(members.entry_list()[..done], routes, displacements, none)
     invariant every each: Text {
-      stranded.has(each) == (members.has(each) and not _rest.has(each) and not routes.has(each))
+      stranded.has(each)
+        == (members.has(each)
+          and not _rest.has(each)
+          and seat_of(routes, displacements, each) is none)
     }
 
-    invariant stranded.keys() == members.keys()[..done].filter(each => not routes.has(each))
+    invariant stranded.keys()
+      == members.keys()[..done].filter(each => seat_of(routes, displacements, each) is none)
 
     spec done += 1
-    if routes.get(name) is some(route) {
-      wielded.value_at(route.wielder) += member.weight
+    if find_seat(routes, displacements, name) is some(seat) {
+      wielded.value_at(seat) += member.weight
     } else {
       unused += member.weight
+      if displacements.has(name) { displaced_unused += member.weight }
       stranded.add(name)
     }
   }
 
-  Outcome { wielded, unused, stranded, routes }
+  Outcome { wielded, unused, stranded, displaced_unused, routes, displacements, names }
+}
+
+// The position in `wielded` of whoever carries this member's weight.
+fn find_seat(routes: Routes, displacements: Displacements, name: Str) -> Size? {
+  claim result == seat_of(routes, displacements, name)
+
+  if displacements.get(name) is some(displacement) { return displacement.detour?.wielder }
+  routes.get(name)?.wielder
 }
 
 // The active person who carries this member's weight, or none if it's unused.
@@ -112,8 +147,7 @@ pub fn Outcome.wielder(self, name: Str) -> Text? fails UnknownMember {
   claim if succeeds { result == wielder_of(self, name) }
 
   @check_member(name)
-  route = try @routes.get(name)
-  @wielded.key_at(route.wielder)
+  @wielded.key_at(try find_seat(@routes, @displacements, name))
 }
 
 // Everyone from this member to their wielder, or none if their weight is unused. The chain of
@@ -123,36 +157,56 @@ pub fn Outcome.chain(self, name: Str) -> List<Text>? fails UnknownMember {
   claim never panics
   claim fails == (not @routes.has(name) and not @stranded.has(name))
   claim if fails UnknownMember { name: unknown } { unknown == name }
-  claim if succeeds { (result is not none) == @routes.has(name) }
+  claim if succeeds { (result is not none) == (wielder_of(self, name) is not none) }
   claim if succeeds and result is some(chain) {
-    routing.is_trail(@routes, name, chain) and chain.last() == wielder_of(self, name)
+    is_chain_of(self, name, chain) and chain.last() == wielder_of(self, name)
   }
 
   @check_member(name)
-  if @routes.has(name) { follow(@routes, name) } else { none }
+  if @routes.has(name) { @write_chain(name) } else { none }
 }
 
 // The chain of every member who has one, shortest first.
 pub fn Outcome.chains(self) -> Map<Text, List<Text>> {
   claim terminates
   claim never panics
-  claim every name, _ in @routes { result.has(name) }
-  claim every name, chain in result { routing.is_trail(@routes, name, chain) }
+  claim every name, _ in @routes { result.has(name) == (wielder_of(self, name) is not none) }
+  claim every name, chain in result { is_chain_of(self, name, chain) }
   claim every at in 1..result.size { result.value_at(at - 1).size <= result.value_at(at).size }
 
   var chains = Map<Text, List<Text>>()
   for name, _ in @routes {
-    invariant chains.size <= @routes.size
-      and identical(_rest.entry_list(), @routes.entry_list()[chains.size..])
-    invariant every each, _ in chains { not _rest.has(each) }
-    invariant every at, entry in chains.entry_list() {
-      entry.value.size == @routes.entry_list()[at].value.steps + 1
-    }
-
-    chains[name] = follow(@routes, name)
+    if @write_chain(name) is some(chain) { chains[name] = chain }
   }
 
-  chains
+  // The routes are shortest first, but a detour can have any length.
+  if @displacements.is_empty() { chains } else { shortest_first(chains) }
+}
+
+// The members who were displaced by limits, in the order they were given, each with their usual
+// wielder.
+pub fn Outcome.displaced(self) -> Map<Text, Text> {
+  var displaced = Map<Text, Text>()
+  for name, displacement in @displacements {
+    displaced[name] = @wielded.key_at(displacement.usual_wielder)
+  }
+
+  displaced
+}
+
+// The chain of someone who has a route, or none if they were displaced and found no room.
+fn Outcome.write_chain(self, name: Str) -> List<Text>? {
+  proved require @routes.has(name)
+
+  displacement = @displacements.get(name) else return follow(@routes, name)
+  detour = try displacement.detour
+  detour.chain.map(member => @names[member])
+}
+
+fn shortest_first(take chains: Map<Text, List<Text>>) -> Map<Text, List<Text>> {
+  var pairs = chains.into_list()
+  pairs.sort_by_int(pair => pair.1.size)
+  Map.of_pairs(pairs)
 }
 
 // A misspelled name mustn't pass for a member whose weight is unused.
@@ -160,19 +214,40 @@ fn Outcome.check_member(self, name: Str) fails UnknownMember {
   if not @routes.has(name) and not @stranded.has(name) { fail UnknownMember { name } }
 }
 
-// The name of the wielder on this member's route.
-pub spec fn wielder_of(vote: Outcome, name: Str) -> Text? {
-  route = try vote.routes.get(name)
-  vote.wielded.keys().get(route.wielder)
+// A member's weight goes where their detour ends if they're displaced, and else where their route
+// does.
+pub spec fn seat_of(routes: Routes, displacements: Displacements, name: Str) -> Int? {
+  if displacements.has(name) {
+    displacements[name].detour?.wielder
+  } else {
+    routes.get(name)?.wielder
+  }
 }
 
-// The weight of the members whose routes have this wielder, or for none, who have no route.
+pub spec fn is_chain_of(vote: Outcome, name: Str, chain: [Text]) -> Bool {
+  if vote.displacements.has(name) {
+    vote.displacements[name].detour is some(detour)
+      and chain.size == detour.chain.size
+      and every at, member in detour.chain { vote.names.get(member) == chain[at] }
+  } else {
+    routing.is_trail(vote.routes, name, chain)
+  }
+}
+
+// The name of this member's wielder.
+pub spec fn wielder_of(vote: Outcome, name: Str) -> Text? {
+  seat = try seat_of(vote.routes, vote.displacements, name)
+  vote.wielded.keys().get(seat)
+}
+
+// The weight of the members who have this wielder, or for none, who have no wielder.
 pub spec fn weight_reaching(
   members: [MapEntry<Text, Member>],
   routes: Routes,
+  displacements: Displacements,
   wielder: Int?,
 ) -> Int {
-  members.sum(entry => if routes.get(entry.key)?.wielder == wielder {
+  members.sum(entry => if seat_of(routes, displacements, entry.key) == wielder {
     entry.value.weight
   } else {
     0
