@@ -1,6 +1,6 @@
 // Compares the package with a slow model, which lists every chain and picks the best.
 
-import delegation { Association, Member }
+import delegation { Association, Limits, Member, Outcome }
 import random
 
 // A chain, and the rank that each person on it gave the next.
@@ -40,18 +40,95 @@ fn applicable(members: [Member], topic: Str, active: [Text]) -> Map<Text, List<T
   })
 }
 
+type Chains = Map<Text, List<Text>>
+
+fn usual_chains(members: [Member], topic: Str, active: [Text]) -> Chains {
+  proxies = applicable(members, topic, active)
+  var chains = Chains()
+  for member in members {
+    if best_chain(proxies, active, member.name) is some(chain) { chains[member.name] = chain }
+  }
+
+  chains
+}
+
+// Whether the wielder would be within both limits, if the newcomer joined those who have chains.
+fn has_room(
+  members: [Member],
+  chains: Chains,
+  wielder: Text,
+  pair: Limits,
+  newcomer: Member,
+) -> Bool {
+  carried = members.filter(member => chains.get(member.name)?.last() == wielder) + [newcomer]
+  weight = carried.sum(member => member.weight)
+  others = carried.count(member => member.name != wielder and member.weight > 0)
+  newcomer.weight == 0
+    or (weight <= (pair.weight else weight) and others <= (pair.others else others))
+}
+
+fn check_with_limits(
+  members: [Member],
+  topic: Str,
+  active: [Text],
+  everyone: Limits,
+  personal: Map<Text, Limits>,
+) {
+  pairs: Map<Text, Limits> = Map.of(active, name => (name, personal.get(name) else everyone))
+  usual = usual_chains(members, topic, active)
+  delegators = members.filter(member => usual.has(member.name) and not active.has(member.name))
+
+  var chains = usual.filter((name, _) => active.has(name)), displaced = List<Member>()
+  for member in delegators.sorted_by(member => usual[member.name].size) {
+    chain = usual[member.name]
+    wielder = chain[chain.size - 1]
+    if has_room(members, chains, wielder, pairs[wielder], member) {
+      chains[member.name] = chain
+    } else {
+      displaced.push(member)
+    }
+  }
+
+  for member in displaced {
+    full = active.filter(name => not has_room(members, chains, name, pairs[name], member))
+    supposed = members.map(each => if full.has(each.name) {
+      Member { name: each.name, weight: each.weight }
+    } else {
+      each
+    })
+
+    left = active.filter(name => not full.has(name))
+    if best_chain(applicable(supposed, topic, left), left, member.name) is some(chain) {
+      chains[member.name] = chain
+    }
+  }
+
+  vote = Association.new(members).resolve_within(topic, active, everyone, personal)
+  check_answers(vote, members, active, chains)
+
+  listed =
+    members.map(member => member.name).filter(name => displaced.any(each => each.name == name))
+  expect vote.displaced().keys() == listed
+  expect vote.displaced().all((name, wielder) => usual[name].last() == wielder)
+  expect vote.displaced_unused
+    == displaced.filter(member => not chains.has(member.name)).sum(member => member.weight)
+}
+
 fn check_against_model(members: [Member], topic: Str, active: [Text]) {
   vote = Association.new(members).resolve(topic, active)
-  proxies = applicable(members, topic, active)
-  var wielded = Map<Text, Int>(), chains = Map<Text, List<Text>>(), stranded = List<Member>()
+  check_answers(vote, members, active, usual_chains(members, topic, active))
+  expect vote.displaced().is_empty() and vote.displaced_unused == 0
+}
+
+fn check_answers(vote: Outcome, members: [Member], active: [Text], chains: Chains) {
+  var wielded = Map<Text, Int>(), stranded = List<Member>()
   for member in members {
-    best = best_chain(proxies, active, member.name)
+    best = chains.get(member.name)
     expect vote.chain(member.name) == best
     if best is some(chain) {
       wielder = chain[chain.size - 1]
       expect vote.wielder(member.name) == wielder
       wielded.get_or_insert(wielder, 0) += member.weight
-      chains[member.name] = chain
     } else {
       expect vote.wielder(member.name) is none
       stranded.push(member)
@@ -105,4 +182,36 @@ test "random associations match the model, in any order" {
 test "an association from any seed matches the model" (seed: u64) {
   var rng = random.new(seed)
   check_random_association(edit rng)
+}
+
+fn pick_limits(edit rng: random.Rng) -> Limits {
+  var pair = Limits {}
+  if rng.below(3) > 0 { pair.weight = rng.below(9) }
+  if rng.below(3) > 0 { pair.others = rng.below(3) }
+  pair
+}
+
+// The weights are small, so that a member often just fits or just doesn't.
+fn check_random_limits(edit rng: random.Rng) {
+  size = 1 + rng.below(12)
+  var members = List.filled_by(size, number => pick_member(edit rng, number, size))
+  for edit member in members { member.weight = rng.below(4) }
+
+  active = pick_names(edit rng, size) + pick_names(edit rng, size)
+  for topic in ["budget", "garden", "other"] {
+    rng.shuffle(edit members)
+    var personal = Map<Text, Limits>()
+    for name in pick_names(edit rng, size) { personal[name] = pick_limits(edit rng) }
+    check_with_limits(members, topic, active, pick_limits(edit rng), personal)
+  }
+}
+
+test "random associations match the model under random limits" {
+  var rng = random.new(2)
+  for _ in 0..3000 { check_random_limits(edit rng) }
+}
+
+test "limits from any seed match the model" (seed: u64) {
+  var rng = random.new(seed)
+  check_random_limits(edit rng)
 }
