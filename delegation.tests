@@ -220,3 +220,17 @@ test "a member's long name isn't copied for each of their proxies" {
   members.push(member(long, 1, members.map(each => each.name)))
   expect wielded_in_16_mb(Association.new(members), "m0") == 2
 }
+
+test "a long name isn't copied for each displaced member, on their usual chain or their new one" {
+  full = "x".repeat(100_000)
+  spare = "y".repeat(100_000)
+  var members = List.filled_by(1000, at => member("m{at}", 1, ["Ann"]))
+  members.extend([member("Ann", 1, [full, spare]), member(full, 1), member(spare, 1)])
+  club = Association.new(members)
+  personal: Map<Text, Limits> = Map.of_pairs([(full, Limits { others: 0 })])
+  carried = tasks.isolated(limits: tasks.Limits { memory: 16 << 20 }, () => {
+    club.resolve_within("budget", [full, spare], Limits {}, personal).wielded.values()
+  })
+
+  expect carried == [1, 1002]
+}

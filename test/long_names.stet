@@ -2,7 +2,7 @@
 // in each place where the input only has to spell it a few times. Copying, hashing or comparing
 // that name once for each member of the crowd would go through 400 GB.
 
-import delegation { Association, Member }
+import delegation { Association, Limits, Member }
 import tasks
 
 const crowd_size = 50_000
@@ -63,6 +63,19 @@ fn check_cost(long: Place, instructions: Instructions, turnout: Turnout) {
   }
 
   if unused != expected { panic("{what}: {unused} is unused, and not {expected}") }
+
+  // The top has room for all but 5,000 of the others, and each of those is searched for in turn.
+  pair = Limits { others: club.total - 5001 }
+  displaced = tasks.isolated(
+    limits: limits,
+    () => club.resolve_within("budget", active, pair).displaced_unused,
+  ) catch e {
+    panic("{what}, under limits: {e}")
+  }
+
+  if displaced != if turnout is :top { 5000 } else { 0 } {
+    panic("{what}: {displaced} is displaced")
+  }
 }
 
 fn main() {

@@ -1,0 +1,59 @@
+// Resolves 10,000 members under limits that displace about half of them. Weights are from 1 to 100,
+// a list has up to three proxies, and a tenth of the members are active.
+
+import delegation { Association, Limits, Member }
+import random
+
+const size = 10_000
+const active_count = size / 10
+
+// Each case takes about a second. This leaves room for a slow machine, but not for
+// resolving the whole association again for each displaced member.
+const time_limit = 10s
+
+// Whom a member names: anyone at all, someone just before them in the list, which makes chains
+// thousands long, or most often one of the first few.
+type Shape = anyone | neighbors | popular
+
+fn name(number: Int) -> Text { "member {number}" }
+
+fn pick_member(edit rng: random.Rng, shape: Shape, at: Int) -> Member {
+  var member = Member { name: name(at), weight: 1 + rng.below(100) }
+  member.general = List.filled_by(3, _ => pick_proxy(edit rng, shape, at))
+  member.by_topic["budget"] = List.filled_by(rng.below(4), _ => pick_proxy(edit rng, shape, at))
+  member
+}
+
+fn pick_proxy(edit rng: random.Rng, shape: Shape, at: Int) -> Text {
+  name(match shape {
+    :anyone => rng.below(size)
+    :neighbors => max(at - 1 - rng.below(6), 0)
+    :popular => rng.below(1 + rng.below(1 + rng.below(size)))
+  })
+}
+
+fn check_cost(shape: Shape, limits: Limits, personal: Map<Text, Limits> = Map()) {
+  var rng = random.new(1)
+  club = Association.new(List.filled_by(size, at => pick_member(edit rng, shape, at)))
+
+  started = Clock.monotonic()
+  vote = club.resolve_within("budget", List.filled_by(active_count, name), limits, personal)
+  took = Clock.monotonic() - started
+
+  displaced = vote.displaced()
+  moved = displaced.count((each, _) => not vote.stranded.has(each))
+  report = "{shape.name}: {displaced.size} displaced and {moved} placed again in {took}"
+  Console.print(report)
+  if took > time_limit or not (4500 <= displaced.size <= 5500) { panic("{report}") }
+}
+
+fn main() {
+  check_cost(:anyone, Limits { weight: 300 })
+  check_cost(:anyone, Limits { weight: 350, others: 6 })
+  check_cost(:neighbors, Limits { weight: 200_000 })
+  check_cost(:popular, Limits { others: 4 })
+
+  // Half of the active people take nobody, so nearly all of the displaced find room.
+  refusing = Map.of_pairs(List.filled_by(active_count / 2, at => (name(at), Limits { others: 0 })))
+  check_cost(:anyone, Limits {}, refusing)
+}
