@@ -4,7 +4,9 @@
 
 must not panic
 
-import ./instructions { Members, all_choices, first_choices }
+import ./instructions { Members, all_choices, first_choices, topic_proxies }
+
+part terms/network, proofs/network
 
 // A member's first choices, and the proxies that apply if they fall back. Both are best first.
 pub data Choices { first: List<Size> = [], all: List<Size> = [] }
@@ -16,13 +18,20 @@ pub type Network {
   // For each member, those who have them as a first choice.
   delegators: List<List<Size>>,
 }
+  claim are_in_range(@choices) and are_delegators(@choices, @delegators)
 
 // A member whom the search has met, and the earlier visit from which it came to them.
 data Visit { member: Size, from: Size }
 
 pub fn Network.new(members: Members, topic: Str, active: Set<Text>) -> Network {
+  claim are_choices_of(members, topic, active, result.choices)
+
   var choices = List<Choices>()
   for at in 0..members.size {
+    invariant choices.size == at
+    invariant every own in choices { is_in_range(own, members.size) }
+    invariant every done, own in choices { is_choice_of(members, topic, active, done, own) }
+
     if active.has(members.key_at(at)) {
       choices.push(Choices {})
     } else {
@@ -37,8 +46,12 @@ pub fn Network.new(members: Members, topic: Str, active: Set<Text>) -> Network {
 }
 
 fn positions(members: Members, names: [Text]) -> List<Size> {
+  claim are_positions(members, names, result)
+
   var found = List<Size>()
-  for name in names {
+  for at, name in names {
+    invariant are_positions(members, names[..at], found)
+
     if members.position(name) is some(position) { found.push(position) }
   }
 
@@ -46,9 +59,18 @@ fn positions(members: Members, names: [Text]) -> List<Size> {
 }
 
 fn delegators_by_first_choice(choices: [Choices]) -> List<List<Size>> {
+  proved require are_in_range(choices)
+  claim are_delegators(choices, result)
+
   var delegators = List.filled(choices.size, List<Size>())
   for member, own in choices {
-    for proxy in own.first { delegators[proxy].push(member) }
+    invariant are_delegators(choices, delegators)
+
+    for proxy in own.first {
+      invariant are_delegators(choices, delegators)
+
+      delegators[proxy].push(member)
+    }
   }
 
   delegators
@@ -56,6 +78,20 @@ fn delegators_by_first_choice(choices: [Choices]) -> List<List<Size>> {
 
 // The chain that this member would have if only the people in `open` were active.
 pub fn Network.find_chain(self, start: Size, open: [Size]) -> List<Size>? {
+  proved require start < @choices.size and every member in open { member < @choices.size }
+  claim if result is some(chain) {
+    is_path(@choices, chain)
+      and has_no_repeats(chain)
+      and chain[0] == start
+      and open.has(chain[chain.size - 1])
+  }
+
+  claim if result is none {
+    every member in open { not reaches(@choices, start, member) }
+  }
+
+  claim terminates
+
   steps = @steps_by_first_choices(open)
 
   // The search is breadth first, and takes each list in order of rank. So it meets everyone by
@@ -64,11 +100,27 @@ pub fn Network.find_chain(self, start: Size, open: [Size]) -> List<Size>? {
   var is_met = List.filled(@choices.size, false)
   is_met[start] = true
   while next < visits.size {
+    invariant next <= visits.size and is_tree(@choices, visits) and visits[0].member == start
+    invariant is_met.size == @choices.size and marks_visits(visits, is_met)
+    invariant every at in 0..next { is_passed(@choices, steps, is_met, visits[at].member) }
+    decreases (1 << 56) - next
+
     member = visits[next].member
     if steps[member] == 0 { return retrace(visits, next) }
 
     ranked = if steps[member] is none { @choices[member].all } else { @choices[member].first }
-    for proxy in ranked {
+    spec was_met = is_met
+    spec earlier = visits
+    for rank, proxy in ranked {
+      invariant earlier.size <= visits.size and every at, visit in earlier { visits[at] == visit }
+      invariant is_tree(@choices, visits)
+      invariant is_met.size == @choices.size and marks_visits(visits, is_met)
+      invariant every at, was in was_met {
+        if was { is_met[at] }
+      }
+
+      invariant every higher in 0..rank { is_met[ranked[higher]] }
+
       if is_met[proxy] { continue }
       is_met[proxy] = true
       visits.push(Visit { member: proxy, from: next })
@@ -77,19 +129,37 @@ pub fn Network.find_chain(self, start: Size, open: [Size]) -> List<Size>? {
     next += 1
   }
 
+  proof misses_nobody(@choices, open, steps, is_met, start)
   none
 }
 
 // How far each member is from someone in `open` by first choices, or none if they fall back.
 fn Network.steps_by_first_choices(self, open: [Size]) -> List<Size?> {
+  proved require every member in open { member < @choices.size }
+  claim lead_to_open(@choices, open, result) and every member in open { result[member] == 0 }
+  claim terminates
+
   var steps: List<Size?> = List.filled(@choices.size, none)
-  for member in open { steps[member] = 0 }
+  for at, member in open {
+    invariant steps.size == @choices.size
+    invariant every each, count in steps { count is none or (count == 0 and open.has(each)) }
+    invariant every done in 0..at { steps[open[done]] == 0 }
+
+    steps[member] = 0
+  }
 
   var reached: List<Size> = copy open, next: Size = 0
   while next < reached.size {
+    invariant lead_to_open(@choices, open, steps) and every member in open { steps[member] == 0 }
+    invariant have_steps(reached, steps)
+    decreases (1 << 56) - next
+
     proxy = reached[next]
     onward = steps[proxy] else never
     for member in @delegators[proxy] {
+      invariant lead_to_open(@choices, open, steps) and every each in open { steps[each] == 0 }
+      invariant have_steps(reached, steps) and next < reached.size and steps[proxy] == onward
+
       if steps[member] is not none { continue }
       steps[member] = onward + 1
       reached.push(member)
@@ -103,8 +173,23 @@ fn Network.steps_by_first_choices(self, open: [Size]) -> List<Size?> {
 
 // Everyone from the start of the search to this visit.
 fn retrace(visits: [Visit], last: Size) -> List<Size> {
+  proved require last < visits.size and are_ordered(visits)
+  claim result.size > 0
+    and result[0] == visits[0].member
+    and result[result.size - 1] == visits[last].member
+  claim has_no_repeats(result)
+  claim every step in 1..result.size { is_step(visits, result[step - 1], result[step]) }
+
   var backward: List<Size> = [visits[last].member], at = last
   while at > 0 {
+    invariant 0 <= at <= last and backward.size > 0
+    invariant backward[0] == visits[last].member
+      and backward[backward.size - 1] == visits[at].member
+    invariant has_no_repeats(backward)
+      and every earlier in 0..at { not backward.has(visits[earlier].member) }
+    invariant every step in 1..backward.size { is_step(visits, backward[step], backward[step - 1]) }
+    decreases at
+
     at = visits[at].from
     backward.push(visits[at].member)
   }
