@@ -32,6 +32,10 @@ pub data Room { weight: Int?, others: Int? }
 
 pub fn check_limits(members: Members, everyone: Limits, personal: Personal)
     fails UnknownMember | NegativeLimit {
+  claim succeeds == are_valid(members, everyone, personal)
+  claim if fails UnknownMember { name } { personal.has(name) and not members.has(name) }
+  claim if fails NegativeLimit { member } { is_to_blame(everyone, personal, member) }
+
   if everyone.is_negative() { fail NegativeLimit { member: none } }
   for name, pair in personal {
     if not members.has(name) { fail UnknownMember { name } }
@@ -45,10 +49,15 @@ fn Limits.is_negative(self) -> Bool {
 
 // The room of someone who carries only their own weight.
 pub fn Room.new(limits: Limits, own_weight: Int) -> Room {
+  proved require is_valid(limits) and own_weight >= 0
+  claim is_empty_room(result, limits, own_weight)
+
   Room { weight: limits.weight.map(most => most - own_weight), others: limits.others }
 }
 
 pub fn Room.fits(self, weight: Int) -> Bool {
+  claim result == can_hold(self, weight, min(weight, 1)) or weight < 0
+
   if weight == 0 { return true }
   if @weight is some(left) and weight > left { return false }
   if @others is some(left) and left < 1 { return false }
@@ -57,7 +66,47 @@ pub fn Room.fits(self, weight: Int) -> Bool {
 
 // Takes on a member who fits.
 pub fn Room.admit(edit self, weight: Int) {
+  proved require weight >= 0 and can_hold(self, weight, min(weight, 1))
+  claim is_left(old self, self, weight, min(weight, 1))
+
   if weight == 0 { return }
   if @weight is some(left) { @weight = left - weight }
   if @others is some(left) { @others = left - 1 }
+}
+
+pub spec fn is_valid(pair: Limits) -> Bool {
+  (pair.weight else 0) >= 0 and (pair.others else 0) >= 0
+}
+
+pub spec fn are_valid(members: Members, everyone: Limits, personal: Personal) -> Bool {
+  is_valid(everyone) and every name, pair in personal { members.has(name) and is_valid(pair) }
+}
+
+// This member's personal pair has a negative limit, or for none, the pair for everyone does.
+pub spec fn is_to_blame(everyone: Limits, personal: Personal, member: Text?) -> Bool {
+  name = member else return not is_valid(everyone)
+  personal.has(name) and not is_valid(personal[name])
+}
+
+pub spec fn pair_for(everyone: Limits, personal: Personal, name: Text) -> Limits {
+  if personal.has(name) { personal[name] } else { everyone }
+}
+
+pub spec fn is_empty_room(room: Room, pair: Limits, own_weight: Int) -> Bool {
+  is_less_by(pair.weight, room.weight, own_weight) and room.others == pair.others
+}
+
+// There's room for this much more weight, from this many more members.
+pub spec fn can_hold(room: Room, weight: Int, others: Int) -> Bool {
+  (weight == 0 or weight <= (room.weight else weight))
+    and (others == 0 or others <= (room.others else others))
+}
+
+pub spec fn is_left(before: Room, after: Room, weight: Int, others: Int) -> Bool {
+  is_less_by(before.weight, after.weight, weight)
+    and is_less_by(before.others, after.others, others)
+}
+
+spec fn is_less_by(before: Int?, after: Int?, amount: Int) -> Bool {
+  if before is some(was) { after is some(left) and left == was - amount } else { after is none }
 }

@@ -2,8 +2,10 @@
 
 must not panic
 
-import ./limits { Room }
-import ./network { Network }
+import ./limits { Room, can_hold, is_left }
+import ./network { Choices, Network, has_no_repeats, is_path, reaches }
+
+part terms/placement
 
 // An active person. A wielder is a position in the list of these.
 pub data Seat { member: Size, room: Room }
@@ -24,29 +26,111 @@ pub type Place = unplaced | usual | detour(Detour)
 
 // Places the weight of the members who delegate. There's a share for each member, in their order.
 pub fn place(network: Network, edit seats: List<Seat>, edit shares: List<Share>) {
+  proved require are_well_formed(network.choices, seats, shares)
+  proved require every share in shares { share.place is :unplaced }
+  claim are_well_formed(network.choices, seats, shares) and are_same_members(old shares, shares)
+  claim accounts_for(old seats, seats, shares)
+  claim every member, share in shares { is_settled(network.choices, seats, member, share) }
+  claim if all_would_fit(old seats, old shares) {
+    every share in shares { is_undisturbed(share) }
+  }
+
   // The sort is stable, so equal lengths stay in the order of the members.
   var order: List<Size> = List.filled_by(shares.size, member => member)
+  prove every member in 0..shares.size { order[member] == member }
   order.sort_by_int(member => shares[member].usual_steps)
+  prove every member in 0..shares.size { order.has(member) }
 
-  for member in order { keep_usual(edit seats, edit shares[member]) }
-  for member in order {
-    if shares[member].is_displaced() { reroute(network, member, edit seats, edit shares[member]) }
+  for turn, member in order {
+    invariant are_well_formed(network.choices, seats, shares)
+      and are_same_members(old shares, shares)
+    invariant accounts_for(old seats, seats, shares)
+    invariant every share in shares { share.place is not :detour(_) }
+    invariant if all_would_fit(old seats, old shares) {
+      all_would_fit(seats, shares) and every done in 0..turn { is_undisturbed(shares[order[done]]) }
+    }
+
+    wielder = shares[member].usual_wielder else continue
+    if shares[member].is_waiting() and seats[wielder].room.fits(shares[member].weight) {
+      assign(member, wielder, :usual, edit seats, edit shares)
+    }
+  }
+
+  // Whoever is still waiting has been displaced.
+  for turn, member in order {
+    invariant are_well_formed(network.choices, seats, shares)
+      and are_same_members(old shares, shares)
+    invariant accounts_for(old seats, seats, shares)
+    invariant every done in 0..turn {
+      is_settled(network.choices, seats, order[done], shares[order[done]])
+    }
+
+    invariant if all_would_fit(old seats, old shares) {
+      every share in shares { is_undisturbed(share) }
+    }
+
+    if not shares[member].is_waiting() { continue }
+    detour = find_detour(network, seats, member, shares[member].weight) else continue
+    assign(member, detour.wielder, :detour(detour), edit seats, edit shares)
   }
 }
 
-pub fn Share.is_displaced(self) -> Bool { @usual_wielder is not none and @place is not :usual }
+fn Share.is_waiting(self) -> Bool { @usual_wielder is not none and @place is :unplaced }
 
-fn keep_usual(edit seats: List<Seat>, edit share: Share) {
-  wielder = share.usual_wielder else return
-  if not seats[wielder].room.fits(share.weight) { return }
-  seats[wielder].room.admit(share.weight)
-  share.place = :usual
+// The member's chain if only the people who have room for this weight were active.
+fn find_detour(network: Network, seats: [Seat], member: Size, weight: Int) -> Detour? {
+  proved require member < network.choices.size and weight >= 0
+  proved require every seat in seats { seat.member < network.choices.size }
+  claim if result is some(detour) {
+    is_detour(network.choices, seats, member, detour) and has_room(seats[detour.wielder], weight)
+  }
+
+  claim if result is none { finds_no_room(network.choices, seats, member, weight) }
+
+  var open = List<Size>()
+  for at, seat in seats {
+    invariant every each in open {
+      any held in seats { held.member == each and has_room(held, weight) }
+    }
+
+    invariant every done in 0..at {
+      if has_room(seats[done], weight) { open.has(seats[done].member) }
+    }
+
+    if seat.room.fits(weight) { open.push(seat.member) }
+  }
+
+  chain = network.find_chain(member, open) else return none
+  wielder =
+    seats.find_where(seat => seat.member == chain.last() and seat.room.fits(weight)) else never
+  Detour { wielder, chain }
 }
 
-fn reroute(network: Network, member: Size, edit seats: List<Seat>, edit share: Share) {
-  open = seats.filter(seat => seat.room.fits(share.weight)).map(seat => seat.member)
-  chain = network.find_chain(member, open) else return
-  wielder = seats.find_where(seat => seat.member == chain.last()) else never
-  seats[wielder].room.admit(share.weight)
-  share.place = :detour(Detour { wielder, chain })
+fn assign(
+  member: Size,
+  wielder: Size,
+  take placed: Place,
+  edit seats: List<Seat>,
+  edit shares: List<Share>,
+) {
+  proved require member < shares.size and wielder < seats.size and shares[member].place is :unplaced
+  proved require every share in shares { share.weight >= 0 }
+  proved require has_room(seats[wielder], shares[member].weight)
+  proved require carrier(Share { ..shares[member], place: placed }) == wielder
+  claim shares
+    == (old shares).with_item_at(member, Share { ..(old shares)[member], place: old placed })
+  claim seats.size == old seats.size and every at, seat in seats {
+    weight = if at == wielder { shares[member].weight } else { 0 }
+    seat.member == (old seats)[at].member
+      and is_left((old seats)[at].room, seat.room, weight, min(weight, 1))
+      and given_weight(shares, at) == given_weight(old shares, at) + weight
+      and given_count(shares, at) == given_count(old shares, at) + min(weight, 1)
+  }
+
+  claim if old placed is :usual and all_would_fit(old seats, old shares) {
+    all_would_fit(seats, shares)
+  }
+
+  seats[wielder].room.admit(shares[member].weight)
+  shares[member].place = placed
 }
