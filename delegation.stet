@@ -5,14 +5,14 @@ pub module
 must not panic
 must terminate
 
-import ./displacing { find_displacements }
+import ./displacing { are_all_within, find_displacements, is_direct_chain, leads_to_room }
 import ./instructions {
   Members, all_choices, first_choices, has_named, names_only, preferred_proxies, topic_proxies,
   total_weight, unknown_proxy,
 }
 import ./limits { check_limits }
 import ./outcome
-import ./routing { Proxies, Routes, are_best_routes, find_routes, is_best_ranked }
+import ./routing { Chain, Proxies, Routes, are_best_routes, find_routes, is_best_ranked }
 
 part terms/delegation, proofs/delegation
 
@@ -210,6 +210,109 @@ pub fn Association.resolve_within(
   everyone: Limits,
   personal: Map<Text, Limits> = Map(),
 ) -> Outcome fails UnknownMember | NegativeLimit {
+  claim succeeds
+    == (limits.are_valid(@members, everyone, personal)
+      and every name in active { @members.has(name) })
+  claim if fails UnknownMember { name } {
+    (active.has(name) or personal.has(name)) and not @members.has(name)
+  }
+
+  claim if fails NegativeLimit { member } { limits.is_to_blame(everyone, personal, member) }
+  claim terminates
+  claim never panics
+
+  // The weight wielded and the weight unused add up to the total.
+  claim if succeeds { result.wielded.values().sum() + result.unused == @total }
+
+  // Whoever acts directly keeps their own weight.
+  claim if succeeds {
+    every name in active {
+      outcome.wielder_of(result, name) == name
+        and result.wielded.has(name)
+        and result.wielded[name] >= @members[name].weight
+    }
+  }
+
+  // Nobody is given weight that leaves them over a limit.
+  claim if succeeds {
+    are_all_within(
+      @members,
+      result.wielded.keys(),
+      result.routes,
+      result.displacements,
+      everyone,
+      personal,
+    )
+  }
+
+  // Nobody is stranded while a chain leads from them to someone who still has room for them.
+  claim if succeeds {
+    every chain: Chain {
+      if is_direct_chain(@members, topic, active, chain.names)
+          and result.stranded.has(chain.names[0]) {
+        not leads_to_room(
+          @members,
+          result.wielded.keys(),
+          result.routes,
+          result.displacements,
+          everyone,
+          personal,
+          chain.names,
+        )
+      }
+    }
+  }
+
+  // Limits that nobody would exceed change nothing.
+  claim if succeeds
+      and @resolve(topic, active) returns usual
+      and are_all_within(
+        @members,
+        usual.wielded.keys(),
+        usual.routes,
+        usual.displacements,
+        everyone,
+        personal,
+      ) {
+    identical(result, usual)
+  }
+
+  // The routes are the usual ones, so whoever isn't displaced keeps their usual chain.
+  claim if succeeds and @resolve(topic, active) returns usual {
+    identical(result.routes, usual.routes)
+  }
+
+  // On a detour, everyone named the next, nobody appears twice, and only the last is active.
+  claim if succeeds and not result.displacements.is_empty() {
+    result.names == @members.keys()
+      and displacing.has_direct_detours(
+        @members,
+        topic,
+        result.wielded.keys(),
+        result.displacements,
+      )
+  }
+
+  // Each total is just the weight of the members whom it's about.
+  claim if succeeds {
+    entries = @members.entry_list()
+    result.unused == outcome.weight_reaching(entries, result.routes, result.displacements, none)
+      and result.displaced_unused == outcome.weight_without_room(entries, result.displacements)
+      and every at, weight in result.wielded.values() {
+        weight == outcome.weight_reaching(entries, result.routes, result.displacements, at)
+      }
+  }
+
+  // The wielders are in the order of `active`. The stranded, who are the members with no wielder,
+  // and the displaced are in the order of the members.
+  claim if succeeds {
+    result.wielded.keys() == outcome.without_repeats(active)
+      and result.stranded.keys() == @members.keys()
+        .filter(name => outcome.seat_of(result.routes, result.displacements, name) is none)
+      and result.displacements.keys()
+        == @members.keys().filter(name => result.displacements.has(name))
+  }
+
   check_limits(@members, everyone, personal)
   usual = @resolve(topic, active)
   wielders = outcome.distinct(active)

@@ -3,12 +3,14 @@
 
 must not panic
 
-import ./instructions { Members }
-import ./limits { Limits, Personal, Room }
-import ./network { Network }
-import ./outcome { Displacement, Displacements }
+import ./instructions { Member, Members, topic_proxies }
+import ./limits { Limits, Personal, Room, pair_for }
+import ./network { Choices, Network, Path, are_choices_of, has_no_repeats, is_path, reaches }
+import ./outcome { Displacement, Displacements, seat_of, weight_reaching }
 import ./placement { Detour, Seat, Share, place }
-import ./routing { Routes }
+import ./routing { Chain, Routes }
+
+part terms/displacing, proofs/displacing
 
 pub fn find_displacements(
   members: Members,
@@ -18,10 +20,47 @@ pub fn find_displacements(
   everyone: Limits,
   personal: Personal,
 ) -> Displacements {
+  proved require are_inputs(members, wielders.keys(), routes, everyone, personal)
+  claim outcome.are_consistent(wielders.keys(), routes, result, members.keys())
+  claim result.keys() == members.keys().filter(name => result.has(name))
+  claim has_direct_detours(members, topic, wielders.keys(), result)
+  claim are_all_within(members, wielders.keys(), routes, result, everyone, personal)
+  claim wastes_no_room(members, topic, wielders.keys(), routes, result, everyone, personal)
+  claim if are_all_within(members, wielders.keys(), routes, Displacements(), everyone, personal) {
+    result.is_empty()
+  }
+
   var seats = empty_seats(members, wielders, everyone, personal)
   var shares = unplaced_shares(members, routes)
-  place(Network.new(members, topic, wielders), edit seats, edit shares)
-  list_displaced(members, shares)
+  spec empty = seats
+  spec unplaced = shares
+
+  links = Network.new(members, topic, wielders)
+  place(links, edit seats, edit shares)
+  spec placed = shares
+  displacements = list_displaced(members, shares)
+
+  prove are_shares_of(members, routes, placed)
+  proof detours_are_sound(
+    members, topic, wielders, routes, displacements, links.choices, seats, placed,
+  )
+  proof rooms_match_limits(
+    members,
+    wielders.keys(),
+    routes,
+    displacements,
+    everyone,
+    personal,
+    empty,
+    seats,
+    placed,
+  )
+  proof no_room_is_wasted(
+    members, topic, wielders, routes, displacements, everyone, personal, links.choices, seats,
+    placed,
+  )
+  proof loose_limits_fit(members, wielders.keys(), routes, everyone, personal, empty, unplaced)
+  displacements
 }
 
 fn empty_seats(
@@ -30,8 +69,16 @@ fn empty_seats(
   everyone: Limits,
   personal: Personal,
 ) -> List<Seat> {
+  proved require limits.are_valid(members, everyone, personal)
+  proved require every name in wielders.keys() { members.has(name) and members[name].weight >= 0 }
+  claim are_seats_of(members, wielders.keys(), result)
+  claim are_empty(members, wielders.keys(), everyone, personal, result)
+
   var seats = List<Seat>()
   for at in 0..wielders.size {
+    invariant are_seats_of(members, wielders.keys()[..at], seats)
+    invariant are_empty(members, wielders.keys()[..at], everyone, personal, seats)
+
     name = wielders.key_at(at)
     member = members.position(name) else never
     pair = personal.get(name) else everyone
@@ -42,8 +89,15 @@ fn empty_seats(
 }
 
 fn unplaced_shares(members: Members, routes: Routes) -> List<Share> {
+  claim are_shares_of(members, routes, result)
+    and every share in result { share.place is :unplaced }
+
   var shares = List<Share>()
   for at in 0..members.size {
+    invariant shares.size == at and every done, share in shares {
+      is_share_of(members.entry_list()[done], routes, share) and share.place is :unplaced
+    }
+
     weight = members.value_at(at).weight
     if routes.get(members.key_at(at)) is some(route) and route.proxy is not none {
       shares.push(Share { weight, usual_wielder: route.wielder, usual_steps: route.steps })
@@ -56,8 +110,19 @@ fn unplaced_shares(members: Members, routes: Routes) -> List<Share> {
 }
 
 fn list_displaced(members: Members, take shares: List<Share>) -> Displacements {
+  proved require shares.size == members.size
+  claim lists_displaced(members, old shares, result)
+  claim result.keys() == members.keys().filter(name => result.has(name))
+
+  spec given = shares
   var displacements = Displacements()
   for at, share in take shares {
+    invariant every name, _ in displacements { members.keys()[..at].has(name) }
+    invariant every done in 0..at { is_listed(displacements, members.key_at(done), given[done]) }
+
+    invariant displacements.keys()
+      == members.keys()[..at].filter(name => is_displaced(members, given, name))
+
     usual_wielder = share.usual_wielder else continue
     detour: Detour? = match take share.place {
       :usual => continue
@@ -68,5 +133,10 @@ fn list_displaced(members: Members, take shares: List<Share>) -> Displacements {
     displacements[members.key_at(at)] = Displacement { usual_wielder, detour }
   }
 
+  proof filter_same(
+    members.keys(),
+    name => is_displaced(members, given, name),
+    name => displacements.has(name),
+  )
   displacements
 }

@@ -25,6 +25,7 @@ pub type Outcome {
   claim routing.is_linked(@routes)
   claim routing.numbers_wielders(@wielded.keys(), @routes)
   claim routing.is_shortest_first(@routes)
+  claim are_consistent(@wielded.keys(), @routes, @displacements, @names)
 
 // There's no detour if the member found no room.
 pub data Displacement { usual_wielder: Size, detour: Detour? }
@@ -55,6 +56,7 @@ pub fn tally(
   proved require routing.is_linked(routes) and routing.keeps_active(wielders.keys(), routes)
   proved require routing.numbers_wielders(wielders.keys(), routes)
   proved require routing.is_shortest_first(routes)
+  proved require are_consistent(wielders.keys(), routes, displacements, names)
   proved require every _, member in members { member.weight >= 0 }
   proved require total_weight(members) <= Int.max_value()
   claim identical(result.routes, old routes)
@@ -75,6 +77,7 @@ pub fn tally(
       == (members.has(name) and seat_of(result.routes, result.displacements, name) is none)
   }
 
+  claim result.displaced_unused == weight_without_room(members.entry_list(), result.displacements)
   claim result.wielded.keys() == wielders.keys()
   claim result.stranded.keys()
     == members.keys().filter(name => seat_of(result.routes, result.displacements, name) is none)
@@ -116,6 +119,9 @@ pub fn tally(
 
     invariant stranded.keys()
       == members.keys()[..done].filter(each => seat_of(routes, displacements, each) is none)
+
+    invariant 0 <= displaced_unused <= unused
+    invariant displaced_unused == weight_without_room(members.entry_list()[..done], displacements)
 
     spec done += 1
     if find_seat(routes, displacements, name) is some(seat) {
@@ -176,6 +182,15 @@ pub fn Outcome.chains(self) -> Map<Text, List<Text>> {
 
   var chains = Map<Text, List<Text>>()
   for name, _ in @routes {
+    invariant every each, _ in chains { not _rest.has(each) }
+    invariant if @displacements.is_empty() {
+      chains.size <= @routes.size
+        and identical(_rest.entry_list(), @routes.entry_list()[chains.size..])
+        and every at, entry in chains.entry_list() {
+          entry.value.size == @routes.entry_list()[at].value.steps + 1
+        }
+    }
+
     if @write_chain(name) is some(chain) { chains[name] = chain }
   }
 
@@ -186,8 +201,17 @@ pub fn Outcome.chains(self) -> Map<Text, List<Text>> {
 // The members who were displaced by limits, in the order they were given, each with their usual
 // wielder.
 pub fn Outcome.displaced(self) -> Map<Text, Text> {
+  claim terminates
+  claim never panics
+  claim result.keys() == @displacements.keys()
+  claim every name, wielder in result {
+    @routes.has(name) and @wielded.keys().get(@routes[name].wielder) == wielder
+  }
+
   var displaced = Map<Text, Text>()
   for name, displacement in @displacements {
+    invariant displaced.keys() + _rest.keys() == @displacements.keys()
+
     displaced[name] = @wielded.key_at(displacement.usual_wielder)
   }
 
@@ -197,6 +221,10 @@ pub fn Outcome.displaced(self) -> Map<Text, Text> {
 // The chain of someone who has a route, or none if they were displaced and found no room.
 fn Outcome.write_chain(self, name: Str) -> List<Text>? {
   proved require @routes.has(name)
+  claim (result is not none) == (wielder_of(self, name) is not none)
+  claim if result is some(chain) {
+    is_chain_of(self, name, chain) and chain.last() == wielder_of(self, name)
+  }
 
   displacement = @displacements.get(name) else return follow(@routes, name)
   detour = try displacement.detour
@@ -204,14 +232,54 @@ fn Outcome.write_chain(self, name: Str) -> List<Text>? {
 }
 
 fn shortest_first(take chains: Map<Text, List<Text>>) -> Map<Text, List<Text>> {
+  claim every name, _ in old chains { result.has(name) }
+  claim every name, chain in result { (old chains).get(name) == chain }
+  claim every at in 1..result.size { result.value_at(at - 1).size <= result.value_at(at).size }
+
   var pairs = chains.into_list()
   pairs.sort_by_int(pair => pair.1.size)
-  Map.of_pairs(pairs)
+  prove every at in 0..pairs.size {
+    every earlier in 0..at { pairs[earlier].0 != pairs[at].0 }
+  }
+
+  // `Map.of_pairs` doesn't claim to keep the order.
+  spec in_order = pairs
+  var sorted = Map<Text, List<Text>>()
+  for at, (name, chain) in take pairs {
+    invariant sorted.size == at and every done in 0..at {
+      sorted.key_at(done) == in_order[done].0 and sorted.value_at(done) == in_order[done].1
+    }
+
+    sorted.put(name, chain)
+  }
+
+  sorted
 }
 
 // A misspelled name mustn't pass for a member whose weight is unused.
 fn Outcome.check_member(self, name: Str) fails UnknownMember {
   if not @routes.has(name) and not @stranded.has(name) { fail UnknownMember { name } }
+}
+
+// Only someone who delegates is displaced, and a detour leads from them to its wielder.
+pub spec fn are_consistent(
+  wielders: [Text],
+  routes: Routes,
+  displacements: Displacements,
+  names: [Text],
+) -> Bool {
+  every name, displacement in displacements {
+    routes.has(name)
+      and routes[name].proxy is not none
+      and routes[name].wielder == displacement.usual_wielder
+      and if displacement.detour is some(detour) {
+        detour.chain.size > 0
+          and detour.wielder < wielders.size
+          and (every member in detour.chain { member < names.size })
+          and names[detour.chain[0]] == name
+          and names[detour.chain[detour.chain.size - 1]] == wielders[detour.wielder]
+      }
+  }
 }
 
 // A member's weight goes where their detour ends if they're displaced, and else where their route
@@ -248,6 +316,18 @@ pub spec fn weight_reaching(
   wielder: Int?,
 ) -> Int {
   members.sum(entry => if seat_of(routes, displacements, entry.key) == wielder {
+    entry.value.weight
+  } else {
+    0
+  })
+}
+
+// The weight of the displaced members who have no detour.
+pub spec fn weight_without_room(
+  members: [MapEntry<Text, Member>],
+  displacements: Displacements,
+) -> Int {
+  members.sum(entry => if displacements.has(entry.key) and displacements[entry.key].detour is none {
     entry.value.weight
   } else {
     0

@@ -71,3 +71,8 @@ spec fn is_exhausted(choices: [Choices], steps: [Size?], is_met: [Bool]) -> Bool
     if is_met[member] { is_passed(choices, steps, is_met, member) }
   }
 }
+
+pub proof fn show_path(choices: [Choices], path: Path) {
+  require is_path(choices, path.members)
+  claim reaches(choices, path.members[0], path.members[path.members.size - 1])
+}

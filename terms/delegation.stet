@@ -2,9 +2,6 @@
 
 part of delegation
 
-// Any list of names, however long.
-spec data Chain { names: List<Text> }
-
 spec fn ends_at_active(active: [Text], names: [Text]) -> Bool {
   names.size > 0 and active.has(names[names.size - 1])
 }

@@ -2,6 +2,9 @@
 
 part of routing
 
+// Any list of names, however long.
+pub spec data Chain { names: List<Text> }
+
 pub spec fn are_best_routes(proxies: Proxies, active: [Text], routes: Routes) -> Bool {
   is_linked(routes)
     and keeps_active(active, routes)

@@ -1,0 +1,268 @@
+// Placement's claims are about positions. These lemmas restate them for names.
+
+part of displacing
+
+proof fn detours_are_sound(
+  members: Members,
+  topic: Str,
+  wielders: Set<Text>,
+  routes: Routes,
+  displacements: Displacements,
+  choices: [Choices],
+  seats: [Seat],
+  shares: [Share],
+) {
+  require are_choices_of(members, topic, wielders, choices),
+    placement.are_well_formed(choices, seats, shares)
+  require are_seats_of(members, wielders.keys(), seats), are_shares_of(members, routes, shares)
+  require lists_displaced(members, shares, displacements)
+  claim outcome.are_consistent(wielders.keys(), routes, displacements, members.keys())
+  claim has_direct_detours(members, topic, wielders.keys(), displacements)
+
+  prove every name, _ in displacements {
+    members.position(name) is some(at) and is_listed(displacements, name, shares[at])
+  }
+}
+
+// What's left of each seat's room is the wielder's limits, less all that they carry.
+spec fn are_remainders(
+  members: Members,
+  wielders: [Text],
+  routes: Routes,
+  displacements: Displacements,
+  everyone: Limits,
+  personal: Personal,
+  seats: [Seat],
+) -> Bool {
+  seats.size == wielders.size and every seat, wielder in wielders {
+    pair = pair_for(everyone, personal, wielder)
+    weight = weight_reaching(members.entry_list(), routes, displacements, seat)
+    others = others_reaching(members.entry_list(), routes, displacements, seat, wielder)
+    limits.is_left(
+      Room { weight: pair.weight, others: pair.others },
+      seats[seat].room,
+      weight,
+      others,
+    )
+  }
+}
+
+proof fn rooms_match_limits(
+  members: Members,
+  wielders: [Text],
+  routes: Routes,
+  displacements: Displacements,
+  everyone: Limits,
+  personal: Personal,
+  empty: [Seat],
+  seats: [Seat],
+  shares: [Share],
+) {
+  require are_inputs(members, wielders, routes, everyone, personal)
+  require are_empty(members, wielders, everyone, personal, empty),
+    placement.accounts_for(empty, seats, shares)
+  require are_shares_of(members, routes, shares), lists_displaced(members, shares, displacements)
+  claim are_remainders(members, wielders, routes, displacements, everyone, personal, seats)
+  claim are_all_within(members, wielders, routes, displacements, everyone, personal)
+
+  entries = members.entry_list()
+  prove every seat, wielder in wielders {
+    weight_reaching(entries, routes, displacements, seat)
+        == members[wielder].weight + placement.given_weight(shares, seat)
+      and others_reaching(entries, routes, displacements, seat, wielder)
+        == placement.given_count(shares, seat)
+      and placement.given_count(shares, seat) <= placement.given_weight(shares, seat)
+  } by {
+    counts_once(members, wielder)
+    given_adds_up(entries, routes, displacements, shares, seat, wielder)
+  }
+}
+
+spec fn own_weight(entries: [MapEntry<Text, Member>], name: Text) -> Int {
+  entries.sum(entry => if entry.key == name { entry.value.weight } else { 0 })
+}
+
+proof fn counts_once(members: Members, name: Text) {
+  require members.has(name)
+  claim own_weight(members.entry_list(), name) == members[name].weight
+
+  if members.position(name) is some(at) {
+    entries = members.entry_list()
+    prove own_weight(entries[..at], name) == 0 and own_weight(entries[at + 1..], name) == 0
+  }
+}
+
+proof fn given_adds_up(
+  entries: [MapEntry<Text, Member>],
+  routes: Routes,
+  displacements: Displacements,
+  shares: [Share],
+  seat: Int,
+  wielder: Text,
+) {
+  require entries.size == shares.size and every at, entry in entries {
+    shares[at].weight == entry.value.weight
+      and entry.value.weight >= 0
+      and if entry.key == wielder {
+        seat_of(routes, displacements, entry.key) == seat and placement.carrier(shares[at]) != seat
+      } else {
+        (seat_of(routes, displacements, entry.key) == seat)
+          == (placement.carrier(shares[at]) == seat)
+      }
+  }
+
+  claim weight_reaching(entries, routes, displacements, seat)
+    == own_weight(entries, wielder) + placement.given_weight(shares, seat)
+  claim others_reaching(entries, routes, displacements, seat, wielder)
+    == placement.given_count(shares, seat)
+  claim placement.given_count(shares, seat) <= placement.given_weight(shares, seat)
+  decreases entries.size
+
+  if entries.size > 0 {
+    last = entries.size - 1
+    given_adds_up(entries[..last], routes, displacements, shares[..last], seat, wielder)
+  }
+}
+
+proof fn loose_limits_fit(
+  members: Members,
+  wielders: [Text],
+  routes: Routes,
+  everyone: Limits,
+  personal: Personal,
+  seats: [Seat],
+  shares: [Share],
+) {
+  require are_inputs(members, wielders, routes, everyone, personal)
+  require are_empty(members, wielders, everyone, personal, seats),
+    are_shares_of(members, routes, shares)
+  require every share in shares { share.place is :unplaced }
+  claim if are_all_within(members, wielders, routes, Displacements(), everyone, personal) {
+    placement.all_would_fit(seats, shares)
+  }
+
+  entries = members.entry_list()
+  prove every seat, wielder in wielders {
+    weight_reaching(entries, routes, Displacements(), seat)
+        == members[wielder].weight + placement.waiting_weight(shares, seat)
+      and others_reaching(entries, routes, Displacements(), seat, wielder)
+        == placement.waiting_count(shares, seat)
+      and (placement.waiting_count(shares, seat) > 0 or placement.waiting_weight(shares, seat) == 0)
+  } by {
+    counts_once(members, wielder)
+    waiting_adds_up(entries, routes, Displacements(), shares, seat, wielder)
+  }
+}
+
+proof fn waiting_adds_up(
+  entries: [MapEntry<Text, Member>],
+  routes: Routes,
+  displacements: Displacements,
+  shares: [Share],
+  seat: Int,
+  wielder: Text,
+) {
+  require entries.size == shares.size and every at, entry in entries {
+    shares[at].weight == entry.value.weight
+      and entry.value.weight >= 0
+      and shares[at].place is :unplaced
+      and if entry.key == wielder {
+        seat_of(routes, displacements, entry.key) == seat and shares[at].usual_wielder != seat
+      } else {
+        (seat_of(routes, displacements, entry.key) == seat) == (shares[at].usual_wielder == seat)
+      }
+  }
+
+  claim weight_reaching(entries, routes, displacements, seat)
+    == own_weight(entries, wielder) + placement.waiting_weight(shares, seat)
+  claim others_reaching(entries, routes, displacements, seat, wielder)
+    == placement.waiting_count(shares, seat)
+  claim placement.waiting_count(shares, seat) > 0 or placement.waiting_weight(shares, seat) == 0
+  decreases entries.size
+
+  if entries.size > 0 {
+    last = entries.size - 1
+    waiting_adds_up(entries[..last], routes, displacements, shares[..last], seat, wielder)
+  }
+}
+
+proof fn no_room_is_wasted(
+  members: Members,
+  topic: Str,
+  wielders: Set<Text>,
+  routes: Routes,
+  displacements: Displacements,
+  everyone: Limits,
+  personal: Personal,
+  choices: [Choices],
+  seats: [Seat],
+  shares: [Share],
+) {
+  require are_choices_of(members, topic, wielders, choices),
+    are_seats_of(members, wielders.keys(), seats)
+  require are_remainders(members, wielders.keys(), routes, displacements, everyone, personal, seats)
+  require are_shares_of(members, routes, shares), lists_displaced(members, shares, displacements)
+  require every member, share in shares {
+    share.weight >= 0 and placement.is_settled(choices, seats, member, share)
+  }
+
+  claim wastes_no_room(members, topic, wielders.keys(), routes, displacements, everyone, personal)
+
+  prove every chain: Chain {
+    if is_direct_chain(members, topic, wielders.keys(), chain.names)
+        and displacements.has(chain.names[0])
+        and displacements[chain.names[0]].detour is none {
+      not leads_to_room(
+        members,
+        wielders.keys(),
+        routes,
+        displacements,
+        everyone,
+        personal,
+        chain.names,
+      )
+    }
+  } by {
+    if members.position(chain.names[0]) is some(start) {
+      prove placement.finds_no_room(choices, seats, start, members[chain.names[0]].weight)
+      prove every at, wielder in wielders.keys() {
+        if wielder == chain.names[chain.names.size - 1] {
+          reaches(choices, start, seats[at].member)
+        }
+      } by {
+        chain_is_path(members, topic, wielders, choices, chain.names, start, seats[at].member)
+      }
+    }
+  }
+}
+
+proof fn chain_is_path(
+  members: Members,
+  topic: Str,
+  wielders: Set<Text>,
+  choices: [Choices],
+  names: [Text],
+  start: Int,
+  end: Int,
+) {
+  require are_choices_of(members, topic, wielders, choices),
+    is_direct_chain(members, topic, wielders.keys(), names)
+  require 0 <= start < members.size and members.key_at(start) == names[0]
+  require 0 <= end < members.size and members.key_at(end) == names[names.size - 1]
+  claim reaches(choices, start, end)
+
+  prove every at in 0..names.size { members.has(names[at]) } by {
+    if at + 1 < names.size {
+      prove passes_to(members, topic, wielders.keys(), names[at], names[at + 1])
+    }
+  }
+
+  path = Path { members: names.map(name => position_of(members, name)) }
+  prove every at, member in path.members {
+    member < members.size and members.key_at(member) == names[at]
+  }
+
+  network.show_path(choices, path)
+}
+
+spec fn position_of(members: Members, name: Text) -> Size { members.position(name) else 0 }

@@ -1,0 +1,187 @@
+// The definitions that the claims about limits are written in.
+
+part of displacing
+
+// Each member names the next, for this topic or in general, and only the last is active.
+pub spec fn is_direct_chain(members: Members, topic: Str, active: [Text], names: [Text]) -> Bool {
+  names.size > 0
+    and active.has(names[names.size - 1])
+    and every at in 1..names.size { passes_to(members, topic, active, names[at - 1], names[at]) }
+}
+
+spec fn passes_to(members: Members, topic: Str, active: [Text], name: Text, proxy: Text) -> Bool {
+  not active.has(name)
+    and members.get(name) is some(member)
+    and (topic_proxies(member, topic).has(proxy) or member.general.has(proxy))
+}
+
+pub spec fn has_direct_detours(
+  members: Members,
+  topic: Str,
+  active: [Text],
+  displacements: Displacements,
+) -> Bool {
+  every _, displacement in displacements {
+    if displacement.detour is some(detour) { is_direct_path(members, topic, active, detour.chain) }
+  }
+}
+
+spec fn is_direct_path(members: Members, topic: Str, active: [Text], path: [Size]) -> Bool {
+  has_no_repeats(path)
+    and (every member in path { member < members.size })
+    and every at in 1..path.size {
+      passes_to(members, topic, active, members.key_at(path[at - 1]), members.key_at(path[at]))
+    }
+}
+
+// Someone who carries nobody else's weight has been given none, however much they have themselves.
+spec fn is_within(pair: Limits, weight: Int, others: Int) -> Bool {
+  others == 0 or (weight <= (pair.weight else weight) and others <= (pair.others else others))
+}
+
+// How many members of some weight this wielder carries, apart from themselves.
+spec fn others_reaching(
+  members: [MapEntry<Text, Member>],
+  routes: Routes,
+  displacements: Displacements,
+  seat: Int,
+  wielder: Text,
+) -> Int {
+  members.count(
+    entry => seat_of(routes, displacements, entry.key) == seat
+      and entry.key != wielder
+      and entry.value.weight > 0
+  )
+}
+
+pub spec fn are_all_within(
+  members: Members,
+  wielders: [Text],
+  routes: Routes,
+  displacements: Displacements,
+  everyone: Limits,
+  personal: Personal,
+) -> Bool {
+  every seat, wielder in wielders {
+    weight = weight_reaching(members.entry_list(), routes, displacements, seat)
+    others = others_reaching(members.entry_list(), routes, displacements, seat, wielder)
+    is_within(pair_for(everyone, personal, wielder), weight, others)
+  }
+}
+
+// The last person on this chain has room for the first.
+pub spec fn leads_to_room(
+  members: Members,
+  wielders: [Text],
+  routes: Routes,
+  displacements: Displacements,
+  everyone: Limits,
+  personal: Personal,
+  chain: [Text],
+) -> Bool {
+  chain.size > 0 and members.get(chain[0]) is some(member) and any seat, wielder in wielders {
+    weight = weight_reaching(members.entry_list(), routes, displacements, seat)
+    others = others_reaching(members.entry_list(), routes, displacements, seat, wielder)
+    wielder == chain[chain.size - 1]
+      and (member.weight == 0
+        or is_within(pair_for(everyone, personal, wielder), weight + member.weight, others + 1))
+  }
+}
+
+spec fn wastes_no_room(
+  members: Members,
+  topic: Str,
+  wielders: [Text],
+  routes: Routes,
+  displacements: Displacements,
+  everyone: Limits,
+  personal: Personal,
+) -> Bool {
+  every chain: Chain {
+    if is_direct_chain(members, topic, wielders, chain.names)
+        and displacements.has(chain.names[0])
+        and displacements[chain.names[0]].detour is none {
+      not leads_to_room(members, wielders, routes, displacements, everyone, personal, chain.names)
+    }
+  }
+}
+
+// The rest say how names and positions correspond.
+
+spec fn are_inputs(
+  members: Members,
+  wielders: [Text],
+  routes: Routes,
+  everyone: Limits,
+  personal: Personal,
+) -> Bool {
+  limits.are_valid(members, everyone, personal)
+    and (every _, member in members { member.weight >= 0 })
+    and routing.numbers_wielders(wielders, routes)
+    and every seat, name in wielders {
+      members.has(name)
+        and routes.has(name)
+        and routes[name].proxy is none
+        and routes[name].wielder == seat
+    }
+}
+
+spec fn are_seats_of(members: Members, wielders: [Text], seats: [Seat]) -> Bool {
+  seats.size == wielders.size and every at, seat in seats {
+    seat.member < members.size and members.key_at(seat.member) == wielders[at]
+  }
+}
+
+spec fn are_empty(
+  members: Members,
+  wielders: [Text],
+  everyone: Limits,
+  personal: Personal,
+  seats: [Seat],
+) -> Bool {
+  seats.size == wielders.size and every at, name in wielders {
+    members.has(name)
+      and limits.is_empty_room(
+        seats[at].room,
+        pair_for(everyone, personal, name),
+        members[name].weight,
+      )
+  }
+}
+
+spec fn are_shares_of(members: Members, routes: Routes, shares: [Share]) -> Bool {
+  shares.size == members.size
+    and every at, share in shares { is_share_of(members.entry_list()[at], routes, share) }
+}
+
+spec fn is_share_of(entry: MapEntry<Text, Member>, routes: Routes, share: Share) -> Bool {
+  share.weight == entry.value.weight
+    and if routes.has(entry.key) and routes[entry.key].proxy is not none {
+      share.usual_wielder == routes[entry.key].wielder
+    } else {
+      share.usual_wielder is none and share.place is :unplaced
+    }
+}
+
+spec fn lists_displaced(members: Members, shares: [Share], displacements: Displacements) -> Bool {
+  shares.size == members.size
+    and (every name, _ in displacements { members.has(name) })
+    and every at, share in shares { is_listed(displacements, members.key_at(at), share) }
+}
+
+spec fn is_listed(displacements: Displacements, name: Text, share: Share) -> Bool {
+  if placement.is_undisturbed(share) { return not displacements.has(name) }
+  displacement = displacements.get(name) else return false
+  share.usual_wielder == displacement.usual_wielder
+    and if share.place is :detour(detour) {
+      displacement.detour == detour
+    } else {
+      displacement.detour is none
+    }
+}
+
+spec fn is_displaced(members: Members, shares: [Share], name: Text) -> Bool {
+  members.position(name) is some(at)
+    and shares.get(at) is some(share)
+    and not placement.is_undisturbed(share)
+}
