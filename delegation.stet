@@ -278,8 +278,8 @@ pub fn Association.resolve_within(
   }
 
   // The routes are the usual ones, so whoever isn't displaced keeps their usual chain.
-  claim if succeeds and @resolve(topic, active) returns usual {
-    identical(result.routes, usual.routes)
+  claim if succeeds {
+    @resolve(topic, active) returns usual and identical(result.routes, usual.routes)
   }
 
   // On a detour, everyone named the next, nobody appears twice, and only the last is active.

@@ -1,7 +1,8 @@
 // This file is only here for its proofs. The claims of `resolve` are about routes, which a caller
 // never sees. The claims here are about what a caller does see, and share no terms with those.
 
-import ./delegation { Association, Member }
+import ./delegation { Association, Limits, Member }
+import ./displacing { is_direct_chain, spells_direct_chain }
 import ./routing { trail_is_unique }
 
 // Every member gets an answer, and nobody else does.
@@ -80,6 +81,131 @@ pub proof fn proxies_treat_all_weight_alike(
       and vote.chain(chain[1]) returns some(onward) {
     trail_is_unique(vote.routes, chain[1], onward, chain[1..])
   }
+}
+
+// The rest are about resolving under limits.
+
+pub proof fn only_members_are_answered_under_limits(
+  club: Association,
+  topic: Str,
+  active: [Text],
+  everyone: Limits,
+  personal: Map<Text, Limits>,
+  name: Text,
+) {
+  claim if club.resolve_within(topic, active, everyone, personal) returns vote {
+    (vote.wielder(name) succeeds) == club.members.has(name)
+      and (vote.chain(name) succeeds) == club.members.has(name)
+      and (club.members.has(name)
+        or not (vote.chains().has(name) or vote.stranded.has(name) or vote.displaced().has(name)))
+  }
+}
+
+pub proof fn answers_agree_under_limits(
+  club: Association,
+  topic: Str,
+  active: [Text],
+  everyone: Limits,
+  personal: Map<Text, Limits>,
+  name: Text,
+) {
+  claim if club.resolve_within(topic, active, everyone, personal) returns vote
+      and vote.chain(name) returns chain {
+    vote.wielder(name) == chain?.last()
+      and vote.chains().get(name) == chain
+      and vote.stranded.has(name) == (chain is none)
+  }
+
+  if club.resolve_within(topic, active, everyone, personal) returns vote
+      and not vote.displacements.has(name)
+      and vote.chain(name) returns some(chain)
+      and vote.chains() returns chains {
+    trail_is_unique(vote.routes, name, chain, chains[name])
+  }
+}
+
+pub proof fn acting_keeps_my_weight_under_limits(
+  club: Association,
+  topic: Str,
+  active: [Text],
+  everyone: Limits,
+  personal: Map<Text, Limits>,
+  name: Text,
+) {
+  claim if club.resolve_within(topic, active, everyone, personal) returns vote
+      and active.has(name) {
+    vote.wielder(name) == name and vote.chain(name) == [name] and not vote.displaced().has(name)
+  }
+}
+
+// Either I keep my usual chain, or I'm listed as displaced from my usual wielder.
+pub proof fn nobody_is_moved_silently(
+  club: Association,
+  topic: Str,
+  active: [Text],
+  everyone: Limits,
+  personal: Map<Text, Limits>,
+  name: Text,
+) {
+  claim if club.resolve_within(topic, active, everyone, personal) returns vote
+      and club.resolve(topic, active) returns usual
+      and club.members.has(name) {
+    if vote.displaced().get(name) is some(wielder) {
+      usual.wielder(name) == wielder
+    } else {
+      vote.chain(name) == usual.chain(name)
+    }
+  }
+
+  if club.resolve_within(topic, active, everyone, personal) returns vote
+      and club.resolve(topic, active) returns usual
+      and not vote.displacements.has(name)
+      and vote.chain(name) returns some(chain)
+      and usual.chain(name) returns some(usual_chain) {
+    trail_is_unique(vote.routes, name, chain, usual_chain)
+  }
+}
+
+// Limits never send my weight to someone whom its holder didn't name, around a loop, or past an
+// active person.
+pub proof fn weight_only_goes_where_it_was_sent_under_limits(
+  club: Association,
+  topic: Str,
+  active: [Text],
+  everyone: Limits,
+  personal: Map<Text, Limits>,
+  name: Text,
+) {
+  claim if club.resolve_within(topic, active, everyone, personal) returns vote
+      and vote.chain(name) returns some(chain) {
+    chain.first() == name
+      and (every at in 1..chain.size {
+        club.members.get(chain[at - 1]) is some(holder) and trusts(holder, topic, chain[at])
+      })
+      and (every at, each in chain { not chain[..at].has(each) })
+      and every at, each in chain { active.has(each) == (at == chain.size - 1) }
+  }
+
+  if club.resolve_within(topic, active, everyone, personal) returns vote
+      and vote.chain(name) returns some(chain) {
+    if vote.displacements.get(name)?.detour is some(detour) {
+      spells_direct_chain(club.members, topic, vote.wielded.keys(), detour.chain, chain)
+      direct_chain_is_trusted(club, topic, vote.wielded.keys(), chain)
+      prove every each: Text { vote.wielded.keys().has(each) == active.has(each) }
+    } else {
+      nobody_is_moved_silently(club, topic, active, everyone, personal, name)
+      weight_only_goes_where_it_was_sent(club, topic, active, name)
+    }
+  }
+}
+
+proof fn direct_chain_is_trusted(club: Association, topic: Str, active: [Text], chain: [Text]) {
+  require is_direct_chain(club.members, topic, active, chain)
+  claim every at in 1..chain.size {
+    club.members.get(chain[at - 1]) is some(holder) and trusts(holder, topic, chain[at])
+  }
+
+  claim every at, each in chain { active.has(each) == (at == chain.size - 1) }
 }
 
 spec fn trusts(member: Member, topic: Str, proxy: Text) -> Bool {

@@ -266,3 +266,22 @@ proof fn chain_is_path(
 }
 
 spec fn position_of(members: Members, name: Text) -> Size { members.position(name) else 0 }
+
+// A detour that's written out in names is a direct chain.
+pub proof fn spells_direct_chain(
+  members: Members,
+  topic: Str,
+  active: [Text],
+  path: [Size],
+  names: [Text],
+) {
+  require is_direct_path(members, topic, active, path) and names.size == path.size
+  require every at, member in path { members.keys().get(member) == names[at] }
+  require names.size > 0 and active.has(names[names.size - 1])
+  claim is_direct_chain(members, topic, active, names)
+  claim every at, name in names { not names[..at].has(name) }
+
+  prove every at in 0..names.size {
+    path[at] < members.size and names[at] == members.key_at(path[at])
+  }
+}
