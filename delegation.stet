@@ -303,8 +303,15 @@ pub fn Association.resolve_within(
       }
   }
 
-  // The wielders are in the order of `active`. The stranded, who are the members with no wielder,
-  // and the displaced are in the order of the members.
+  // The stranded are the members who have no wielder.
+  claim if succeeds {
+    every name: Text {
+      result.stranded.has(name) == (@members.has(name) and outcome.wielder_of(result, name) is none)
+    }
+  }
+
+  // The wielders are in the order of `active`, and the stranded and the displaced are in the order
+  // of the members.
   claim if succeeds {
     result.wielded.keys() == outcome.without_repeats(active)
       and result.stranded.keys() == @members.keys()

@@ -180,17 +180,19 @@ fn retrace(visits: [Visit], last: Size) -> List<Size> {
   claim has_no_repeats(result)
   claim every step in 1..result.size { is_step(visits, result[step - 1], result[step]) }
 
+  // This passes every earlier visit, so that an importer's `must terminate` can see that it ends.
   var backward: List<Size> = [visits[last].member], at = last
-  while at > 0 {
-    invariant 0 <= at <= last and backward.size > 0
+  for next in reverse 0..last {
+    invariant next <= at <= last and backward.size > 0
+    invariant at == 0 or visits[at].from < next
     invariant backward[0] == visits[last].member
       and backward[backward.size - 1] == visits[at].member
     invariant has_no_repeats(backward)
       and every earlier in 0..at { not backward.has(visits[earlier].member) }
     invariant every step in 1..backward.size { is_step(visits, backward[step], backward[step - 1]) }
-    decreases at
 
-    at = visits[at].from
+    if next != visits[at].from { continue }
+    at = next
     backward.push(visits[at].member)
   }
 

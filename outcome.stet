@@ -38,12 +38,22 @@ UnknownMember is Shown {
   fn text(self) -> Text { "{@name} isn't a member" }
 }
 
-// `Set.of`, with the two facts about it that the proofs of `resolve` need.
+// `Set.of`, with the two facts about it that the proofs of `resolve` need. An importer proves
+// them again without proofs/found, and can fail to if this just calls `Set.of`.
 pub fn distinct(names: [Text]) -> Set<Text> {
   claim result.keys() == without_repeats(names)
   claim every name: Text { result.keys().has(name) == names.has(name) }
 
-  Set.of(names)
+  var kept = Set<Text>()
+  for at, name in names {
+    // These make the proof quick.
+    invariant kept.keys() == without_repeats(names[..at])
+      and every each: Text { kept.has(each) == names[..at].has(each) }
+
+    kept.add(name)
+  }
+
+  kept
 }
 
 pub fn tally(

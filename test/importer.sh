@@ -21,7 +21,7 @@ fi
 cat > src/main.stet <<'END'
 must terminate
 
-import local/delegation { Association, Member }
+import local/delegation { Association, Limits, Member }
 
 fn main() {
   claim never panics
@@ -36,7 +36,17 @@ fn main() {
   if vote.wielder("Ann") is some(wielder) { Console.print(wielder) }
   if vote.chain("Ann") is some(chain) { Console.print(chain.join(" > ")) }
   for _, chain in vote.chains() { Console.print(chain.join(" > ")) }
+
+  limited = club.resolve_within("budget", ["Bo"], Limits { weight: 2 })
+  for name, wielder in limited.displaced() { Console.print("{name} is displaced from {wielder}") }
 }
 END
 
+stet prove --thorough
+
+# This is the other way that README.md gives to rule out panics. It leaves the program to prove its
+# own indexes, so this one has none.
+sed -e '/claim never panics/,/^$/d' -e 's/^must terminate$/must only panic explicitly/' \
+  -e 's/vote.wielded\["Bo"\]/vote.unused/' src/main.stet > "$scratch/main.stet"
+mv "$scratch/main.stet" src/main.stet
 stet prove --thorough
