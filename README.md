@@ -1,5 +1,5 @@
 # delegation
-A Stet package that works out who wields each member's weight, when members delegate by topic to ranked proxies. It routes around loops and absentees, and shows every chain.
+A Stet package that works out who wields each member's weight, when members delegate by topic to ranked proxies. It routes around loops and absentees, shows every chain, and can limit what one person carries.
 
 Add it to your project with `stet add DIR local/delegation`, where DIR is this folder.
 
@@ -30,27 +30,49 @@ demo/main.stet is a longer example. Build it with `stet build demo/main.stet -o 
 3. If a chain made only of first choices leads from a member to an active person, just their first choices *apply*. Otherwise their topic and general proxies all apply, with the topic ones ranked higher.
 4. The weight takes the shortest chain of applicable proxies, even past a better-ranked proxy whose chain is longer. At each step, a tie goes to the better-ranked proxy.
 
+## Limits
+`resolve_within` limits the `weight` that an active person may carry, their own included, and how many `others` they may carry weight for. Either can be left out, and passing weight on counts toward neither. A member's personal pair replaces the one for everyone whole, and has no effect unless they're active. With `Limits` imported too:
+
+```stet
+personal: Map<Text, Limits> = Map.of_pairs([("Di", Limits { others: 1 })])
+limited = club.resolve_within("budget", ["Cy", "Di"], Limits { weight: 3 }, personal)
+Console.print("{limited.wielded["Cy"]} {limited.wielded["Di"]}")  // 3 4
+for name, usual in limited.displaced() { Console.print("{name} from {usual}") }  // Ann from Cy
+```
+
+An active person has *room* for a member if adding them leaves that person within both limits. A member's weight is never split. A member of weight 0 always fits, and isn't counted. An active person keeps all their own weight, even above the limit, and passes nothing on, even when full.
+
+The members who delegate and have a chain without limits, their *usual* chain, are taken shortest chain first, and then in the order of the members.
+1. In that order, each keeps their usual chain if its wielder has room. Otherwise they're *displaced*. A later, lighter member may still fit.
+2. Then the displaced are placed, in the same order. Each gets the chain that they'd have if every active person who now lacks room for them were absent and had named no proxies. If there's none, they're stranded. Nobody already placed is moved.
+
+So under limits, a chain's tail needn't be the next person's chain.
+
 ## Calls
 | Call or field | What it gives |
 |-|-|
 | `Association.new(members)` | The checked `members` and their `total`. It fails with a `Problem` for a repeated name, a negative weight, a total that doesn't fit in an Int, or a proxy who isn't a member. |
 | `club.resolve(topic, active)` | An `Outcome`, which has the rest of this table. |
+| `club.resolve_within(topic, active, everyone, personal)` | The same, under limits. `personal` can be left out. It fails with `NegativeLimit` for a limit below 0. Its `member` says whose that is, and is none if it's for everyone. |
 | `vote.wielded` | The weight that each active person carries, including their own, in the order that they first appear in `active`. |
-| `vote.unused`, `vote.stranded` | The weight that reaches nobody, and whose it is, in the order of the members. |
+| `vote.unused`, `vote.stranded` | The weight that reaches nobody or finds no room, and whose it is, in the order of the members. |
 | `vote.wielder(name)` | Who carries a member's weight, or none if it's unused. |
 | `vote.chain(name)` | Everyone from a member to their wielder, or none if their weight is unused. |
 | `vote.chains()` | All the chains by member, shortest first. |
+| `vote.displaced()` | Each displaced member's usual wielder, in the order of the members. |
+| `vote.displaced_unused` | How much of the unused weight is displaced members'. |
 
-`resolve`, `wielder` and `chain` fail with `UnknownMember` for a name that isn't a member's.
+`resolve`, `resolve_within`, `wielder` and `chain` fail with `UnknownMember` for a name that isn't a member's.
 
 - Weights are whole numbers, so scale fractions first. To let an outsider be a proxy, make them a member with a weight of 0.
 - Names and topics are compared exactly. On a topic that nobody has mentioned, the general proxies apply.
 - Naming yourself, or repeating a proxy or an active person, is allowed.
 - Resolving takes time and memory in proportion to the size of its input, however long any one name is. Chains are only written out when you ask, which takes as much room as they have names: about n² / 2 for `chains()` on one line of n members.
+- Under limits, each displaced member also costs a search, which may cover the whole association. With half of them displaced, 10,000 members take about a second, and 50,000 about half a minute. Each new chain is kept whole, at 8 bytes a step, which comes to about 250 MB if those 10,000 stand in one line.
 - Your program can say `must terminate`. To prove that it can't panic, put `claim never panics` on `main`. `must only panic explicitly` works too. But expect `must not panic` to be refused if you call `resolve`, since Stet doesn't apply this package's proofs there.
 
 ## What's proved
-For every association, topic and list of active members:
+Without limits, for every association, topic and list of active members:
 - The weight wielded and the weight unused add up exactly to the total.
 - Anyone who acts directly keeps their own weight.
 - A member's weight goes unused only when no chain of topic or general proxies reaches an active person.
@@ -63,14 +85,25 @@ For every association, topic and list of active members:
 - The calls fail in just the cases listed above. When one fails, the problem is really there, and any name in it is the right one.
 - Every call ends, and none can panic.
 
+Under any limits:
+- Nobody is given weight that leaves them over a limit, anyone who acts keeps their own, and the weight wielded and unused add up exactly to the total.
+- A member's weight goes unused only if no chain of topic or general proxies, passing through no active person, reaches one who still has room for them at the end.
+- If the usual chains would give nobody weight that leaves them over a limit, the result is identical to `resolve`'s.
+- Each member either has the same chain as without limits, or is listed as displaced, with their usual wielder.
+- On a chain, everyone named the next, nobody is on it twice, and only the last is active.
+- `wielded`, `unused` and `displaced_unused` are exactly the weights of the members whom they're about.
+- As without limits, the answers agree and come in the orders given above, the calls fail in just the cases listed and name the right person, and every call ends without a panic.
+
 The claims are on the calls themselves, and in proved.stet. They stop here:
 - They don't cover running out of memory, or how long a call takes.
-- "Applicable" means what "How a chain is chosen" says. That's one reading of the spec, and NOTES.md has the others.
+- "Applicable" means what "How a chain is chosen" says. The owner has settled on that reading of the spec.
+- They assume that Stet's own library, such as its sort, does what it claims.
 - They say nothing of the order in `chains()` of two chains of the same length, or of which problem is reported when there are several.
 
 ## What's only tested
+- Under limits, just who is displaced, the order in which they're placed, and which of the possible chains each one gets. That includes its being the shortest, ties going by rank, and topic proxies coming first.
 - The error messages.
-- The speed. test/large.stet resolves four awkward shapes of 500,000 members, each within a time limit. test/long_names.stet limits the time and memory when one name is huge.
+- The speed. test/large.stet resolves four awkward shapes of 500,000 members, each within a time limit. test/large_limits.stet does the same for 10,000 members under limits. test/long_names.stet limits the time and memory when one name is huge.
 - That `stet add` warns of no panic or endless loop, and that an importer can prove as much for itself (test/importer.sh).
 
-The tests also compare random associations with a model that lists every chain. No rule relies on a check at run time.
+The tests also compare random associations, with and without limits, against a model that lists every chain. No rule relies on a check at run time.
