@@ -40,7 +40,6 @@ pub fn find_displacements(
   spec placed = shares
   displacements = list_displaced(members, shares)
 
-  prove are_shares_of(members, routes, placed)
   proof detours_are_sound(
     members, topic, wielders, routes, displacements, links.choices, seats, placed,
   )
@@ -77,7 +76,6 @@ fn empty_seats(
   var seats = List<Seat>()
   for at in 0..wielders.size {
     invariant are_seats_of(members, wielders.keys()[..at], seats)
-    invariant are_empty(members, wielders.keys()[..at], everyone, personal, seats)
 
     name = wielders.key_at(at)
     member = members.position(name) else never

@@ -49,9 +49,7 @@ fn positions(members: Members, names: [Text]) -> List<Size> {
   claim are_positions(members, names, result)
 
   var found = List<Size>()
-  for at, name in names {
-    invariant are_positions(members, names[..at], found)
-
+  for name in names {
     if members.position(name) is some(position) { found.push(position) }
   }
 
@@ -64,13 +62,7 @@ fn delegators_by_first_choice(choices: [Choices]) -> List<List<Size>> {
 
   var delegators = List.filled(choices.size, List<Size>())
   for member, own in choices {
-    invariant are_delegators(choices, delegators)
-
-    for proxy in own.first {
-      invariant are_delegators(choices, delegators)
-
-      delegators[proxy].push(member)
-    }
+    for proxy in own.first { delegators[proxy].push(member) }
   }
 
   delegators
@@ -100,6 +92,7 @@ pub fn Network.find_chain(self, start: Size, open: [Size]) -> List<Size>? {
   var is_met = List.filled(@choices.size, false)
   is_met[start] = true
   while next < visits.size {
+    // The visits form a tree, whose root is the start.
     invariant next <= visits.size and is_tree(@choices, visits) and visits[0].member == start
     invariant is_met.size == @choices.size and marks_visits(visits, is_met)
     invariant every at in 0..next { is_passed(@choices, steps, is_met, visits[at].member) }
@@ -110,9 +103,7 @@ pub fn Network.find_chain(self, start: Size, open: [Size]) -> List<Size>? {
 
     ranked = if steps[member] is none { @choices[member].all } else { @choices[member].first }
     spec was_met = is_met
-    spec earlier = visits
     for rank, proxy in ranked {
-      invariant earlier.size <= visits.size and every at, visit in earlier { visits[at] == visit }
       invariant is_tree(@choices, visits)
       invariant is_met.size == @choices.size and marks_visits(visits, is_met)
       invariant every at, was in was_met {

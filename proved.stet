@@ -191,7 +191,6 @@ pub proof fn weight_only_goes_where_it_was_sent_under_limits(
     if vote.displacements.get(name)?.detour is some(detour) {
       spells_direct_chain(club.members, topic, vote.wielded.keys(), detour.chain, chain)
       direct_chain_is_trusted(club, topic, vote.wielded.keys(), chain)
-      prove every each: Text { vote.wielded.keys().has(each) == active.has(each) }
     } else {
       nobody_is_moved_silently(club, topic, active, everyone, personal, name)
       weight_only_goes_where_it_was_sent(club, topic, active, name)

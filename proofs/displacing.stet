@@ -73,7 +73,6 @@ proof fn rooms_match_limits(
         == placement.given_count(shares, seat)
       and placement.given_count(shares, seat) <= placement.given_weight(shares, seat)
   } by {
-    counts_once(members, wielder)
     given_adds_up(entries, routes, displacements, shares, seat, wielder)
   }
 }
@@ -85,11 +84,6 @@ spec fn own_weight(entries: [MapEntry<Text, Member>], name: Text) -> Int {
 proof fn counts_once(members: Members, name: Text) {
   require members.has(name)
   claim own_weight(members.entry_list(), name) == members[name].weight
-
-  if members.position(name) is some(at) {
-    entries = members.entry_list()
-    prove own_weight(entries[..at], name) == 0 and own_weight(entries[at + 1..], name) == 0
-  }
 }
 
 proof fn given_adds_up(
@@ -280,8 +274,4 @@ pub proof fn spells_direct_chain(
   require names.size > 0 and active.has(names[names.size - 1])
   claim is_direct_chain(members, topic, active, names)
   claim every at, name in names { not names[..at].has(name) }
-
-  prove every at in 0..names.size {
-    path[at] < members.size and names[at] == members.key_at(path[at])
-  }
 }

@@ -21,6 +21,7 @@ proof fn misses_nobody(
     has_fallen_back(choices, open, steps, is_met, member)
   }
 
+  // Everyone who was met has fallen back, so the search took every path from the start.
   prove every path: Path {
     if is_path(choices, path.members) and path.members[0] == start {
       is_met[path.members[path.members.size - 1]]
