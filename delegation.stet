@@ -5,6 +5,7 @@ pub module
 must not panic
 must terminate
 
+import ./blank_forms { find_blanks }
 import ./displacing { are_all_within, find_displacements, is_direct_chain, leads_to_room }
 import ./instructions {
   Members, all_choices, first_choices, has_named, names_only, preferred_proxies, topic_proxies,
@@ -108,7 +109,9 @@ pub fn Association.new(members: [Member]) -> Association fails Problem {
 }
 
 // Works out who wields each member's weight on a topic, when the members in `active` act directly.
-pub fn Association.resolve(self, topic: Str, active: [Text]) -> Outcome fails UnknownMember {
+// An active chair gets the weight of the absent members who have no topic or general proxies.
+pub fn Association.resolve(self, topic: Str, active: [Text], chair: Text? = none) -> Outcome
+    fails UnknownMember {
   claim fails == active.any(name => not @members.has(name))
   claim if fails UnknownMember { name } { active.has(name) and not @members.has(name) }
   claim terminates
@@ -194,11 +197,14 @@ pub fn Association.resolve(self, topic: Str, active: [Text]) -> Outcome fails Un
     fail UnknownMember { name }
   }
 
+  if chair is some(name) and not @members.has(name) { fail UnknownMember { name } }
+
   proxies = @applicable(topic, active)
   wielders = outcome.distinct(active)
   routes = find_routes(proxies, wielders.keys())
   proof covers_every_chain(@members, topic, active, proxies, routes)
-  outcome.tally(@members, wielders, routes, displacements: Map(), names: [])
+  blanks = find_blanks(@members, topic, wielders, chair)
+  outcome.tally(@members, wielders, routes, blanks, displacements: Map(), names: [])
 }
 
 // Like `resolve`, with limits on what each active person may carry. A member's personal pair
@@ -325,7 +331,7 @@ pub fn Association.resolve_within(
   wielders = outcome.distinct(active)
   displacements = find_displacements(@members, topic, wielders, usual.routes, everyone, personal)
   if displacements.is_empty() { return usual }
-  outcome.tally(@members, wielders, usual.routes, displacements, @members.keys())
+  outcome.tally(@members, wielders, usual.routes, usual.blanks, displacements, @members.keys())
 }
 
 // The proxies that apply to each member. Those are their first choices, unless no chain of first

@@ -1,5 +1,6 @@
 // Where the members' weight ends up, and how it gets there.
 
+import ./blank_forms { Blanks }
 import ./instructions { Member, Members, total_weight }
 import ./placement { Detour }
 import ./routing { Routes, follow }
@@ -17,7 +18,9 @@ pub type Outcome {
   // The usual chains share their tails, so only their first steps are kept. Written out, a line of
   // n members would take n² / 2 names. A route's wielder is a position in `wielded`.
   internal readonly routes: Routes,
-  // The members who don't follow their routes, in the order they were given.
+  // The members who have no route, but whose usual chain goes straight to the chair.
+  internal readonly blanks: Blanks,
+  // The members who don't keep their usual chains, in the order they were given.
   internal readonly displacements: Displacements,
   // The names of the positions on a detour. It's empty if nobody is displaced.
   internal readonly names: List<Text>,
@@ -60,6 +63,7 @@ pub fn tally(
   members: Members,
   wielders: Set<Text>,
   take routes: Routes,
+  take blanks: Blanks,
   take displacements: Displacements,
   take names: List<Text>,
 ) -> Outcome {
@@ -134,7 +138,7 @@ pub fn tally(
     invariant displaced_unused == weight_without_room(members.entry_list()[..done], displacements)
 
     spec done += 1
-    if find_seat(routes, displacements, name) is some(seat) {
+    if find_seat(routes, blanks, displacements, name) is some(seat) {
       wielded.value_at(seat) += member.weight
     } else {
       unused += member.weight
@@ -143,15 +147,15 @@ pub fn tally(
     }
   }
 
-  Outcome { wielded, unused, stranded, displaced_unused, routes, displacements, names }
+  Outcome { wielded, unused, stranded, displaced_unused, routes, blanks, displacements, names }
 }
 
 // The position in `wielded` of whoever carries this member's weight.
-fn find_seat(routes: Routes, displacements: Displacements, name: Str) -> Size? {
+fn find_seat(routes: Routes, blanks: Blanks, displacements: Displacements, name: Str) -> Size? {
   claim result == seat_of(routes, displacements, name)
 
   if displacements.get(name) is some(displacement) { return displacement.detour?.wielder }
-  routes.get(name)?.wielder
+  routes.get(name)?.wielder else blanks.get(name)
 }
 
 // The active person who carries this member's weight, or none if it's unused.
@@ -163,7 +167,7 @@ pub fn Outcome.wielder(self, name: Str) -> Text? fails UnknownMember {
   claim if succeeds { result == wielder_of(self, name) }
 
   @check_member(name)
-  @wielded.key_at(try find_seat(@routes, @displacements, name))
+  @wielded.key_at(try find_seat(@routes, @blanks, @displacements, name))
 }
 
 // Everyone from this member to their wielder, or none if their weight is unused. The chain of
@@ -179,7 +183,7 @@ pub fn Outcome.chain(self, name: Str) -> List<Text>? fails UnknownMember {
   }
 
   @check_member(name)
-  if @routes.has(name) { @write_chain(name) } else { none }
+  if @routes.has(name) { @write_chain(name) } else { @chain_to_chair(name) }
 }
 
 // The chain of every member who has one, shortest first.
@@ -204,8 +208,12 @@ pub fn Outcome.chains(self) -> Map<Text, List<Text>> {
     if @write_chain(name) is some(chain) { chains[name] = chain }
   }
 
-  // The routes are shortest first, but a detour can have any length.
-  if @displacements.is_empty() { chains } else { shortest_first(chains) }
+  for name, _ in @blanks {
+    if @chain_to_chair(name) is some(chain) { chains[name] = chain }
+  }
+
+  // The routes are shortest first, but a detour can have any length, and the blanks came last.
+  if @displacements.is_empty() and @blanks.is_empty() { chains } else { shortest_first(chains) }
 }
 
 // The members who were displaced by limits, in the order they were given, each with their usual
@@ -228,6 +236,14 @@ pub fn Outcome.displaced(self) -> Map<Text, Text> {
   displaced
 }
 
+// For the minutes, the blank members whose weight the chair carries, in the order they were given.
+pub fn Outcome.given_to_chair(self) -> List<Text> {
+  claim terminates
+  claim never panics
+
+  @blanks.keys().filter(name => not @displacements.has(name))
+}
+
 // The chain of someone who has a route, or none if they were displaced and found no room.
 fn Outcome.write_chain(self, name: Str) -> List<Text>? {
   proved require @routes.has(name)
@@ -239,6 +255,13 @@ fn Outcome.write_chain(self, name: Str) -> List<Text>? {
   displacement = @displacements.get(name) else return follow(@routes, name)
   detour = try displacement.detour
   detour.chain.map(member => @names[member])
+}
+
+// The chain of someone who has no route. It's none unless they're blank and the chair had room.
+fn Outcome.chain_to_chair(self, name: Str) -> List<Text>? {
+  if @displacements.has(name) { return none }
+  seat = try @blanks.get(name)
+  [name, @wielded.key_at(seat)]
 }
 
 fn shortest_first(take chains: Map<Text, List<Text>>) -> Map<Text, List<Text>> {
@@ -268,7 +291,9 @@ fn shortest_first(take chains: Map<Text, List<Text>>) -> Map<Text, List<Text>> {
 
 // A misspelled name mustn't pass for a member whose weight is unused.
 fn Outcome.check_member(self, name: Str) fails UnknownMember {
-  if not @routes.has(name) and not @stranded.has(name) { fail UnknownMember { name } }
+  if not @routes.has(name) and not @blanks.has(name) and not @stranded.has(name) {
+    fail UnknownMember { name }
+  }
 }
 
 // Only someone who delegates is displaced, and a detour leads from them to its wielder.

@@ -52,6 +52,19 @@ fn usual_chains(members: [Member], topic: Str, active: [Text]) -> Chains {
   chains
 }
 
+// The blank members, if there's an active chair for them to appoint, each with their chain.
+fn chains_to_chair(members: [Member], topic: Str, active: [Text], chair: Text?) -> Chains {
+  var chains = Chains()
+  for member in members {
+    named = member.general.size + (member.by_topic.get(topic)?.size else 0)
+    if named == 0 and not active.has(member.name) and chair is some(name) and active.has(name) {
+      chains[member.name] = [member.name, name]
+    }
+  }
+
+  chains
+}
+
 // Whether the wielder would be within both limits, if the newcomer joined those who have chains.
 fn has_room(
   members: [Member],
@@ -114,9 +127,14 @@ fn check_with_limits(
     == displaced.filter(member => not chains.has(member.name)).sum(member => member.weight)
 }
 
-fn check_against_model(members: [Member], topic: Str, active: [Text]) {
-  vote = Association.new(members).resolve(topic, active)
-  check_answers(vote, members, active, usual_chains(members, topic, active))
+fn check_against_model(members: [Member], topic: Str, active: [Text], chair: Text? = none) {
+  var chains = usual_chains(members, topic, active)
+  blanks = chains_to_chair(members, topic, active, chair)
+  for name, chain in blanks { chains[name] = chain }
+
+  vote = Association.new(members).resolve(topic, active, chair)
+  check_answers(vote, members, active, chains)
+  expect vote.given_to_chair() == blanks.keys()
   expect vote.displaced().is_empty() and vote.displaced_unused == 0
 }
 
@@ -214,4 +232,29 @@ test "random associations match the model under random limits" {
 test "limits from any seed match the model" (seed: u64) {
   var rng = random.new(seed)
   check_random_limits(edit rng)
+}
+
+// About a third of the members name nobody for the budget, and the chair is usually active.
+fn check_random_chair(edit rng: random.Rng) {
+  size = 1 + rng.below(12)
+  var members = List.filled_by(size, number => pick_member(edit rng, number, size))
+  for edit member in members {
+    if rng.below(2) == 0 { member.general = [] }
+  }
+
+  rng.shuffle(edit members)
+  chair = "m{rng.below(size)}"
+  var active = pick_names(edit rng, size)
+  if rng.below(4) > 0 { active.insert(rng.below(active.size + 1), chair) }
+  check_against_model(members, "budget", active, chair)
+}
+
+test "random associations match the model with a chair" {
+  var rng = random.new(3)
+  for _ in 0..5000 { check_random_chair(edit rng) }
+}
+
+test "a chair from any seed matches the model" (seed: u64) {
+  var rng = random.new(seed)
+  check_random_chair(edit rng)
 }
