@@ -208,13 +208,14 @@ pub fn Association.resolve(self, topic: Str, active: [Text], chair: Text? = none
 }
 
 // Like `resolve`, with limits on what each active person may carry. A member's personal pair
-// replaces the one for everyone.
+// replaces the one for everyone. Blank members get only the room that the others leave the chair.
 pub fn Association.resolve_within(
   self,
   topic: Str,
   active: [Text],
   everyone: Limits,
   personal: Map<Text, Limits> = Map(),
+  chair: Text? = none,
 ) -> Outcome fails UnknownMember | NegativeLimit {
   claim succeeds
     == (limits.are_valid(@members, everyone, personal)
@@ -327,9 +328,10 @@ pub fn Association.resolve_within(
   }
 
   check_limits(@members, everyone, personal)
-  usual = @resolve(topic, active)
+  usual = @resolve(topic, active, chair)
   wielders = outcome.distinct(active)
-  displacements = find_displacements(@members, topic, wielders, usual.routes, everyone, personal)
+  displacements =
+    find_displacements(@members, topic, wielders, usual.routes, usual.blanks, everyone, personal)
   if displacements.is_empty() { return usual }
   outcome.tally(@members, wielders, usual.routes, usual.blanks, displacements, @members.keys())
 }

@@ -3,11 +3,12 @@
 
 must not panic
 
+import ./blank_forms { Blanks }
 import ./instructions { Member, Members, topic_proxies }
 import ./limits { Limits, Personal, Room, pair_for }
 import ./network { Choices, Network, Path, are_choices_of, has_no_repeats, is_path, reaches }
 import ./outcome { Displacement, Displacements, seat_of, weight_reaching }
-import ./placement { Detour, Seat, Share, place }
+import ./placement { Detour, Seat, Share, keep_usual, place }
 import ./routing { Chain, Routes }
 
 part terms/displacing, proofs/displacing
@@ -17,6 +18,7 @@ pub fn find_displacements(
   topic: Str,
   wielders: Set<Text>,
   routes: Routes,
+  blanks: Blanks,
   everyone: Limits,
   personal: Personal,
 ) -> Displacements {
@@ -37,6 +39,10 @@ pub fn find_displacements(
 
   links = Network.new(members, topic, wielders)
   place(links, edit seats, edit shares)
+
+  // The blank members come after even the displaced, so that they take nobody else's room.
+  blank_members = appoint_chair(members, blanks, edit shares)
+  keep_usual(blank_members, edit seats, edit shares)
   spec placed = shares
   displacements = list_displaced(members, shares)
 
@@ -105,6 +111,20 @@ fn unplaced_shares(members: Members, routes: Routes) -> List<Share> {
   }
 
   shares
+}
+
+// Makes the chair the blank members' usual wielder, and returns their positions.
+fn appoint_chair(members: Members, blanks: Blanks, edit shares: List<Share>) -> List<Size> {
+  proved require shares.size == members.size
+
+  var positions = List<Size>()
+  for name, chair in blanks {
+    at = members.position(name) else never
+    shares[at].usual_wielder = chair
+    positions.push(at)
+  }
+
+  positions
 }
 
 fn list_displaced(members: Members, take shares: List<Share>) -> Displacements {

@@ -41,20 +41,7 @@ pub fn place(network: Network, edit seats: List<Seat>, edit shares: List<Share>)
   order.sort_by_int(member => shares[member].usual_steps)
   prove every member in 0..shares.size { order.has(member) }
 
-  for turn, member in order {
-    invariant are_well_formed(network.choices, seats, shares)
-      and are_same_members(old shares, shares)
-    invariant accounts_for(old seats, seats, shares)
-    invariant every share in shares { share.place is not :detour(_) }
-    invariant if all_would_fit(old seats, old shares) {
-      all_would_fit(seats, shares) and every done in 0..turn { is_undisturbed(shares[order[done]]) }
-    }
-
-    wielder = shares[member].usual_wielder else continue
-    if shares[member].is_waiting() and seats[wielder].room.fits(shares[member].weight) {
-      assign(member, wielder, :usual, edit seats, edit shares)
-    }
-  }
+  keep_usual(order, edit seats, edit shares)
 
   // Whoever is still waiting has been displaced.
   for turn, member in order {
@@ -72,6 +59,16 @@ pub fn place(network: Network, edit seats: List<Seat>, edit shares: List<Share>)
     if not shares[member].is_waiting() { continue }
     detour = find_detour(network, seats, member, shares[member].weight) else continue
     assign(member, detour.wielder, :detour(detour), edit seats, edit shares)
+  }
+}
+
+// Gives each of these members in turn to their usual wielder, if there's room.
+pub fn keep_usual(order: [Size], edit seats: List<Seat>, edit shares: List<Share>) {
+  for member in order {
+    wielder = shares[member].usual_wielder else continue
+    if shares[member].is_waiting() and seats[wielder].room.fits(shares[member].weight) {
+      assign(member, wielder, :usual, edit seats, edit shares)
+    }
   }
 }
 

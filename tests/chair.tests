@@ -1,6 +1,6 @@
 // Worked examples of giving blank proxy forms to the chair.
 
-import delegation { Association, Member, Outcome, UnknownMember }
+import delegation { Association, Limits, Member, Outcome, UnknownMember }
 
 const active: List<Text> = ["Cy", "Di"]
 
@@ -69,5 +69,48 @@ test "a chair who isn't active is as good as none" {
 }
 
 test "a chair who isn't a member is refused" {
-  expect two_are_blank().resolve("budget", active, chair: "Zed") fails UnknownMember { name: "Zed" }
+  club = two_are_blank()
+  expect club.resolve("budget", active, chair: "Zed") fails UnknownMember { name: "Zed" }
+  expect club.resolve_within("budget", active, Limits {}, chair: "Zed") fails UnknownMember {
+    name: "Zed",
+  }
+}
+
+test "under limits, the chair carries both the blank and the displaced" {
+  club = club_of([member("Flo", 2), member("Ann", 1, ["Di", "Cy"]), member("Bo", 1, ["Di", "Cy"])])
+  personal: Map<Text, Limits> = Map.of_pairs([("Di", Limits { others: 1 })])
+  vote = club.resolve_within("budget", active, Limits { weight: 10 }, personal, chair: "Cy")
+  expect delegated(vote) == ["Ann > Di", "Bo > Cy", "Flo > Cy"]
+  expect vote.wielded.into_list() == [("Cy", 4), ("Di", 2)] and vote.unused == 0
+  expect vote.displaced().into_list() == [("Bo", "Di")] and vote.given_to_chair() == ["Flo"]
+}
+
+test "a blank member takes no room from someone who is displaced, or has a longer chain" {
+  club = club_of([
+    member("Flo", 1),
+    member("Ann", 1, each(["Di", "Cy"], ["Bo", "Bo"])),
+    member("Bo", 0, ["Cy"]),
+  ])
+  personal: Map<Text, Limits> = Map.of_pairs([("Di", Limits { others: 0 })])
+  pair = each(Limits { weight: 2 }, Limits { others: 1 })
+  vote = club.resolve_within("budget", active, pair, personal, chair: "Cy")
+  expect vote.wielder("Ann") == "Cy" and vote.wielded["Cy"] == 2
+  expect vote.stranded.keys() == ["Flo"] and vote.given_to_chair().is_empty()
+}
+
+test "a blank member who doesn't fit is displaced from the chair, and a later, lighter one fits" {
+  club = club_of([
+    member("Ann", 3),
+    member("Bo", 2),
+    member("Ed", 1),
+    member("Flo", 9, ["Di"]),
+    member("Gus", 1),
+    member("Hal", 0),
+  ])
+  vote = club.resolve_within("budget", active, Limits { weight: 5 }, chair: "Cy")
+  expect vote.given_to_chair() == ["Ann", "Ed", "Hal"] and vote.wielded["Cy"] == 5
+  expect vote.displaced().into_list() == [("Bo", "Cy"), ("Flo", "Di"), ("Gus", "Cy")]
+  expect vote.stranded.keys() == ["Bo", "Flo", "Gus"]
+  expect vote.unused == 12 and vote.displaced_unused == 12
+  expect vote.chain("Bo") is none and vote.wielder("Bo") is none
 }

@@ -86,9 +86,10 @@ fn check_with_limits(
   active: [Text],
   everyone: Limits,
   personal: Map<Text, Limits>,
+  chair: Text? = none,
 ) {
   pairs: Map<Text, Limits> = Map.of(active, name => (name, personal.get(name) else everyone))
-  usual = usual_chains(members, topic, active)
+  var usual = usual_chains(members, topic, active)
   delegators = members.filter(member => usual.has(member.name) and not active.has(member.name))
 
   var chains = usual.filter((name, _) => active.has(name)), displaced = List<Member>()
@@ -116,8 +117,21 @@ fn check_with_limits(
     }
   }
 
-  vote = Association.new(members).resolve_within(topic, active, everyone, personal)
+  // Nobody else's chain may depend on the chair, so the blank members get what room is left.
+  blanks = chains_to_chair(members, topic, active, chair)
+  for member in members {
+    chain = blanks.get(member.name) else continue
+    usual[member.name] = chain
+    if has_room(members, chains, chain[1], pairs[chain[1]], member) {
+      chains[member.name] = chain
+    } else {
+      displaced.push(member)
+    }
+  }
+
+  vote = Association.new(members).resolve_within(topic, active, everyone, personal, chair)
   check_answers(vote, members, active, chains)
+  expect vote.given_to_chair() == blanks.keys().filter(name => chains.has(name))
 
   listed =
     members.map(member => member.name).filter(name => displaced.any(each => each.name == name))
@@ -247,9 +261,14 @@ fn check_random_chair(edit rng: random.Rng) {
   var active = pick_names(edit rng, size)
   if rng.below(4) > 0 { active.insert(rng.below(active.size + 1), chair) }
   check_against_model(members, "budget", active, chair)
+
+  for edit member in members { member.weight = rng.below(4) }
+  var personal = Map<Text, Limits>()
+  for name in pick_names(edit rng, size) { personal[name] = pick_limits(edit rng) }
+  check_with_limits(members, "budget", active, pick_limits(edit rng), personal, chair)
 }
 
-test "random associations match the model with a chair" {
+test "random associations match the model with a chair, with and without limits" {
   var rng = random.new(3)
   for _ in 0..5000 { check_random_chair(edit rng) }
 }
