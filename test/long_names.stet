@@ -78,7 +78,24 @@ fn check_cost(long: Place, instructions: Instructions, turnout: Turnout) {
   }
 }
 
+// The whole crowd is blank, and the chair has the long name.
+fn check_chair_cost() {
+  chair = "x".repeat(name_size)
+  crowd = List.filled_by(crowd_size, at => member("member {at}", [], :general))
+  club = Association.new(crowd + [member(chair, [], :general)])
+  pair = Limits { others: crowd_size / 2 }
+  unused = tasks.isolated(limits: limits, () => {
+    limited = club.resolve_within("budget", [chair], pair, chair: chair)
+    (club.resolve("budget", [chair], chair).unused, limited.unused)
+  }) catch e {
+    panic("a long name for the chair: {e}")
+  }
+
+  if unused != (0, crowd_size / 2) { panic("a long name for the chair: {unused} is unused") }
+}
+
 fn main() {
+  check_chair_cost()
   for long in Place.all {
     for instructions in Instructions.all {
       for turnout in Turnout.all { check_cost(long, instructions, turnout) }
