@@ -5,7 +5,7 @@ pub module
 must not panic
 must terminate
 
-import ./blank_forms { find_blanks }
+import ./blank_forms { are_blanks_of, find_blanks }
 import ./displacing { are_all_within, find_displacements, is_direct_chain, leads_to_room }
 import ./instructions {
   Members, all_choices, first_choices, has_named, names_only, preferred_proxies, topic_proxies,
@@ -112,13 +112,29 @@ pub fn Association.new(members: [Member]) -> Association fails Problem {
 // An active chair gets the weight of the absent members who have no topic or general proxies.
 pub fn Association.resolve(self, topic: Str, active: [Text], chair: Text? = none) -> Outcome
     fails UnknownMember {
-  claim fails == active.any(name => not @members.has(name))
-  claim if fails UnknownMember { name } { active.has(name) and not @members.has(name) }
+  claim fails == (active.any(name => not @members.has(name)) or is_outsider(@members, chair))
+  claim if fails UnknownMember { name } {
+    (active.has(name) or chair == name) and not @members.has(name)
+  }
+
   claim terminates
   claim never panics
 
-  // Without limits, everyone follows their route.
+  // Without limits, everyone keeps their usual chain.
   claim if succeeds { result.displacements.is_empty() }
+
+  // The routes don't depend on the chair.
+  claim if succeeds {
+    identical(
+      result.routes,
+      find_routes(@applicable(topic, active), outcome.distinct(active).keys()),
+    )
+  }
+
+  // Just the blank members go to the chair without a route, and only if the chair is active.
+  claim if succeeds {
+    are_blanks_of(@members, topic, result.wielded.keys(), chair, result.blanks)
+  }
 
   // The weight wielded and the weight unused add up to the total.
   claim if succeeds { result.wielded.values().sum() + result.unused == @total }
@@ -136,24 +152,36 @@ pub fn Association.resolve(self, topic: Str, active: [Text], chair: Text? = none
   claim if succeeds {
     every at, entry in result.wielded.entry_list() {
       active.has(entry.key)
-        and entry.value
-          == outcome.weight_reaching(@members.entry_list(), result.routes, result.displacements, at)
+        and entry.value == outcome.weight_reaching(
+          @members.entry_list(),
+          result.routes,
+          result.blanks,
+          result.displacements,
+          at,
+        )
     }
   }
 
-  // The stranded members are those who have no route, and the unused weight is theirs.
+  // The stranded members are those who have no route or chair, and the unused weight is theirs.
   claim if succeeds {
-    result.unused
-        == outcome.weight_reaching(@members.entry_list(), result.routes, result.displacements, none)
+    result.unused == outcome.weight_reaching(
+      @members.entry_list(),
+      result.routes,
+      result.blanks,
+      result.displacements,
+      none,
+    )
       and every name: Text {
-        result.stranded.has(name) == (@members.has(name) and not result.routes.has(name))
+        result.stranded.has(name)
+          == (@members.has(name) and not result.routes.has(name) and not result.blanks.has(name))
       }
   }
 
   // The wielders are in the order of `active`, and the stranded are in the order of the members.
   claim if succeeds {
     result.wielded.keys() == outcome.without_repeats(active)
-      and result.stranded.keys() == @members.keys().filter(name => not result.routes.has(name))
+      and result.stranded.keys() == @members.keys()
+        .filter(name => not result.routes.has(name) and not result.blanks.has(name))
   }
 
   // A member has a route if any chain of topic or general proxies reaches an active person.
@@ -219,9 +247,10 @@ pub fn Association.resolve_within(
 ) -> Outcome fails UnknownMember | NegativeLimit {
   claim succeeds
     == (limits.are_valid(@members, everyone, personal)
+      and not is_outsider(@members, chair)
       and every name in active { @members.has(name) })
   claim if fails UnknownMember { name } {
-    (active.has(name) or personal.has(name)) and not @members.has(name)
+    (active.has(name) or personal.has(name) or chair == name) and not @members.has(name)
   }
 
   claim if fails NegativeLimit { member } { limits.is_to_blame(everyone, personal, member) }
@@ -246,6 +275,7 @@ pub fn Association.resolve_within(
       @members,
       result.wielded.keys(),
       result.routes,
+      result.blanks,
       result.displacements,
       everyone,
       personal,
@@ -261,6 +291,7 @@ pub fn Association.resolve_within(
           @members,
           result.wielded.keys(),
           result.routes,
+          result.blanks,
           result.displacements,
           everyone,
           personal,
@@ -272,11 +303,12 @@ pub fn Association.resolve_within(
 
   // Limits that nobody would exceed change nothing.
   claim if succeeds
-      and @resolve(topic, active) returns usual
+      and @resolve(topic, active, chair) returns usual
       and are_all_within(
         @members,
         usual.wielded.keys(),
         usual.routes,
+        usual.blanks,
         usual.displacements,
         everyone,
         personal,
@@ -284,9 +316,11 @@ pub fn Association.resolve_within(
     identical(result, usual)
   }
 
-  // The routes are the usual ones, so whoever isn't displaced keeps their usual chain.
+  // The routes and blanks are the usual ones, so whoever isn't displaced keeps their usual chain.
   claim if succeeds {
-    @resolve(topic, active) returns usual and identical(result.routes, usual.routes)
+    @resolve(topic, active, chair) returns usual
+      and identical(result.routes, usual.routes)
+      and identical(result.blanks, usual.blanks)
   }
 
   // On a detour, everyone named the next, nobody appears twice, and only the last is active.
@@ -303,10 +337,14 @@ pub fn Association.resolve_within(
   // Each total is just the weight of the members whom it's about.
   claim if succeeds {
     entries = @members.entry_list()
-    result.unused == outcome.weight_reaching(entries, result.routes, result.displacements, none)
+    result.unused == outcome.weight_reaching(
+      entries, result.routes, result.blanks, result.displacements, none,
+    )
       and result.displaced_unused == outcome.weight_without_room(entries, result.displacements)
       and every at, weight in result.wielded.values() {
-        weight == outcome.weight_reaching(entries, result.routes, result.displacements, at)
+        weight == outcome.weight_reaching(
+          entries, result.routes, result.blanks, result.displacements, at,
+        )
       }
   }
 
@@ -321,8 +359,9 @@ pub fn Association.resolve_within(
   // of the members.
   claim if succeeds {
     result.wielded.keys() == outcome.without_repeats(active)
-      and result.stranded.keys() == @members.keys()
-        .filter(name => outcome.seat_of(result.routes, result.displacements, name) is none)
+      and result.stranded.keys() == @members.keys().filter(
+        name => outcome.seat_of(result.routes, result.blanks, result.displacements, name) is none
+      )
       and result.displacements.keys()
         == @members.keys().filter(name => result.displacements.has(name))
   }
@@ -330,9 +369,24 @@ pub fn Association.resolve_within(
   check_limits(@members, everyone, personal)
   usual = @resolve(topic, active, chair)
   wielders = outcome.distinct(active)
+  prove wielders.keys() == usual.wielded.keys()
+  prove every name, seat in usual.blanks {
+    @members.has(name) and not usual.routes.has(name) and seat < wielders.size
+  }
+
+  prove routing.keeps_active(wielders.keys(), usual.routes)
   displacements =
     find_displacements(@members, topic, wielders, usual.routes, usual.blanks, everyone, personal)
   if displacements.is_empty() { return usual }
+  proof displacing.none_is_displaced(
+    @members,
+    wielders.keys(),
+    usual.routes,
+    usual.blanks,
+    usual.displacements,
+    everyone,
+    personal,
+  )
   outcome.tally(@members, wielders, usual.routes, usual.blanks, displacements, @members.keys())
 }
 

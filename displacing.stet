@@ -3,7 +3,7 @@
 
 must not panic
 
-import ./blank_forms { Blanks }
+import ./blank_forms { Blanks, is_blank }
 import ./instructions { Member, Members, topic_proxies }
 import ./limits { Limits, Personal, Room, pair_for }
 import ./network { Choices, Network, Path, are_choices_of, has_no_repeats, is_path, reaches }
@@ -22,37 +22,52 @@ pub fn find_displacements(
   everyone: Limits,
   personal: Personal,
 ) -> Displacements {
-  proved require are_inputs(members, wielders.keys(), routes, everyone, personal)
-  claim outcome.are_consistent(wielders.keys(), routes, result, members.keys())
+  proved require are_inputs(members, wielders.keys(), routes, blanks, everyone, personal)
+  proved require every name, _ in blanks { is_blank(members, topic, wielders.keys(), name) }
+  claim outcome.are_consistent(wielders.keys(), routes, blanks, result, members.keys())
   claim result.keys() == members.keys().filter(name => result.has(name))
   claim has_direct_detours(members, topic, wielders.keys(), result)
-  claim are_all_within(members, wielders.keys(), routes, result, everyone, personal)
-  claim wastes_no_room(members, topic, wielders.keys(), routes, result, everyone, personal)
-  claim if are_all_within(members, wielders.keys(), routes, Displacements(), everyone, personal) {
+  claim are_all_within(members, wielders.keys(), routes, blanks, result, everyone, personal)
+  claim wastes_no_room(members, topic, wielders.keys(), routes, blanks, result, everyone, personal)
+  claim if are_all_within(
+    members,
+    wielders.keys(),
+    routes,
+    blanks,
+    Displacements(),
+    everyone,
+    personal,
+  ) {
     result.is_empty()
   }
 
   var seats = empty_seats(members, wielders, everyone, personal)
   var shares = unplaced_shares(members, routes)
   spec empty = seats
-  spec unplaced = shares
+  proof loose_limits_fit(
+    members, wielders, routes, blanks, everyone, personal, empty, seats, shares,
+  )
 
   links = Network.new(members, topic, wielders)
   place(links, edit seats, edit shares)
 
   // The blank members come after even the displaced, so that they take nobody else's room.
   blank_members = appoint_chair(members, blanks, edit shares)
+  proof loose_limits_fit(
+    members, wielders, routes, blanks, everyone, personal, empty, seats, shares,
+  )
   keep_usual(blank_members, edit seats, edit shares)
   spec placed = shares
   displacements = list_displaced(members, shares)
 
   proof detours_are_sound(
-    members, topic, wielders, routes, displacements, links.choices, seats, placed,
+    members, topic, wielders, routes, blanks, displacements, links.choices, seats, placed,
   )
   proof rooms_match_limits(
     members,
     wielders.keys(),
     routes,
+    blanks,
     displacements,
     everyone,
     personal,
@@ -61,10 +76,9 @@ pub fn find_displacements(
     placed,
   )
   proof no_room_is_wasted(
-    members, topic, wielders, routes, displacements, everyone, personal, links.choices, seats,
-    placed,
+    members, topic, wielders, routes, blanks, displacements, everyone, personal, links.choices,
+    seats, placed,
   )
-  proof loose_limits_fit(members, wielders.keys(), routes, everyone, personal, empty, unplaced)
   displacements
 }
 
@@ -93,13 +107,13 @@ fn empty_seats(
 }
 
 fn unplaced_shares(members: Members, routes: Routes) -> List<Share> {
-  claim are_shares_of(members, routes, result)
+  claim are_shares_of(members, routes, Blanks(), result)
     and every share in result { share.place is :unplaced }
 
   var shares = List<Share>()
   for at in 0..members.size {
     invariant shares.size == at and every done, share in shares {
-      is_share_of(members.entry_list()[done], routes, share) and share.place is :unplaced
+      is_share_of(members.entry_list()[done], routes, Blanks(), share) and share.place is :unplaced
     }
 
     weight = members.value_at(at).weight
@@ -115,10 +129,34 @@ fn unplaced_shares(members: Members, routes: Routes) -> List<Share> {
 
 // Makes the chair the blank members' usual wielder, and returns their positions.
 fn appoint_chair(members: Members, blanks: Blanks, edit shares: List<Share>) -> List<Size> {
-  proved require shares.size == members.size
+  proved require shares.size == members.size and every name, _ in blanks { members.has(name) }
+  proved require every at, share in shares {
+    if blanks.has(members.key_at(at)) { share.place is :unplaced }
+  }
+
+  claim shares.size == members.size and every at in result { at < shares.size }
+  claim every at, share in shares {
+    result.has(at) == blanks.has(members.key_at(at))
+      and is_appointed(blanks.get(members.key_at(at)), (old shares)[at], share)
+  }
+
+  claim placement.give_the_same(old shares, shares)
 
   var positions = List<Size>()
   for name, chair in blanks {
+    invariant shares.size == members.size and every each in positions { each < shares.size }
+    invariant every each, share in shares {
+      key = members.key_at(each)
+      positions.has(each) == (blanks.has(key) and not _rest.has(key))
+        and is_appointed(
+          if _rest.has(key) { none } else { blanks.get(key) },
+          (old shares)[each],
+          share,
+        )
+    }
+
+    invariant placement.give_the_same(old shares, shares)
+
     at = members.position(name) else never
     shares[at].usual_wielder = chair
     positions.push(at)

@@ -110,3 +110,11 @@ pub spec fn is_left(before: Room, after: Room, weight: Int, others: Int) -> Bool
 spec fn is_less_by(before: Int?, after: Int?, amount: Int) -> Bool {
   if before is some(was) { after is some(left) and left == was - amount } else { after is none }
 }
+
+pub spec fn is_no_larger(before: Room, after: Room) -> Bool {
+  is_at_most(after.weight, before.weight) and is_at_most(after.others, before.others)
+}
+
+spec fn is_at_most(left: Int?, limit: Int?) -> Bool {
+  if limit is some(most) { left is some(amount) and amount <= most } else { true }
+}

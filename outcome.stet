@@ -28,7 +28,7 @@ pub type Outcome {
   claim routing.is_linked(@routes)
   claim routing.numbers_wielders(@wielded.keys(), @routes)
   claim routing.is_shortest_first(@routes)
-  claim are_consistent(@wielded.keys(), @routes, @displacements, @names)
+  claim are_consistent(@wielded.keys(), @routes, @blanks, @displacements, @names)
 
 // There's no detour if the member found no room.
 pub data Displacement { usual_wielder: Size, detour: Detour? }
@@ -70,31 +70,43 @@ pub fn tally(
   proved require routing.is_linked(routes) and routing.keeps_active(wielders.keys(), routes)
   proved require routing.numbers_wielders(wielders.keys(), routes)
   proved require routing.is_shortest_first(routes)
-  proved require are_consistent(wielders.keys(), routes, displacements, names)
+  proved require are_consistent(wielders.keys(), routes, blanks, displacements, names)
   proved require every _, member in members { member.weight >= 0 }
   proved require total_weight(members) <= Int.max_value()
-  claim identical(result.routes, old routes)
+  claim identical(result.routes, old routes) and identical(result.blanks, old blanks)
   claim identical(result.displacements, old displacements) and result.names == old names
   claim result.wielded.values().sum() + result.unused == total_weight(members)
   claim every at, weight in result.wielded.values() {
-    weight == weight_reaching(members.entry_list(), result.routes, result.displacements, at)
+    weight == weight_reaching(
+      members.entry_list(),
+      result.routes,
+      result.blanks,
+      result.displacements,
+      at,
+    )
   }
 
   claim every name, member in members {
     if wielders.has(name) { result.wielded[name] >= member.weight }
   }
 
-  claim result.unused
-    == weight_reaching(members.entry_list(), result.routes, result.displacements, none)
+  claim result.unused == weight_reaching(
+    members.entry_list(),
+    result.routes,
+    result.blanks,
+    result.displacements,
+    none,
+  )
   claim every name: Text {
     result.stranded.has(name)
-      == (members.has(name) and seat_of(result.routes, result.displacements, name) is none)
+      == (members.has(name)
+        and seat_of(result.routes, result.blanks, result.displacements, name) is none)
   }
 
   claim result.displaced_unused == weight_without_room(members.entry_list(), result.displacements)
   claim result.wielded.keys() == wielders.keys()
-  claim result.stranded.keys()
-    == members.keys().filter(name => seat_of(result.routes, result.displacements, name) is none)
+  claim result.stranded.keys() == members.keys()
+    .filter(name => seat_of(result.routes, result.blanks, result.displacements, name) is none)
 
   var wielded = Map<Text, Int>()
   for at in 0..wielders.size {
@@ -113,26 +125,27 @@ pub fn tally(
     invariant wielded.values().sum() + unused
       == members.entry_list()[..done].sum(entry => entry.value.weight)
     invariant every at, weight in wielded.values() {
-      weight == weight_reaching(members.entry_list()[..done], routes, displacements, at)
+      weight == weight_reaching(members.entry_list()[..done], routes, blanks, displacements, at)
     }
 
     invariant unused >= 0 and every weight in wielded.values() { weight >= 0 }
     invariant every each, own in members {
-      if not _rest.has(each) and seat_of(routes, displacements, each) is some(seat) {
+      if not _rest.has(each) and seat_of(routes, blanks, displacements, each) is some(seat) {
         wielded.values()[seat] >= own.weight
       }
     }
 
-    invariant unused == weight_reaching(members.entry_list()[..done], routes, displacements, none)
+    invariant unused
+      == weight_reaching(members.entry_list()[..done], routes, blanks, displacements, none)
     invariant every each: Text {
       stranded.has(each)
         == (members.has(each)
           and not _rest.has(each)
-          and seat_of(routes, displacements, each) is none)
+          and seat_of(routes, blanks, displacements, each) is none)
     }
 
     invariant stranded.keys()
-      == members.keys()[..done].filter(each => seat_of(routes, displacements, each) is none)
+      == members.keys()[..done].filter(each => seat_of(routes, blanks, displacements, each) is none)
 
     invariant 0 <= displaced_unused <= unused
     invariant displaced_unused == weight_without_room(members.entry_list()[..done], displacements)
@@ -152,7 +165,7 @@ pub fn tally(
 
 // The position in `wielded` of whoever carries this member's weight.
 fn find_seat(routes: Routes, blanks: Blanks, displacements: Displacements, name: Str) -> Size? {
-  claim result == seat_of(routes, displacements, name)
+  claim result == seat_of(routes, blanks, displacements, name)
 
   if displacements.get(name) is some(displacement) { return displacement.detour?.wielder }
   routes.get(name)?.wielder else blanks.get(name)
@@ -162,7 +175,7 @@ fn find_seat(routes: Routes, blanks: Blanks, displacements: Displacements, name:
 pub fn Outcome.wielder(self, name: Str) -> Text? fails UnknownMember {
   claim terminates
   claim never panics
-  claim fails == (not @routes.has(name) and not @stranded.has(name))
+  claim fails == (not @routes.has(name) and not @blanks.has(name) and not @stranded.has(name))
   claim if fails UnknownMember { name: unknown } { unknown == name }
   claim if succeeds { result == wielder_of(self, name) }
 
@@ -175,7 +188,7 @@ pub fn Outcome.wielder(self, name: Str) -> Text? fails UnknownMember {
 pub fn Outcome.chain(self, name: Str) -> List<Text>? fails UnknownMember {
   claim terminates
   claim never panics
-  claim fails == (not @routes.has(name) and not @stranded.has(name))
+  claim fails == (not @routes.has(name) and not @blanks.has(name) and not @stranded.has(name))
   claim if fails UnknownMember { name: unknown } { unknown == name }
   claim if succeeds { (result is not none) == (wielder_of(self, name) is not none) }
   claim if succeeds and result is some(chain) {
@@ -191,6 +204,7 @@ pub fn Outcome.chains(self) -> Map<Text, List<Text>> {
   claim terminates
   claim never panics
   claim every name, _ in @routes { result.has(name) == (wielder_of(self, name) is not none) }
+  claim every name, _ in @blanks { result.has(name) == (wielder_of(self, name) is not none) }
   claim every name, chain in result { is_chain_of(self, name, chain) }
   claim every at in 1..result.size { result.value_at(at - 1).size <= result.value_at(at).size }
 
@@ -223,7 +237,7 @@ pub fn Outcome.displaced(self) -> Map<Text, Text> {
   claim never panics
   claim result.keys() == @displacements.keys()
   claim every name, wielder in result {
-    @routes.has(name) and @wielded.keys().get(@routes[name].wielder) == wielder
+    usual_seat(@routes, @blanks, name) is some(seat) and @wielded.keys().get(seat) == wielder
   }
 
   var displaced = Map<Text, Text>()
@@ -240,6 +254,9 @@ pub fn Outcome.displaced(self) -> Map<Text, Text> {
 pub fn Outcome.given_to_chair(self) -> List<Text> {
   claim terminates
   claim never panics
+  claim every name: Text {
+    result.has(name) == (@blanks.has(name) and not @displacements.has(name))
+  }
 
   @blanks.keys().filter(name => not @displacements.has(name))
 }
@@ -259,6 +276,12 @@ fn Outcome.write_chain(self, name: Str) -> List<Text>? {
 
 // The chain of someone who has no route. It's none unless they're blank and the chair had room.
 fn Outcome.chain_to_chair(self, name: Str) -> List<Text>? {
+  proved require not @routes.has(name)
+  claim (result is not none) == (wielder_of(self, name) is not none)
+  claim if result is some(chain) {
+    is_chain_of(self, name, chain) and chain.last() == wielder_of(self, name)
+  }
+
   if @displacements.has(name) { return none }
   seat = try @blanks.get(name)
   [name, @wielded.key_at(seat)]
@@ -296,34 +319,60 @@ fn Outcome.check_member(self, name: Str) fails UnknownMember {
   }
 }
 
-// Only someone who delegates is displaced, and a detour leads from them to its wielder.
+// Only someone who delegates is displaced, and a detour leads from them to its wielder. A blank
+// member has neither a route nor a detour.
 pub spec fn are_consistent(
   wielders: [Text],
   routes: Routes,
+  blanks: Blanks,
   displacements: Displacements,
   names: [Text],
 ) -> Bool {
-  every name, displacement in displacements {
-    routes.has(name)
-      and routes[name].proxy is not none
-      and routes[name].wielder == displacement.usual_wielder
-      and if displacement.detour is some(detour) {
-        detour.chain.size > 0
-          and detour.wielder < wielders.size
-          and (every member in detour.chain { member < names.size })
-          and names[detour.chain[0]] == name
-          and names[detour.chain[detour.chain.size - 1]] == wielders[detour.wielder]
+  (every name, seat in blanks { not routes.has(name) and seat < wielders.size })
+    and every name, displacement in displacements {
+      if blanks.has(name) {
+        blanks[name] == displacement.usual_wielder and displacement.detour is none
+      } else {
+        leaves_route(wielders, routes, names, name, displacement)
       }
-  }
+    }
 }
 
-// A member's weight goes where their detour ends if they're displaced, and else where their route
-// does.
-pub spec fn seat_of(routes: Routes, displacements: Displacements, name: Str) -> Int? {
+spec fn leaves_route(
+  wielders: [Text],
+  routes: Routes,
+  names: [Text],
+  name: Text,
+  displacement: Displacement,
+) -> Bool {
+  routes.has(name)
+    and routes[name].proxy is not none
+    and routes[name].wielder == displacement.usual_wielder
+    and if displacement.detour is some(detour) {
+      detour.chain.size > 0
+        and detour.wielder < wielders.size
+        and (every member in detour.chain { member < names.size })
+        and names[detour.chain[0]] == name
+        and names[detour.chain[detour.chain.size - 1]] == wielders[detour.wielder]
+    }
+}
+
+// Without limits, a member's weight goes where their route ends, or to the chair if they're blank.
+pub spec fn usual_seat(routes: Routes, blanks: Blanks, name: Str) -> Int? {
+  if routes.has(name) { routes[name].wielder } else { blanks.get(name) }
+}
+
+// A displaced member's weight goes where their detour ends.
+pub spec fn seat_of(
+  routes: Routes,
+  blanks: Blanks,
+  displacements: Displacements,
+  name: Str,
+) -> Int? {
   if displacements.has(name) {
     displacements[name].detour?.wielder
   } else {
-    routes.get(name)?.wielder
+    usual_seat(routes, blanks, name)
   }
 }
 
@@ -332,6 +381,8 @@ pub spec fn is_chain_of(vote: Outcome, name: Str, chain: [Text]) -> Bool {
     vote.displacements[name].detour is some(detour)
       and chain.size == detour.chain.size
       and every at, member in detour.chain { vote.names.get(member) == chain[at] }
+  } else if vote.blanks.has(name) {
+    chain.size == 2 and chain[0] == name and chain[1] == wielder_of(vote, name)
   } else {
     routing.is_trail(vote.routes, name, chain)
   }
@@ -339,7 +390,7 @@ pub spec fn is_chain_of(vote: Outcome, name: Str, chain: [Text]) -> Bool {
 
 // The name of this member's wielder.
 pub spec fn wielder_of(vote: Outcome, name: Str) -> Text? {
-  seat = try seat_of(vote.routes, vote.displacements, name)
+  seat = try seat_of(vote.routes, vote.blanks, vote.displacements, name)
   vote.wielded.keys().get(seat)
 }
 
@@ -347,10 +398,11 @@ pub spec fn wielder_of(vote: Outcome, name: Str) -> Text? {
 pub spec fn weight_reaching(
   members: [MapEntry<Text, Member>],
   routes: Routes,
+  blanks: Blanks,
   displacements: Displacements,
   wielder: Int?,
 ) -> Int {
-  members.sum(entry => if seat_of(routes, displacements, entry.key) == wielder {
+  members.sum(entry => if seat_of(routes, blanks, displacements, entry.key) == wielder {
     entry.value.weight
   } else {
     0

@@ -64,7 +64,32 @@ pub fn place(network: Network, edit seats: List<Seat>, edit shares: List<Share>)
 
 // Gives each of these members in turn to their usual wielder, if there's room.
 pub fn keep_usual(order: [Size], edit seats: List<Seat>, edit shares: List<Share>) {
-  for member in order {
+  proved require every member in order { member < shares.size }
+  proved require every share in shares {
+    share.weight >= 0 and if share.usual_wielder is some(wielder) { wielder < seats.size }
+  }
+
+  claim keeps_only(order, old shares, shares)
+  claim every empty: List<Seat> {
+    if accounts_for(empty, old seats, old shares) { accounts_for(empty, seats, shares) }
+  }
+
+  claim has_no_more_room(old seats, seats)
+  claim if all_would_fit(old seats, old shares) {
+    every member in order { not shares[member].is_waiting() }
+  }
+
+  for turn, member in order {
+    invariant keeps_only(order, old shares, shares) and has_no_more_room(old seats, seats)
+    invariant every empty: List<Seat> {
+      if accounts_for(empty, old seats, old shares) { accounts_for(empty, seats, shares) }
+    }
+
+    invariant if all_would_fit(old seats, old shares) {
+      all_would_fit(seats, shares)
+        and every done in 0..turn { not shares[order[done]].is_waiting() }
+    }
+
     wielder = shares[member].usual_wielder else continue
     if shares[member].is_waiting() and seats[wielder].room.fits(shares[member].weight) {
       assign(member, wielder, :usual, edit seats, edit shares)

@@ -7,6 +7,7 @@ proof fn detours_are_sound(
   topic: Str,
   wielders: Set<Text>,
   routes: Routes,
+  blanks: Blanks,
   displacements: Displacements,
   choices: [Choices],
   seats: [Seat],
@@ -14,9 +15,11 @@ proof fn detours_are_sound(
 ) {
   require are_choices_of(members, topic, wielders, choices),
     placement.are_well_formed(choices, seats, shares)
-  require are_seats_of(members, wielders.keys(), seats), are_shares_of(members, routes, shares)
+  require are_seats_of(members, wielders.keys(), seats),
+    are_shares_of(members, routes, blanks, shares)
   require lists_displaced(members, shares, displacements)
-  claim outcome.are_consistent(wielders.keys(), routes, displacements, members.keys())
+  require every name, seat in blanks { not routes.has(name) and seat < wielders.size }
+  claim outcome.are_consistent(wielders.keys(), routes, blanks, displacements, members.keys())
   claim has_direct_detours(members, topic, wielders.keys(), displacements)
 
   prove every name, _ in displacements {
@@ -29,6 +32,7 @@ spec fn are_remainders(
   members: Members,
   wielders: [Text],
   routes: Routes,
+  blanks: Blanks,
   displacements: Displacements,
   everyone: Limits,
   personal: Personal,
@@ -36,8 +40,8 @@ spec fn are_remainders(
 ) -> Bool {
   seats.size == wielders.size and every seat, wielder in wielders {
     pair = pair_for(everyone, personal, wielder)
-    weight = weight_reaching(members.entry_list(), routes, displacements, seat)
-    others = others_reaching(members.entry_list(), routes, displacements, seat, wielder)
+    weight = weight_reaching(members.entry_list(), routes, blanks, displacements, seat)
+    others = others_reaching(members.entry_list(), routes, blanks, displacements, seat, wielder)
     limits.is_left(
       Room { weight: pair.weight, others: pair.others },
       seats[seat].room,
@@ -51,6 +55,7 @@ proof fn rooms_match_limits(
   members: Members,
   wielders: [Text],
   routes: Routes,
+  blanks: Blanks,
   displacements: Displacements,
   everyone: Limits,
   personal: Personal,
@@ -58,22 +63,23 @@ proof fn rooms_match_limits(
   seats: [Seat],
   shares: [Share],
 ) {
-  require are_inputs(members, wielders, routes, everyone, personal)
+  require are_inputs(members, wielders, routes, blanks, everyone, personal)
   require are_empty(members, wielders, everyone, personal, empty),
     placement.accounts_for(empty, seats, shares)
-  require are_shares_of(members, routes, shares), lists_displaced(members, shares, displacements)
-  claim are_remainders(members, wielders, routes, displacements, everyone, personal, seats)
-  claim are_all_within(members, wielders, routes, displacements, everyone, personal)
+  require are_shares_of(members, routes, blanks, shares),
+    lists_displaced(members, shares, displacements)
+  claim are_remainders(members, wielders, routes, blanks, displacements, everyone, personal, seats)
+  claim are_all_within(members, wielders, routes, blanks, displacements, everyone, personal)
 
   entries = members.entry_list()
   prove every seat, wielder in wielders {
-    weight_reaching(entries, routes, displacements, seat)
+    weight_reaching(entries, routes, blanks, displacements, seat)
         == members[wielder].weight + placement.given_weight(shares, seat)
-      and others_reaching(entries, routes, displacements, seat, wielder)
+      and others_reaching(entries, routes, blanks, displacements, seat, wielder)
         == placement.given_count(shares, seat)
       and placement.given_count(shares, seat) <= placement.given_weight(shares, seat)
   } by {
-    given_adds_up(entries, routes, displacements, shares, seat, wielder)
+    given_adds_up(entries, routes, blanks, displacements, shares, seat, wielder)
   }
 }
 
@@ -89,6 +95,7 @@ proof fn counts_once(members: Members, name: Text) {
 proof fn given_adds_up(
   entries: [MapEntry<Text, Member>],
   routes: Routes,
+  blanks: Blanks,
   displacements: Displacements,
   shares: [Share],
   seat: Int,
@@ -98,59 +105,104 @@ proof fn given_adds_up(
     shares[at].weight == entry.value.weight
       and entry.value.weight >= 0
       and if entry.key == wielder {
-        seat_of(routes, displacements, entry.key) == seat and placement.carrier(shares[at]) != seat
+        seat_of(routes, blanks, displacements, entry.key) == seat
+          and placement.carrier(shares[at]) != seat
       } else {
-        (seat_of(routes, displacements, entry.key) == seat)
+        (seat_of(routes, blanks, displacements, entry.key) == seat)
           == (placement.carrier(shares[at]) == seat)
       }
   }
 
-  claim weight_reaching(entries, routes, displacements, seat)
+  claim weight_reaching(entries, routes, blanks, displacements, seat)
     == own_weight(entries, wielder) + placement.given_weight(shares, seat)
-  claim others_reaching(entries, routes, displacements, seat, wielder)
+  claim others_reaching(entries, routes, blanks, displacements, seat, wielder)
     == placement.given_count(shares, seat)
   claim placement.given_count(shares, seat) <= placement.given_weight(shares, seat)
   decreases entries.size
 
   if entries.size > 0 {
     last = entries.size - 1
-    given_adds_up(entries[..last], routes, displacements, shares[..last], seat, wielder)
+    given_adds_up(entries[..last], routes, blanks, displacements, shares[..last], seat, wielder)
   }
 }
 
-proof fn loose_limits_fit(
+// One empty list of displacements is as good as another.
+pub proof fn none_is_displaced(
   members: Members,
   wielders: [Text],
   routes: Routes,
+  blanks: Blanks,
+  displacements: Displacements,
   everyone: Limits,
   personal: Personal,
-  seats: [Seat],
-  shares: [Share],
 ) {
-  require are_inputs(members, wielders, routes, everyone, personal)
-  require are_empty(members, wielders, everyone, personal, seats),
-    are_shares_of(members, routes, shares)
-  require every share in shares { share.place is :unplaced }
-  claim if are_all_within(members, wielders, routes, Displacements(), everyone, personal) {
-    placement.all_would_fit(seats, shares)
-  }
+  require displacements.is_empty()
+  claim are_all_within(members, wielders, routes, blanks, displacements, everyone, personal)
+    == are_all_within(members, wielders, routes, blanks, Displacements(), everyone, personal)
 
   entries = members.entry_list()
   prove every seat, wielder in wielders {
-    weight_reaching(entries, routes, Displacements(), seat)
-        == members[wielder].weight + placement.waiting_weight(shares, seat)
-      and others_reaching(entries, routes, Displacements(), seat, wielder)
-        == placement.waiting_count(shares, seat)
+    weight_reaching(entries, routes, blanks, displacements, seat)
+        == weight_reaching(entries, routes, blanks, Displacements(), seat)
+      and others_reaching(entries, routes, blanks, displacements, seat, wielder)
+        == others_reaching(entries, routes, blanks, Displacements(), seat, wielder)
+  }
+}
+
+spec fn has_no_detours(shares: [Share]) -> Bool {
+  every share in shares { share.place is not :detour(_) }
+}
+
+// This holds both before and after the blank members appoint the chair.
+proof fn loose_limits_fit(
+  members: Members,
+  wielders: Set<Text>,
+  routes: Routes,
+  blanks: Blanks,
+  everyone: Limits,
+  personal: Personal,
+  empty: [Seat],
+  seats: [Seat],
+  shares: [Share],
+) {
+  require are_inputs(members, wielders.keys(), routes, blanks, everyone, personal)
+  require are_empty(members, wielders.keys(), everyone, personal, empty),
+    placement.accounts_for(empty, seats, shares)
+  require are_shares_of(members, routes, blanks, shares)
+    or are_shares_of(members, routes, Blanks(), shares)
+  claim if has_no_detours(shares)
+      and are_all_within(
+        members,
+        wielders.keys(),
+        routes,
+        blanks,
+        Displacements(),
+        everyone,
+        personal,
+      ) {
+    placement.all_would_fit(seats, shares)
+  }
+
+  if not has_no_detours(shares) { return }
+  entries = members.entry_list()
+  prove every seat, wielder in wielders.keys() {
+    weight_reaching(entries, routes, blanks, Displacements(), seat)
+        >= members[wielder].weight
+          + placement.given_weight(shares, seat)
+          + placement.waiting_weight(shares, seat)
+      and others_reaching(entries, routes, blanks, Displacements(), seat, wielder)
+        >= placement.given_count(shares, seat) + placement.waiting_count(shares, seat)
       and (placement.waiting_count(shares, seat) > 0 or placement.waiting_weight(shares, seat) == 0)
   } by {
     counts_once(members, wielder)
-    waiting_adds_up(entries, routes, Displacements(), shares, seat, wielder)
+    waiting_adds_up(entries, routes, blanks, Displacements(), shares, seat, wielder)
   }
 }
 
 proof fn waiting_adds_up(
   entries: [MapEntry<Text, Member>],
   routes: Routes,
+  blanks: Blanks,
   displacements: Displacements,
   shares: [Share],
   seat: Int,
@@ -159,24 +211,28 @@ proof fn waiting_adds_up(
   require entries.size == shares.size and every at, entry in entries {
     shares[at].weight == entry.value.weight
       and entry.value.weight >= 0
-      and shares[at].place is :unplaced
+      and shares[at].place is not :detour(_)
       and if entry.key == wielder {
-        seat_of(routes, displacements, entry.key) == seat and shares[at].usual_wielder != seat
+        seat_of(routes, blanks, displacements, entry.key) == seat
+          and shares[at].usual_wielder != seat
       } else {
-        (seat_of(routes, displacements, entry.key) == seat) == (shares[at].usual_wielder == seat)
+        seat_of(routes, blanks, displacements, entry.key) == seat
+          or shares[at].usual_wielder != seat
       }
   }
 
-  claim weight_reaching(entries, routes, displacements, seat)
-    == own_weight(entries, wielder) + placement.waiting_weight(shares, seat)
-  claim others_reaching(entries, routes, displacements, seat, wielder)
-    == placement.waiting_count(shares, seat)
+  claim weight_reaching(entries, routes, blanks, displacements, seat)
+    >= own_weight(entries, wielder)
+      + placement.given_weight(shares, seat)
+      + placement.waiting_weight(shares, seat)
+  claim others_reaching(entries, routes, blanks, displacements, seat, wielder)
+    >= placement.given_count(shares, seat) + placement.waiting_count(shares, seat)
   claim placement.waiting_count(shares, seat) > 0 or placement.waiting_weight(shares, seat) == 0
   decreases entries.size
 
   if entries.size > 0 {
     last = entries.size - 1
-    waiting_adds_up(entries[..last], routes, displacements, shares[..last], seat, wielder)
+    waiting_adds_up(entries[..last], routes, blanks, displacements, shares[..last], seat, wielder)
   }
 }
 
@@ -185,6 +241,7 @@ proof fn no_room_is_wasted(
   topic: Str,
   wielders: Set<Text>,
   routes: Routes,
+  blanks: Blanks,
   displacements: Displacements,
   everyone: Limits,
   personal: Personal,
@@ -194,13 +251,34 @@ proof fn no_room_is_wasted(
 ) {
   require are_choices_of(members, topic, wielders, choices),
     are_seats_of(members, wielders.keys(), seats)
-  require are_remainders(members, wielders.keys(), routes, displacements, everyone, personal, seats)
-  require are_shares_of(members, routes, shares), lists_displaced(members, shares, displacements)
+  require are_remainders(
+    members,
+    wielders.keys(),
+    routes,
+    blanks,
+    displacements,
+    everyone,
+    personal,
+    seats,
+  )
+  require are_shares_of(members, routes, blanks, shares),
+    lists_displaced(members, shares, displacements)
   require every member, share in shares {
-    share.weight >= 0 and placement.is_settled(choices, seats, member, share)
+    share.weight >= 0
+      and (is_blank(members, topic, wielders.keys(), members.key_at(member))
+        or placement.is_settled(choices, seats, member, share))
   }
 
-  claim wastes_no_room(members, topic, wielders.keys(), routes, displacements, everyone, personal)
+  claim wastes_no_room(
+    members,
+    topic,
+    wielders.keys(),
+    routes,
+    blanks,
+    displacements,
+    everyone,
+    personal,
+  )
 
   prove every chain: Chain {
     if is_direct_chain(members, topic, wielders.keys(), chain.names)
@@ -210,6 +288,7 @@ proof fn no_room_is_wasted(
         members,
         wielders.keys(),
         routes,
+        blanks,
         displacements,
         everyone,
         personal,
@@ -218,6 +297,10 @@ proof fn no_room_is_wasted(
     }
   } by {
     if members.position(chain.names[0]) is some(start) {
+      if chain.names.size > 1 {
+        prove passes_to(members, topic, wielders.keys(), chain.names[0], chain.names[1])
+      }
+
       prove placement.finds_no_room(choices, seats, start, members[chain.names[0]].weight)
       prove every at, wielder in wielders.keys() {
         if wielder == chain.names[chain.names.size - 1] {

@@ -2,6 +2,10 @@
 
 part of delegation
 
+spec fn is_outsider(members: Members, chair: Text?) -> Bool {
+  chair is some(name) and not members.has(name)
+}
+
 spec fn ends_at_active(active: [Text], names: [Text]) -> Bool {
   names.size > 0 and active.has(names[names.size - 1])
 }

@@ -43,12 +43,13 @@ spec fn is_within(pair: Limits, weight: Int, others: Int) -> Bool {
 spec fn others_reaching(
   members: [MapEntry<Text, Member>],
   routes: Routes,
+  blanks: Blanks,
   displacements: Displacements,
   seat: Int,
   wielder: Text,
 ) -> Int {
   members.count(
-    entry => seat_of(routes, displacements, entry.key) == seat
+    entry => seat_of(routes, blanks, displacements, entry.key) == seat
       and entry.key != wielder
       and entry.value.weight > 0
   )
@@ -58,13 +59,14 @@ pub spec fn are_all_within(
   members: Members,
   wielders: [Text],
   routes: Routes,
+  blanks: Blanks,
   displacements: Displacements,
   everyone: Limits,
   personal: Personal,
 ) -> Bool {
   every seat, wielder in wielders {
-    weight = weight_reaching(members.entry_list(), routes, displacements, seat)
-    others = others_reaching(members.entry_list(), routes, displacements, seat, wielder)
+    weight = weight_reaching(members.entry_list(), routes, blanks, displacements, seat)
+    others = others_reaching(members.entry_list(), routes, blanks, displacements, seat, wielder)
     is_within(pair_for(everyone, personal, wielder), weight, others)
   }
 }
@@ -74,14 +76,15 @@ pub spec fn leads_to_room(
   members: Members,
   wielders: [Text],
   routes: Routes,
+  blanks: Blanks,
   displacements: Displacements,
   everyone: Limits,
   personal: Personal,
   chain: [Text],
 ) -> Bool {
   chain.size > 0 and members.get(chain[0]) is some(member) and any seat, wielder in wielders {
-    weight = weight_reaching(members.entry_list(), routes, displacements, seat)
-    others = others_reaching(members.entry_list(), routes, displacements, seat, wielder)
+    weight = weight_reaching(members.entry_list(), routes, blanks, displacements, seat)
+    others = others_reaching(members.entry_list(), routes, blanks, displacements, seat, wielder)
     wielder == chain[chain.size - 1]
       and (member.weight == 0
         or is_within(pair_for(everyone, personal, wielder), weight + member.weight, others + 1))
@@ -93,6 +96,7 @@ spec fn wastes_no_room(
   topic: Str,
   wielders: [Text],
   routes: Routes,
+  blanks: Blanks,
   displacements: Displacements,
   everyone: Limits,
   personal: Personal,
@@ -101,7 +105,9 @@ spec fn wastes_no_room(
     if is_direct_chain(members, topic, wielders, chain.names)
         and displacements.has(chain.names[0])
         and displacements[chain.names[0]].detour is none {
-      not leads_to_room(members, wielders, routes, displacements, everyone, personal, chain.names)
+      not leads_to_room(
+        members, wielders, routes, blanks, displacements, everyone, personal, chain.names,
+      )
     }
   }
 }
@@ -112,12 +118,16 @@ spec fn are_inputs(
   members: Members,
   wielders: [Text],
   routes: Routes,
+  blanks: Blanks,
   everyone: Limits,
   personal: Personal,
 ) -> Bool {
   limits.are_valid(members, everyone, personal)
     and (every _, member in members { member.weight >= 0 })
     and routing.numbers_wielders(wielders, routes)
+    and (every name, seat in blanks {
+      members.has(name) and not routes.has(name) and seat < wielders.size
+    })
     and every seat, name in wielders {
       members.has(name)
         and routes.has(name)
@@ -149,18 +159,30 @@ spec fn are_empty(
   }
 }
 
-spec fn are_shares_of(members: Members, routes: Routes, shares: [Share]) -> Bool {
+spec fn are_shares_of(members: Members, routes: Routes, blanks: Blanks, shares: [Share]) -> Bool {
   shares.size == members.size
-    and every at, share in shares { is_share_of(members.entry_list()[at], routes, share) }
+    and every at, share in shares { is_share_of(members.entry_list()[at], routes, blanks, share) }
 }
 
-spec fn is_share_of(entry: MapEntry<Text, Member>, routes: Routes, share: Share) -> Bool {
+spec fn is_share_of(
+  entry: MapEntry<Text, Member>,
+  routes: Routes,
+  blanks: Blanks,
+  share: Share,
+) -> Bool {
   share.weight == entry.value.weight
     and if routes.has(entry.key) and routes[entry.key].proxy is not none {
       share.usual_wielder == routes[entry.key].wielder
+    } else if blanks.has(entry.key) {
+      share.usual_wielder == blanks[entry.key] and share.place is not :detour(_)
     } else {
       share.usual_wielder is none and share.place is :unplaced
     }
+}
+
+// The chair, if there is one, has become the usual wielder.
+spec fn is_appointed(chair: Size?, before: Share, after: Share) -> Bool {
+  after == Share { ..before, usual_wielder: chair else before.usual_wielder }
 }
 
 spec fn lists_displaced(members: Members, shares: [Share], displacements: Displacements) -> Bool {

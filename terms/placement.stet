@@ -31,6 +31,20 @@ pub spec fn are_same_members(before: [Share], after: [Share]) -> Bool {
   }
 }
 
+// All that has changed is that some of these members, who were waiting, keep their usual chains.
+pub spec fn keeps_only(members: [Size], before: [Share], after: [Share]) -> Bool {
+  are_same_members(before, after) and every at in 0..after.size {
+    after[at].place == before[at].place
+      or (members.has(at) and before[at].is_waiting() and after[at].place is :usual)
+  }
+}
+
+pub spec fn has_no_more_room(before: [Seat], after: [Seat]) -> Bool {
+  before.size == after.size and every at in 0..after.size {
+    after[at].member == before[at].member and limits.is_no_larger(before[at].room, after[at].room)
+  }
+}
+
 // The wielder who has been given this share.
 pub spec fn carrier(share: Share) -> Int? {
   match share.place {
@@ -46,6 +60,13 @@ pub spec fn given_weight(shares: [Share], wielder: Int) -> Int {
 
 pub spec fn given_count(shares: [Share], wielder: Int) -> Int {
   shares.count(share => carrier(share) == wielder and share.weight > 0)
+}
+
+pub spec fn give_the_same(before: [Share], after: [Share]) -> Bool {
+  every wielder: Int {
+    given_weight(after, wielder) == given_weight(before, wielder)
+      and given_count(after, wielder) == given_count(before, wielder)
+  }
 }
 
 // Each wielder had room for all that they've been given, and has just the rest left.
