@@ -6,8 +6,14 @@ import ./displacing { is_direct_chain, spells_direct_chain }
 import ./routing { trail_is_unique }
 
 // Every member gets an answer, and nobody else does.
-pub proof fn only_members_are_answered(club: Association, topic: Str, active: [Text], name: Text) {
-  claim if club.resolve(topic, active) returns vote {
+pub proof fn only_members_are_answered(
+  club: Association,
+  topic: Str,
+  active: [Text],
+  chair: Text?,
+  name: Text,
+) {
+  claim if club.resolve(topic, active, chair) returns vote {
     (vote.wielder(name) succeeds) == club.members.has(name)
       and (vote.chain(name) succeeds) == club.members.has(name)
       and (club.members.has(name) or not (vote.chains().has(name) or vote.stranded.has(name)))
@@ -15,14 +21,20 @@ pub proof fn only_members_are_answered(club: Association, topic: Str, active: [T
 }
 
 // However I ask where my weight went, I get the same answer.
-pub proof fn answers_agree(club: Association, topic: Str, active: [Text], name: Text) {
-  claim if club.resolve(topic, active) returns vote and vote.chain(name) returns chain {
+pub proof fn answers_agree(
+  club: Association,
+  topic: Str,
+  active: [Text],
+  chair: Text?,
+  name: Text,
+) {
+  claim if club.resolve(topic, active, chair) returns vote and vote.chain(name) returns chain {
     vote.wielder(name) == chain?.last()
       and vote.chains().get(name) == chain
       and vote.stranded.has(name) == (chain is none)
   }
 
-  if club.resolve(topic, active) returns vote
+  if club.resolve(topic, active, chair) returns vote
       and vote.chain(name) returns some(chain)
       and vote.chains() returns chains {
     trail_is_unique(vote.routes, name, chain, chains[name])
@@ -30,8 +42,14 @@ pub proof fn answers_agree(club: Association, topic: Str, active: [Text], name: 
 }
 
 // If I act directly, my weight goes to nobody else.
-pub proof fn acting_keeps_my_weight(club: Association, topic: Str, active: [Text], name: Text) {
-  claim if club.resolve(topic, active) returns vote and active.has(name) {
+pub proof fn acting_keeps_my_weight(
+  club: Association,
+  topic: Str,
+  active: [Text],
+  chair: Text?,
+  name: Text,
+) {
+  claim if club.resolve(topic, active, chair) returns vote and active.has(name) {
     vote.wielder(name) == name and vote.chain(name) == [name]
   }
 }
@@ -67,15 +85,16 @@ pub proof fn proxies_treat_all_weight_alike(
   club: Association,
   topic: Str,
   active: [Text],
+  chair: Text?,
   name: Text,
 ) {
-  claim if club.resolve(topic, active) returns vote
+  claim if club.resolve(topic, active, chair) returns vote
       and vote.chain(name) returns some(chain)
       and chain.size > 1 {
     vote.chain(chain[1]) is some(onward) and onward == chain[1..]
   }
 
-  if club.resolve(topic, active) returns vote
+  if club.resolve(topic, active, chair) returns vote
       and vote.chain(name) returns some(chain)
       and chain.size > 1
       and vote.chain(chain[1]) returns some(onward) {
@@ -91,9 +110,10 @@ pub proof fn only_members_are_answered_under_limits(
   active: [Text],
   everyone: Limits,
   personal: Map<Text, Limits>,
+  chair: Text?,
   name: Text,
 ) {
-  claim if club.resolve_within(topic, active, everyone, personal) returns vote {
+  claim if club.resolve_within(topic, active, everyone, personal, chair) returns vote {
     (vote.wielder(name) succeeds) == club.members.has(name)
       and (vote.chain(name) succeeds) == club.members.has(name)
       and (club.members.has(name)
@@ -107,16 +127,17 @@ pub proof fn answers_agree_under_limits(
   active: [Text],
   everyone: Limits,
   personal: Map<Text, Limits>,
+  chair: Text?,
   name: Text,
 ) {
-  claim if club.resolve_within(topic, active, everyone, personal) returns vote
+  claim if club.resolve_within(topic, active, everyone, personal, chair) returns vote
       and vote.chain(name) returns chain {
     vote.wielder(name) == chain?.last()
       and vote.chains().get(name) == chain
       and vote.stranded.has(name) == (chain is none)
   }
 
-  if club.resolve_within(topic, active, everyone, personal) returns vote
+  if club.resolve_within(topic, active, everyone, personal, chair) returns vote
       and not vote.displacements.has(name)
       and vote.chain(name) returns some(chain)
       and vote.chains() returns chains {
@@ -130,9 +151,10 @@ pub proof fn acting_keeps_my_weight_under_limits(
   active: [Text],
   everyone: Limits,
   personal: Map<Text, Limits>,
+  chair: Text?,
   name: Text,
 ) {
-  claim if club.resolve_within(topic, active, everyone, personal) returns vote
+  claim if club.resolve_within(topic, active, everyone, personal, chair) returns vote
       and active.has(name) {
     vote.wielder(name) == name and vote.chain(name) == [name] and not vote.displaced().has(name)
   }
@@ -145,10 +167,11 @@ pub proof fn nobody_is_moved_silently(
   active: [Text],
   everyone: Limits,
   personal: Map<Text, Limits>,
+  chair: Text?,
   name: Text,
 ) {
-  claim if club.resolve_within(topic, active, everyone, personal) returns vote
-      and club.resolve(topic, active) returns usual
+  claim if club.resolve_within(topic, active, everyone, personal, chair) returns vote
+      and club.resolve(topic, active, chair) returns usual
       and club.members.has(name) {
     if vote.displaced().get(name) is some(wielder) {
       usual.wielder(name) == wielder
@@ -157,8 +180,8 @@ pub proof fn nobody_is_moved_silently(
     }
   }
 
-  if club.resolve_within(topic, active, everyone, personal) returns vote
-      and club.resolve(topic, active) returns usual
+  if club.resolve_within(topic, active, everyone, personal, chair) returns vote
+      and club.resolve(topic, active, chair) returns usual
       and not vote.displacements.has(name)
       and vote.chain(name) returns some(chain)
       and usual.chain(name) returns some(usual_chain) {
@@ -192,7 +215,7 @@ pub proof fn weight_only_goes_where_it_was_sent_under_limits(
       spells_direct_chain(club.members, topic, vote.wielded.keys(), detour.chain, chain)
       direct_chain_is_trusted(club, topic, vote.wielded.keys(), chain)
     } else {
-      nobody_is_moved_silently(club, topic, active, everyone, personal, name)
+      nobody_is_moved_silently(club, topic, active, everyone, personal, none, name)
       weight_only_goes_where_it_was_sent(club, topic, active, name)
     }
   }
