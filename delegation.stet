@@ -121,7 +121,9 @@ pub fn Association.resolve(self, topic: Str, active: [Text], chair: Text? = none
   claim never panics
 
   // Without limits, everyone keeps their usual chain.
-  claim if succeeds { result.displacements.is_empty() }
+  claim if succeeds {
+    result.displacements.is_empty() and result.displaced_unused == 0
+  }
 
   // The routes don't depend on the chair.
   claim if succeeds {
@@ -134,6 +136,7 @@ pub fn Association.resolve(self, topic: Str, active: [Text], chair: Text? = none
   // Just the blank members go to the chair without a route, and only if the chair is active.
   claim if succeeds {
     are_blanks_of(@members, topic, result.wielded.keys(), chair, result.blanks)
+      and result.blanks.keys() == @members.keys().filter(name => result.blanks.has(name))
   }
 
   // The weight wielded and the weight unused add up to the total.
@@ -180,8 +183,9 @@ pub fn Association.resolve(self, topic: Str, active: [Text], chair: Text? = none
   // The wielders are in the order of `active`, and the stranded are in the order of the members.
   claim if succeeds {
     result.wielded.keys() == outcome.without_repeats(active)
-      and result.stranded.keys() == @members.keys()
-        .filter(name => not result.routes.has(name) and not result.blanks.has(name))
+      and result.stranded.keys() == @members.keys().filter(
+        name => outcome.seat_of(result.routes, result.blanks, result.displacements, name) is none
+      )
   }
 
   // A member has a route if any chain of topic or general proxies reaches an active person.
@@ -323,6 +327,20 @@ pub fn Association.resolve_within(
       and identical(result.blanks, usual.blanks)
   }
 
+  // Apart from the blank members, who is displaced and where they go doesn't depend on the chair.
+  claim if succeeds {
+    displacing.ignores_chair(
+      @members,
+      topic,
+      outcome.distinct(active),
+      result.routes,
+      result.blanks,
+      result.displacements,
+      everyone,
+      personal,
+    )
+  }
+
   // On a detour, everyone named the next, nobody appears twice, and only the last is active.
   claim if succeeds and not result.displacements.is_empty() {
     result.names == @members.keys()
@@ -346,6 +364,16 @@ pub fn Association.resolve_within(
           entries, result.routes, result.blanks, result.displacements, at,
         )
       }
+  }
+
+  // Nobody but a member has a chain, or is displaced.
+  claim if succeeds {
+    every name: Text {
+      @members.has(name)
+        or not (result.routes.has(name)
+          or result.blanks.has(name)
+          or result.displacements.has(name))
+    }
   }
 
   // The stranded are the members who have no wielder.

@@ -26,6 +26,7 @@ pub fn find_displacements(
   proved require every name, _ in blanks { is_blank(members, topic, wielders.keys(), name) }
   claim outcome.are_consistent(wielders.keys(), routes, blanks, result, members.keys())
   claim result.keys() == members.keys().filter(name => result.has(name))
+  claim ignores_chair(members, topic, wielders, routes, blanks, result, everyone, personal)
   claim has_direct_detours(members, topic, wielders.keys(), result)
   claim are_all_within(members, wielders.keys(), routes, blanks, result, everyone, personal)
   claim wastes_no_room(members, topic, wielders.keys(), routes, blanks, result, everyone, personal)
@@ -41,15 +42,12 @@ pub fn find_displacements(
     result.is_empty()
   }
 
-  var seats = empty_seats(members, wielders, everyone, personal)
-  var shares = unplaced_shares(members, routes)
-  spec empty = seats
+  spec empty = empty_seats(members, wielders, everyone, personal)
+  spec unplaced = unplaced_shares(members, routes)
   proof loose_limits_fit(
-    members, wielders, routes, blanks, everyone, personal, empty, seats, shares,
+    members, wielders, routes, blanks, everyone, personal, empty, empty, unplaced,
   )
-
-  links = Network.new(members, topic, wielders)
-  place(links, edit seats, edit shares)
+  var (seats, shares) = place_routed(members, topic, wielders, routes, everyone, personal)
 
   // The blank members come after even the displaced, so that they take nobody else's room.
   blank_members = appoint_chair(members, blanks, edit shares)
@@ -60,6 +58,7 @@ pub fn find_displacements(
   spec placed = shares
   displacements = list_displaced(members, shares)
 
+  spec links = Network.new(members, topic, wielders)
   proof detours_are_sound(
     members, topic, wielders, routes, blanks, displacements, links.choices, seats, placed,
   )
@@ -80,6 +79,23 @@ pub fn find_displacements(
     seats, placed,
   )
   displacements
+}
+
+// Places the members who have routes. This knows nothing of a chair.
+fn place_routed(
+  members: Members,
+  topic: Str,
+  wielders: Set<Text>,
+  routes: Routes,
+  everyone: Limits,
+  personal: Personal,
+) -> (List<Seat>, List<Share>) {
+  proved require are_inputs(members, wielders.keys(), routes, Blanks(), everyone, personal)
+
+  var seats = empty_seats(members, wielders, everyone, personal)
+  var shares = unplaced_shares(members, routes)
+  place(Network.new(members, topic, wielders), edit seats, edit shares)
+  (seats, shares)
 }
 
 fn empty_seats(

@@ -254,9 +254,7 @@ pub fn Outcome.displaced(self) -> Map<Text, Text> {
 pub fn Outcome.given_to_chair(self) -> List<Text> {
   claim terminates
   claim never panics
-  claim every name: Text {
-    result.has(name) == (@blanks.has(name) and not @displacements.has(name))
-  }
+  claim result == @blanks.keys().filter(name => not @displacements.has(name))
 
   @blanks.keys().filter(name => not @displacements.has(name))
 }

@@ -1,9 +1,12 @@
 // This file is only here for its proofs. The claims of `resolve` are about routes, which a caller
 // never sees. The claims here are about what a caller does see, and share no terms with those.
 
-import ./delegation { Association, Limits, Member }
+import ./delegation { Association, Limits, Member, Outcome }
 import ./displacing { is_direct_chain, spells_direct_chain }
+import ./outcome { seat_of, weight_reaching }
 import ./routing { trail_is_unique }
+
+part proofs/chair
 
 // Every member gets an answer, and nobody else does.
 pub proof fn only_members_are_answered(
@@ -102,7 +105,7 @@ pub proof fn proxies_treat_all_weight_alike(
   }
 }
 
-// The rest are about resolving under limits.
+// The next few are about resolving under limits.
 
 pub proof fn only_members_are_answered_under_limits(
   club: Association,
@@ -232,4 +235,104 @@ proof fn direct_chain_is_trusted(club: Association, topic: Str, active: [Text], 
 
 spec fn trusts(member: Member, topic: Str, proxy: Text) -> Bool {
   member.general.has(proxy) or (member.by_topic.get(topic) is some(ranked) and ranked.has(proxy))
+}
+
+// The rest are about naming a chair. Each compares the result with the one that has no chair.
+
+pub proof fn chair_gets_just_the_blanks(
+  club: Association,
+  topic: Str,
+  active: [Text],
+  chair: Text?,
+  name: Text,
+) {
+  claim if club.resolve(topic, active, chair) returns vote
+      and club.resolve(topic, active) returns plain
+      and vote.chain(name) returns chain {
+    if appoints(club, topic, active, chair, name) {
+      chain is some(names) and names.size == 2 and names[0] == name and names[1] == chair
+    } else {
+      plain.chain(name) == chain
+    }
+  }
+
+  claim if club.resolve(topic, active, chair) returns vote
+      and club.resolve(topic, active) returns plain
+      and vote.given_to_chair() returns minutes {
+    minutes == club.members.keys().filter(each => appoints(club, topic, active, chair, each))
+      and only_chair_gains(club, chair, minutes, plain.wielded, vote.wielded)
+  }
+
+  if club.resolve(topic, active, chair) returns vote and club.resolve(topic, active) returns plain {
+    compare_chains(club, topic, active, chair, plain, vote, name)
+    compare_totals(club, topic, active, chair, plain, vote)
+    filter_same(
+      club.members.keys(),
+      each => appoints(club, topic, active, chair, each) and not vote.stranded.has(each),
+      each => appoints(club, topic, active, chair, each),
+    )
+  }
+}
+
+pub proof fn chair_gets_just_the_blanks_under_limits(
+  club: Association,
+  topic: Str,
+  active: [Text],
+  everyone: Limits,
+  personal: Map<Text, Limits>,
+  chair: Text?,
+  name: Text,
+) {
+  claim if club.resolve_within(topic, active, everyone, personal, chair) returns vote
+      and club.resolve_within(topic, active, everyone, personal) returns plain
+      and vote.chain(name) returns chain {
+    if appoints(club, topic, active, chair, name) {
+      if chain is some(names) { names.size == 2 and names[0] == name and names[1] == chair }
+    } else {
+      plain.chain(name) == chain
+    }
+  }
+
+  claim if club.resolve_within(topic, active, everyone, personal, chair) returns vote
+      and club.resolve_within(topic, active, everyone, personal) returns plain
+      and vote.given_to_chair() returns minutes {
+    minutes == club.members.keys()
+        .filter(each => appoints(club, topic, active, chair, each) and not vote.stranded.has(each))
+      and only_chair_gains(club, chair, minutes, plain.wielded, vote.wielded)
+  }
+
+  if club.resolve_within(topic, active, everyone, personal, chair) returns vote
+      and club.resolve_within(topic, active, everyone, personal) returns plain {
+    limits_ignore_chair(club, topic, active, everyone, personal, chair)
+    compare_chains(club, topic, active, chair, plain, vote, name)
+    compare_totals(club, topic, active, chair, plain, vote)
+  }
+}
+
+// This member is blank, and the chair is active.
+spec fn appoints(club: Association, topic: Str, active: [Text], chair: Text?, name: Text) -> Bool {
+  chair is some(chair_name)
+    and active.has(chair_name)
+    and not active.has(name)
+    and club.members.get(name) is some(member)
+    and member.general.size == 0
+    and (member.by_topic.get(topic)?.size else 0) == 0
+}
+
+// Nobody's total changes but the chair's, which grows by the weight of those in the minutes.
+spec fn only_chair_gains(
+  club: Association,
+  chair: Text?,
+  minutes: [Text],
+  before: Map<Text, Int>,
+  after: Map<Text, Int>,
+) -> Bool {
+  after.keys() == before.keys() and every at, name in after.keys() {
+    after.values()[at]
+      == before.values()[at] + if name == chair { weight_of(club, minutes) } else { 0 }
+  }
+}
+
+spec fn weight_of(club: Association, names: [Text]) -> Int {
+  names.sum(name => club.members.get(name)?.weight else 0)
 }

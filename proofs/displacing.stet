@@ -358,3 +358,27 @@ pub proof fn spells_direct_chain(
   claim is_direct_chain(members, topic, active, names)
   claim every at, name in names { not names[..at].has(name) }
 }
+
+// Two results that share their routes displace the same members, apart from the blank ones.
+pub proof fn others_are_displaced_alike(
+  members: Members,
+  topic: Str,
+  wielders: Set<Text>,
+  everyone: Limits,
+  personal: Personal,
+  one: outcome.Outcome,
+  other: outcome.Outcome,
+) {
+  require identical(one.routes, other.routes)
+  require ignores_chair(
+    members, topic, wielders, one.routes, one.blanks, one.displacements, everyone, personal,
+  )
+  require ignores_chair(
+    members, topic, wielders, other.routes, other.blanks, other.displacements, everyone, personal,
+  )
+  claim every name in members.keys() {
+    one.blanks.has(name)
+      or other.blanks.has(name)
+      or one.displacements.get(name) == other.displacements.get(name)
+  }
+}

@@ -191,6 +191,25 @@ spec fn lists_displaced(members: Members, shares: [Share], displacements: Displa
     and every at, share in shares { is_listed(displacements, members.key_at(at), share) }
 }
 
+// Everyone who isn't blank is where a placement that knows of no chair put them.
+pub spec fn ignores_chair(
+  members: Members,
+  topic: Str,
+  wielders: Set<Text>,
+  routes: Routes,
+  blanks: Blanks,
+  displacements: Displacements,
+  everyone: Limits,
+  personal: Personal,
+) -> Bool {
+  opaque
+  if not are_inputs(members, wielders.keys(), routes, Blanks(), everyone, personal) { return false }
+  (_, shares) = place_routed(members, topic, wielders, routes, everyone, personal)
+  shares.size == members.size and every at, name in members.keys() {
+    blanks.has(name) or is_listed(displacements, name, shares[at])
+  }
+}
+
 spec fn is_listed(displacements: Displacements, name: Text, share: Share) -> Bool {
   if placement.is_undisturbed(share) { return not displacements.has(name) }
   displacement = displacements.get(name) else return false
