@@ -39,6 +39,12 @@ fn main() {
 
   limited = club.resolve_within("budget", ["Bo"], Limits { weight: 2 })
   for name, wielder in limited.displaced() { Console.print("{name} is displaced from {wielder}") }
+
+  chaired = club.resolve("budget", ["Ann"], chair: "Ann")
+  Console.print(chaired.given_to_chair().join(", "))
+
+  full = club.resolve_within("budget", ["Ann"], Limits { others: 0 }, chair: "Ann")
+  Console.print("{full.unused}")
 }
 END
 
