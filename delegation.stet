@@ -305,6 +305,19 @@ pub fn Association.resolve_within(
     }
   }
 
+  // Nor is a blank member, while the chair still has room for them.
+  claim if succeeds {
+    displacing.fills_chair(
+      @members,
+      result.wielded.keys(),
+      result.routes,
+      result.blanks,
+      result.displacements,
+      everyone,
+      personal,
+    )
+  }
+
   // Limits that nobody would exceed change nothing.
   claim if succeeds
       and @resolve(topic, active, chair) returns usual

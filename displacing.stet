@@ -30,6 +30,7 @@ pub fn find_displacements(
   claim has_direct_detours(members, topic, wielders.keys(), result)
   claim are_all_within(members, wielders.keys(), routes, blanks, result, everyone, personal)
   claim wastes_no_room(members, topic, wielders.keys(), routes, blanks, result, everyone, personal)
+  claim fills_chair(members, wielders.keys(), routes, blanks, result, everyone, personal)
   claim if are_all_within(
     members,
     wielders.keys(),
@@ -73,6 +74,9 @@ pub fn find_displacements(
     empty,
     seats,
     placed,
+  )
+  proof chair_is_filled(
+    members, wielders, routes, blanks, displacements, everyone, personal, seats, placed,
   )
   proof no_room_is_wasted(
     members, topic, wielders, routes, blanks, displacements, everyone, personal, links.choices,

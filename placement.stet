@@ -75,12 +75,14 @@ pub fn keep_usual(order: [Size], edit seats: List<Seat>, edit shares: List<Share
   }
 
   claim has_no_more_room(old seats, seats)
+  claim every member in order { not could_be_kept(seats, shares[member]) }
   claim if all_would_fit(old seats, old shares) {
     every member in order { not shares[member].is_waiting() }
   }
 
   for turn, member in order {
     invariant keeps_only(order, old shares, shares) and has_no_more_room(old seats, seats)
+    invariant every done in 0..turn { not could_be_kept(seats, shares[order[done]]) }
     invariant every empty: List<Seat> {
       if accounts_for(empty, old seats, old shares) { accounts_for(empty, seats, shares) }
     }

@@ -313,6 +313,48 @@ proof fn no_room_is_wasted(
   }
 }
 
+proof fn chair_is_filled(
+  members: Members,
+  wielders: Set<Text>,
+  routes: Routes,
+  blanks: Blanks,
+  displacements: Displacements,
+  everyone: Limits,
+  personal: Personal,
+  seats: [Seat],
+  shares: [Share],
+) {
+  require are_remainders(
+    members,
+    wielders.keys(),
+    routes,
+    blanks,
+    displacements,
+    everyone,
+    personal,
+    seats,
+  )
+  require are_shares_of(members, routes, blanks, shares),
+    lists_displaced(members, shares, displacements)
+  require every at, share in shares {
+    if blanks.has(members.key_at(at)) {
+      share.weight >= 0
+        and not routes.has(members.key_at(at))
+        and not placement.could_be_kept(seats, share)
+    }
+  }
+
+  claim fills_chair(members, wielders.keys(), routes, blanks, displacements, everyone, personal)
+
+  prove every name, seat in blanks {
+    if displacements.has(name) and seat < seats.size {
+      members.position(name) is some(at)
+        and is_listed(displacements, name, shares[at])
+        and not placement.has_room(seats[seat], members[name].weight)
+    }
+  }
+}
+
 proof fn chain_is_path(
   members: Members,
   topic: Str,

@@ -112,6 +112,26 @@ spec fn wastes_no_room(
   }
 }
 
+// The chair has no room for any blank member who was displaced.
+pub spec fn fills_chair(
+  members: Members,
+  wielders: [Text],
+  routes: Routes,
+  blanks: Blanks,
+  displacements: Displacements,
+  everyone: Limits,
+  personal: Personal,
+) -> Bool {
+  every name, seat in blanks {
+    if displacements.has(name) and wielders.get(seat) is some(chair) {
+      not leads_to_room(members, wielders, routes, blanks, displacements, everyone, personal, [
+        name,
+        chair,
+      ])
+    }
+  }
+}
+
 // The rest say how names and positions correspond.
 
 spec fn are_inputs(

@@ -82,6 +82,14 @@ pub spec fn has_room(seat: Seat, weight: Int) -> Bool {
   can_hold(seat.room, weight, min(weight, 1))
 }
 
+// This member is still waiting, though their usual wielder has room for them.
+pub spec fn could_be_kept(seats: [Seat], share: Share) -> Bool {
+  share.place is :unplaced
+    and share.usual_wielder is some(wielder)
+    and seats.get(wielder) is some(seat)
+    and has_room(seat, share.weight)
+}
+
 pub spec fn finds_no_room(choices: [Choices], seats: [Seat], member: Int, weight: Int) -> Bool {
   every seat in seats {
     not (has_room(seat, weight) and reaches(choices, member, seat.member))
