@@ -1,5 +1,5 @@
 # delegation
-A Stet package that works out who wields each member's weight, when members delegate by topic to ranked proxies. It routes around loops and absentees, shows every chain, and can limit what one person carries.
+A Stet package that works out who wields each member's weight, when members delegate by topic to ranked proxies. It routes around loops and absentees, shows every chain, can limit what one person carries, and can give blank proxy forms to the chair.
 
 Add it to your project with `stet add DIR local/delegation`, where DIR is this folder.
 
@@ -48,12 +48,25 @@ The members who delegate and have a chain without limits, their *usual* chain, a
 
 So under limits, a chain's tail needn't be the next person's chain.
 
+## The chair
+Either call can name a `chair`. A member is *blank* if they aren't active, and have no proxies for the topic and no general ones. Someone who named only absentees, or only themselves, isn't blank.
+
+```stet
+chaired = club.resolve("budget", ["Cy", "Di"], chair: "Di")
+Console.print("{chaired.wielded["Di"]}")  // 5
+Console.print(chaired.given_to_chair().join(", "))  // Ed
+```
+
+A blank member's chain is just themselves and the chair, even if their weight is 0. Nobody else's weight passes through them, so nobody else's chain changes. If the chair isn't active, the result is as with no chair.
+
+The chair's limits cover blank members too. They come after both of the steps above, in the order of the members, and each goes to the chair if there's still room. One who doesn't fit is displaced from the chair, and stranded.
+
 ## Calls
 | Call or field | What it gives |
 |-|-|
 | `Association.new(members)` | The checked `members` and their `total`. It fails with a `Problem` for a repeated name, a negative weight, a total that doesn't fit in an Int, or a proxy who isn't a member. |
-| `club.resolve(topic, active)` | An `Outcome`, which has the rest of this table. |
-| `club.resolve_within(topic, active, everyone, personal)` | The same, under limits. `personal` can be left out. It fails with `NegativeLimit` for a limit below 0. Its `member` says whose that is, and is none if it's for everyone. |
+| `club.resolve(topic, active, chair)` | An `Outcome`, which has the rest of this table. `chair` can be left out. |
+| `club.resolve_within(topic, active, everyone, personal, chair)` | The same, under limits. `personal` and `chair` can be left out. It fails with `NegativeLimit` for a limit below 0. Its `member` says whose that is, and is none if it's for everyone. |
 | `vote.wielded` | The weight that each active person carries, including their own, in the order that they first appear in `active`. |
 | `vote.unused`, `vote.stranded` | The weight that reaches nobody or finds no room, and whose it is, in the order of the members. |
 | `vote.wielder(name)` | Who carries a member's weight, or none if it's unused. |
@@ -61,6 +74,7 @@ So under limits, a chain's tail needn't be the next person's chain.
 | `vote.chains()` | All the chains by member, shortest first. |
 | `vote.displaced()` | Each displaced member's usual wielder, in the order of the members. |
 | `vote.displaced_unused` | How much of the unused weight is displaced members'. |
+| `vote.given_to_chair()` | For the minutes, the blank members whose weight the chair carries, in the order of the members. |
 
 `resolve`, `resolve_within`, `wielder` and `chain` fail with `UnknownMember` for a name that isn't a member's.
 
@@ -69,10 +83,11 @@ So under limits, a chain's tail needn't be the next person's chain.
 - Naming yourself, or repeating a proxy or an active person, is allowed.
 - Resolving takes time and memory in proportion to the size of its input, however long any one name is. Chains are only written out when you ask, which takes as much room as they have names: about n² / 2 for `chains()` on one line of n members.
 - Under limits, each displaced member also costs a search, which may cover the whole association. With half of them displaced, 10,000 members take about a second, and 50,000 about half a minute. Each new chain is kept whole, at 8 bytes a step, which comes to about 250 MB if those 10,000 stand in one line.
+- A chair costs no search. With 100,000 members of whom half are blank, it adds 5 to 25 ms to a call of 65 to 100 ms.
 - Your program can say `must terminate`. To prove that it can't panic, put `claim never panics` on `main`. `must only panic explicitly` works too. But expect `must not panic` to be refused if you call `resolve`, since Stet doesn't apply this package's proofs there.
 
 ## What's proved
-Without limits, for every association, topic and list of active members:
+With no limits and no chair, for every association, topic and list of active members:
 - The weight wielded and the weight unused add up exactly to the total.
 - Anyone who acts directly keeps their own weight.
 - A member's weight goes unused only when no chain of topic or general proxies reaches an active person.
@@ -85,7 +100,7 @@ Without limits, for every association, topic and list of active members:
 - The calls fail in just the cases listed above. When one fails, the problem is really there, and any name in it is the right one.
 - Every call ends, and none can panic.
 
-Under any limits:
+Under any limits, with no chair:
 - Nobody is given weight that leaves them over a limit, anyone who acts keeps their own, and the weight wielded and unused add up exactly to the total.
 - A member's weight goes unused only if no chain of topic or general proxies, passing through no active person, reaches one who still has room for them at the end.
 - If the usual chains would give nobody weight that leaves them over a limit, the result is identical to `resolve`'s.
@@ -94,6 +109,14 @@ Under any limits:
 - `wielded`, `unused` and `displaced_unused` are exactly the weights of the members whom they're about.
 - As without limits, the answers agree and come in the orders given above, the calls fail in just the cases listed and name the right person, and every call ends without a panic.
 
+With any chair, with or without limits:
+- Unless a member is blank and the chair is active, they have the same chain as with no chair, or none if they had none.
+- Nobody's total changes but the chair's, which grows by exactly the weight of the members in `given_to_chair()`.
+- If the chair is active, a blank member's chain is just themselves and the chair. They go without one only under limits, when the chair has no room for them at the end, and then they're listed as displaced from the chair.
+- `given_to_chair()` has just the blank members who got that chain, in the order of the members.
+- The weight wielded and unused still add up to the total, anyone who acts keeps their own, nobody is given weight that leaves them over a limit, and limits that nobody would exceed change nothing.
+- The answers still agree and come in the orders given above, a chair who isn't a member is refused, and every call ends without a panic.
+
 The claims are on the calls themselves, and in proved.stet. They stop here:
 - They don't cover running out of memory, or how long a call takes.
 - "Applicable" means what "How a chain is chosen" says. The owner has settled on that reading of the spec.
@@ -101,9 +124,9 @@ The claims are on the calls themselves, and in proved.stet. They stop here:
 - They say nothing of the order in `chains()` of two chains of the same length, or of which problem is reported when there are several.
 
 ## What's only tested
-- Under limits, just who is displaced, the order in which they're placed, and which of the possible chains each one gets. That includes its being the shortest, ties going by rank, and topic proxies coming first.
+- Under limits, just who is displaced, the order in which they and the blank members are placed, and which of the possible chains each one gets. That includes its being the shortest, ties going by rank, and topic proxies coming first.
 - The error messages.
-- The speed. test/large.stet resolves four awkward shapes of 500,000 members, each within a time limit. test/large_limits.stet does the same for 10,000 members under limits. test/long_names.stet limits the time and memory when one name is huge.
+- The speed. test/large.stet resolves four awkward shapes of 500,000 members, each within a time limit. test/large_limits.stet does the same for 10,000 members under limits. test/large_chair.stet compares the time with and without a chair. test/long_names.stet limits the time and memory when one name is huge.
 - That `stet add` warns of no panic or endless loop, and that an importer can prove as much for itself (test/importer.sh).
 
-The tests also compare random associations, with and without limits, against a model that lists every chain. No rule relies on a check at run time.
+The tests also compare random associations, with and without limits and a chair, against a model that lists every chain. No rule relies on a check at run time.
