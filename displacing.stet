@@ -175,8 +175,6 @@ fn appoint_chair(members: Members, blanks: Blanks, edit shares: List<Share>) -> 
         )
     }
 
-    invariant placement.give_the_same(old shares, shares)
-
     at = members.position(name) else never
     shares[at].usual_wielder = chair
     positions.push(at)

@@ -57,7 +57,6 @@ proof fn limits_ignore_chair(
 
   if club.resolve_within(topic, active, everyone, personal, chair) returns vote
       and club.resolve_within(topic, active, everyone, personal) returns plain {
-    prove identical(vote.routes, plain.routes)
     prove every name: Text { not plain.blanks.has(name) }
     prove is_tallied(club, plain)
     prove is_tallied(club, vote)

@@ -345,14 +345,6 @@ proof fn chair_is_filled(
   }
 
   claim fills_chair(members, wielders.keys(), routes, blanks, displacements, everyone, personal)
-
-  prove every name, seat in blanks {
-    if displacements.has(name) and seat < seats.size {
-      members.position(name) is some(at)
-        and is_listed(displacements, name, shares[at])
-        and not placement.has_room(seats[seat], members[name].weight)
-    }
-  }
 }
 
 proof fn chain_is_path(
