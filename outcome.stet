@@ -222,12 +222,14 @@ pub fn Outcome.chains(self) -> Map<Text, List<Text>> {
     if @write_chain(name) is some(chain) { chains[name] = chain }
   }
 
+  // The routes are shortest first, but a detour can have any length, and the blanks come last.
+  if @displacements.is_empty() and @blanks.is_empty() { return chains }
+
   for name, _ in @blanks {
     if @chain_to_chair(name) is some(chain) { chains[name] = chain }
   }
 
-  // The routes are shortest first, but a detour can have any length, and the blanks came last.
-  if @displacements.is_empty() and @blanks.is_empty() { chains } else { shortest_first(chains) }
+  shortest_first(chains)
 }
 
 // The members who were displaced by limits, in the order they were given, each with their usual

@@ -122,6 +122,17 @@ pub proof fn only_members_are_answered_under_limits(
       and (club.members.has(name)
         or not (vote.chains().has(name) or vote.stranded.has(name) or vote.displaced().has(name)))
   }
+
+  // These make the proof quick.
+  if club.resolve_within(topic, active, everyone, personal, chair) returns vote {
+    prove club.members.has(name)
+      == (vote.routes.has(name) or vote.blanks.has(name) or vote.stranded.has(name))
+    if not club.members.has(name) {
+      prove not vote.displacements.has(name)
+      if vote.displaced() returns displaced { prove not displaced.keys().has(name) }
+      if vote.chains() returns chains { prove not chains.has(name) }
+    }
+  }
 }
 
 pub proof fn answers_agree_under_limits(
@@ -160,6 +171,14 @@ pub proof fn acting_keeps_my_weight_under_limits(
   claim if club.resolve_within(topic, active, everyone, personal, chair) returns vote
       and active.has(name) {
     vote.wielder(name) == name and vote.chain(name) == [name] and not vote.displaced().has(name)
+  }
+
+  // These make the proof quick.
+  if club.resolve_within(topic, active, everyone, personal, chair) returns vote
+      and active.has(name) {
+    prove vote.routes.has(name) and vote.routes[name].proxy is none
+    prove not vote.blanks.has(name) and not vote.displacements.has(name)
+    if vote.displaced() returns displaced { prove not displaced.keys().has(name) }
   }
 }
 
