@@ -210,7 +210,7 @@ pub fn Outcome.chains(self) -> Map<Text, List<Text>> {
 
   var chains = Map<Text, List<Text>>()
   for name, _ in @routes {
-    invariant every each, _ in chains { not _rest.has(each) }
+    invariant every each, _ in chains { @routes.has(each) and not _rest.has(each) }
     invariant if @displacements.is_empty() {
       chains.size <= @routes.size
         and identical(_rest.entry_list(), @routes.entry_list()[chains.size..])
@@ -225,10 +225,7 @@ pub fn Outcome.chains(self) -> Map<Text, List<Text>> {
   // The routes are shortest first, but a detour can have any length, and the blanks come last.
   if @displacements.is_empty() and @blanks.is_empty() { return chains }
 
-  for name, _ in @blanks {
-    if @chain_to_chair(name) is some(chain) { chains[name] = chain }
-  }
-
+  @add_chains_to_chair(edit chains)
   shortest_first(chains)
 }
 
@@ -285,6 +282,30 @@ fn Outcome.chain_to_chair(self, name: Str) -> List<Text>? {
   if @displacements.has(name) { return none }
   seat = try @blanks.get(name)
   [name, @wielded.key_at(seat)]
+}
+
+fn Outcome.add_chains_to_chair(self, edit chains: Map<Text, List<Text>>) {
+  proved require every name, chain in chains {
+    not @blanks.has(name) and is_chain_of(self, name, chain)
+  }
+
+  claim every name, chain in chains { is_chain_of(self, name, chain) }
+  claim every name: Text {
+    chains.has(name)
+      == if @blanks.has(name) { wielder_of(self, name) is not none } else { (old chains).has(name) }
+  }
+
+  for name, _ in @blanks {
+    // An importer proves this again without proofs/found, and these make that quick.
+    invariant every each, chain in chains { is_chain_of(self, each, chain) }
+    invariant every each: Text {
+      is_done = @blanks.has(each) and not _rest.has(each)
+      chains.has(each)
+        == if is_done { wielder_of(self, each) is not none } else { (old chains).has(each) }
+    }
+
+    if @chain_to_chair(name) is some(chain) { chains[name] = chain }
+  }
 }
 
 fn shortest_first(take chains: Map<Text, List<Text>>) -> Map<Text, List<Text>> {
