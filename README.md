@@ -87,44 +87,46 @@ The chair's limits cover blank members too. They come after both of the steps ab
 - Your program can say `must terminate`. To prove that it can't panic, put `claim never panics` on `main`. `must only panic explicitly` works too. But expect `must not panic` to be refused if you call `resolve`, since Stet doesn't apply this package's proofs there.
 
 ## What's proved
-With no limits and no chair, for every association, topic and list of active members:
+For every association, topic and list of active members, with or without limits or a chair:
 - The weight wielded and the weight unused add up exactly to the total.
 - Anyone who acts directly keeps their own weight.
-- A member's weight goes unused only when no chain of topic or general proxies reaches an active person.
-- Only active people carry weight, and each carries exactly the weights of the members whose chains end at them.
-- Each chain goes by applicable proxies to an active person, no such chain is shorter, and ties go by rank.
-- A member's weight goes to one of their topic proxies whenever they aren't active, and a chain of first choices leads from one of those to an active person.
-- On a chain, everyone named the next, for this topic or in general. Nobody is on it twice, only the last is active, and its tail is the next person's chain.
+- Only active people carry weight, and each carries exactly the weights of the members whose chains end at them. The unused weight is exactly that of the stranded members.
+- On a chain, nobody appears twice, and only the last is active. Everyone on it named the next, for this topic or in general, except a blank member who goes to the chair.
 - `wielder`, `chain`, `chains()` and `stranded` agree about every member, and have no answer for anyone else.
-- `wielded`, `stranded` and `chains()` are in the orders given above.
-- The calls fail in just the cases listed above. When one fails, the problem is really there, and any name in it is the right one.
+- The results come in the orders given under "Calls".
+- The calls fail in just the cases listed there. When one fails, the problem is really there, and any name in it is the right one.
 - Every call ends, and none can panic.
 
+With no limits and no chair:
+- A member's weight goes unused only when no chain of topic or general proxies reaches an active person.
+- Each chain is the shortest that the applicable proxies allow, and ties go by rank.
+- An absent member's chain goes first to one of their topic proxies, whenever a chain of first choices leads from any of those proxies to an active person.
+- Whoever is handed weight passes it on the same way as their own.
+
 Under any limits, with no chair:
-- Nobody is given weight that leaves them over a limit, anyone who acts keeps their own, and the weight wielded and unused add up exactly to the total.
-- A member's weight goes unused only if no chain of topic or general proxies, passing through no active person, reaches one who still has room for them at the end.
-- If the usual chains would give nobody weight that leaves them over a limit, the result is identical to `resolve`'s.
+- Nobody is given weight that leaves them over a limit.
+- If a member's weight goes unused, no active person whom they can reach has room for them at the end. That counts every chain of topic or general proxies, as far as its first active person.
+- Limits that nobody would exceed change nothing: the result is identical to `resolve`'s.
 - Each member either has the same chain as without limits, or is listed as displaced, with their usual wielder.
-- On a chain, everyone named the next, nobody is on it twice, and only the last is active.
-- `wielded`, `unused` and `displaced_unused` are exactly the weights of the members whom they're about.
-- As without limits, the answers agree and come in the orders given above, the calls fail in just the cases listed and name the right person, and every call ends without a panic.
+- `displaced_unused` is exactly the weight of the members who are both displaced and stranded.
 
 With any chair, with or without limits:
 - Unless a member is blank and the chair is active, they have the same chain as with no chair, or none if they had none.
-- Nobody's total changes but the chair's, which grows by exactly the weight of the members in `given_to_chair()`.
 - If the chair is active, a blank member's chain is just themselves and the chair. They go without one only under limits, when the chair has no room for them at the end, and then they're listed as displaced from the chair.
-- `given_to_chair()` has just the blank members who got that chain, in the order of the members.
-- The weight wielded and unused still add up to the total, anyone who acts keeps their own, nobody is given weight that leaves them over a limit, and limits that nobody would exceed change nothing.
-- The answers still agree and come in the orders given above, a chair who isn't a member is refused, and every call ends without a panic.
+- `given_to_chair()` has just the blank members who got that chain.
+- Nobody's total changes but the chair's, which grows by exactly the weight of those members.
+- Nobody is given weight that leaves them over a limit, not even the chair. Limits that nobody would exceed still change nothing.
 
 The claims are on the calls themselves, and in proved.stet. They stop here:
 - They don't cover running out of memory, or how long a call takes.
+- They don't say that limits leave as little weight unused as possible. Listing the members in another order can change who is stranded, and how much is unused.
 - "Applicable" means what "How a chain is chosen" says. The owner has settled on that reading of the spec.
 - They assume that Stet's own library, such as its sort, does what it claims.
 - They say nothing of the order in `chains()` of two chains of the same length, or of which problem is reported when there are several.
 
 ## What's only tested
-- Under limits, just who is displaced, the order in which they and the blank members are placed, and which of the possible chains each one gets. That includes its being the shortest, ties going by rank, and topic proxies coming first.
+- Who gets the room when there's too little for everyone: the order in which members are placed, blank ones included, and that each keeps their usual chain if its wielder has room at their turn.
+- Which of the possible chains a displaced member gets. That includes its being the shortest, ties going by rank, and topic proxies coming first.
 - The error messages.
 - The speed. test/large.stet resolves four awkward shapes of 500,000 members, each within a time limit. test/large_limits.stet does the same for 10,000 members under limits. test/large_chair.stet compares the time with and without a chair. test/long_names.stet limits the time and memory when one name is huge.
 - That `stet add` warns of no panic or endless loop, and that an importer can prove as much for itself (test/importer.sh).
