@@ -21,3 +21,27 @@ All of it was from separate programs that added the package.
 - Each kind of refusal and its message, README.md's three examples, and `stet prove deps` in an importer. All were right.
 - README.md's figures under limits, which hold: 1 s for 10,000 members, 27 s for 50,000, and 260 MB for 10,000 in a line. A chair added no time that I could see, with 100,000 members of whom half are blank.
 - A topic whose name is 1 MB long. With 20,000 members who each have 20 other topics, `resolve` took 2.3 s, against 17 ms for a short one. So README.md's "however long any one name is" doesn't hold for a topic's name. I don't count it as a bug, since no real topic is that long.
+
+## 2027-01-08, at b4d30a6
+A second review of the same code, in the places that the first left out. I found no new bug: no wrong answer and no panic. The speed bug above is still there.
+
+### Two more inputs for the speed bug
+Each has 100,000 members of weight 1, with general proxies only, and takes under 0.5 s with `Limits {}`. A fix should be tried on both.
+- **Every active person is full.** The first 10,000 members are active, and everyone names three random proxies, except that the next 20,000 put an active person first, two to each. Under `Limits { others: 2 }`, the right answer is that those 20,000 take every place, and the other 70,000 are displaced and stranded. `resolve_within` took 247 s to say so. A few lines of Python for this case gave identical chains in 2 s.
+- **Everyone ranks the same slate.** The first 20 members are active, and everyone names all 20 in the same order. Under `Limits { others: 5000 }`, the right answer fills them one after another, with no chain of more than one step. It took 90 s. Even 10,000 members took 16 s, with a slate of 300 and `others: 33`.
+
+### For the owner to decide
+These follow README.md and the tickets, but could hurt a user. In the first three, Cy and Di are active, and a weight is 1 unless it's given.
+1. **Should a misspelled topic hand weight to the chair?** Ann (100) names only Di, for "budget", and Cy is the chair. On "budget", Di carries 101. On "Budget" or "budget ", Cy carries 101, and the minutes list Ann as blank, with no warning. A misspelled name is refused, but any topic is accepted.
+2. **Should a personal pair lift the limit that it leaves out?** Ann (100) names Cy, and the weight limit for everyone is 10. Give Cy `Limits { others: 1 }`, meaning to restrict him further, and he carries 101. The ticket on limits asks for this.
+3. **Should raising a limit ever lose weight?** Ann (101) names Cy, Di. Bo (100), listed next, names only Cy. Di has no limit. With a weight limit of 101 for Cy, nothing is unused. With 102, Ann takes the room and Bo's 100 is unused. It comes from the same rule as the first review's second question.
+4. **Does memory under limits matter for very long chains?** It grows with the square of the members, and README.md gives only the figure for 10,000. With one line of members whose head names two active people, each limited to half of them, 10,000 took 0.3 GB, 20,000 took 1.2 GB and 40,000 took 4.6 GB. So 100,000 would need about 29 GB, which I didn't try. I don't count it as a bug, since no real association stands in one line.
+
+### What I tried
+All but the demo was from a separate program that added the package.
+- Answers at larger sizes, since the first review's model stopped at 70 members. I compared 792 votes in 200 associations, of 100 to 10,000 members, with a Python model of README.md's rules. They included rings, grids, layers, trees, clusters and popular proxies, with limits, personal pairs and a chair. Every answer and promised order agreed, including about 51,000 new chains for displaced members, the longest of 1,211 names.
+- Changes that should move no chain, in 5,000 small associations: shuffling and repeating the active list, repeating proxies, adding another topic, changing active people's own proxies, and scaling weights and limits by 10^16. Without limits, also shuffling the members, and setting limits of the largest Int. None moved one.
+- The time of `Association.new`, `chains()`, and `chain` and `wielder` for every member, with 100,000 members. Also 100,000 active people with personal pairs, one list of 100,000 proxies, and 200 topics for each of 5,000 members. Each took under half a second.
+- Reuse. A vote comes out the same after other topics have been resolved. Editing the input lists afterward changes neither an association nor a result. 200,000 calls in a row, with as many refusals, stayed within 14 MB.
+- Getting past the checks. The compiler stops an importer from building an `Association` by hand or from JSON, and from editing one or a result.
+- An association with no members, and the demo. Both are right.
