@@ -1,9 +1,7 @@
 # Notes
 
 ## Open questions
-The ticket on the chair doesn't say what happens when limits leave the chair too little room for every blank member.
-- **Do the chair's limits cover blank members?** They do here, by rule 7. By rule 9, blank members get only the room that's left once everyone else is placed, the displaced included. They take it in the order of the members, and a later, lighter one may still fit. A personal pair can lift the chair's limits, but for all weight alike.
-- **Is a blank member who doesn't fit displaced?** They are here, since without limits they'd have a chain. So they're stranded, listed as displaced from the chair, counted in `displaced_unused`, and left out of the minutes.
+None.
 
 ## Rules that must always hold
 1. The weight wielded and the weight unused add up exactly to the total, with or without limits.
@@ -25,6 +23,9 @@ For a displaced member's chain, rules 5 and 6 treat every active person who lack
 - **Decided by the owner:** a member falls back to their general proxies just when no chain of first choices leads from them to an active person, as README.md describes.
 - **Also decided:** that holds even where one member's unused instruction moves another's weight. Cy and Di are active. Ann names Bo for the budget and Cy in general, and Bo names Di in general, so Ann's chain is Ann > Bo > Di. If Bo now names an absentee for the budget, or just himself, his own chain is still Bo > Di, but Ann's becomes Ann > Cy.
 - **Also decided:** it's enough that an importer can show that it can't panic in the ways that README.md gives.
+- **Also decided:** the chair's limits cover blank members, who come last, in the order of the members. One who doesn't fit is displaced from the chair, stranded, and left out of the minutes.
+- **Also decided:** the order of placing stays, even where another order, or a lower limit, would leave less weight unused.
+- **Also decided:** a personal pair replaces the one for everyone whole, so a limit that it leaves out is lifted.
 - Without limits, whoever is handed weight passes it on the same way as their own, so a chain's tail is the next person's chain. Under limits it needn't be.
 - A member who has no chain without limits is stranded, but isn't displaced.
 - A chair who isn't active gets nothing, and nor do that chair's proxies. A chair who isn't a member is refused, even if nobody is blank.
