@@ -14,11 +14,13 @@ import ./instructions {
 import ./limits { check_limits }
 import ./outcome
 import ./routing { Chain, Proxies, Routes, are_best_routes, find_routes, is_best_ranked }
+import ./topics { is_misspelled, is_slip_for }
 
 part terms/delegation, proofs/delegation
 
 pub type Limits = limits.Limits
 pub type Member = instructions.Member
+pub type MisspelledTopic = topics.MisspelledTopic
 pub type NegativeLimit = limits.NegativeLimit
 pub type Outcome = outcome.Outcome
 pub type UnknownMember = outcome.UnknownMember
@@ -111,10 +113,17 @@ pub fn Association.new(members: [Member]) -> Association fails Problem {
 // Works out who wields each member's weight on a topic, when the members in `active` act directly.
 // An active chair gets the weight of the absent members who have no topic or general proxies.
 pub fn Association.resolve(self, topic: Str, active: [Text], chair: Text? = none) -> Outcome
-    fails UnknownMember {
-  claim fails == (active.any(name => not @members.has(name)) or is_outsider(@members, chair))
+    fails UnknownMember | MisspelledTopic {
+  claim fails
+    == (active.any(name => not @members.has(name))
+      or is_outsider(@members, chair)
+      or is_misspelled(@members, topic))
   claim if fails UnknownMember { name } {
     (active.has(name) or chair == name) and not @members.has(name)
+  }
+
+  claim if fails MisspelledTopic { topic: asked, known } {
+    asked == topic and is_slip_for(@members, topic, known)
   }
 
   claim terminates
@@ -248,13 +257,18 @@ pub fn Association.resolve_within(
   everyone: Limits,
   personal: Map<Text, Limits> = Map(),
   chair: Text? = none,
-) -> Outcome fails UnknownMember | NegativeLimit {
+) -> Outcome fails UnknownMember | MisspelledTopic | NegativeLimit {
   claim succeeds
     == (limits.are_valid(@members, everyone, personal)
       and not is_outsider(@members, chair)
+      and not is_misspelled(@members, topic)
       and every name in active { @members.has(name) })
   claim if fails UnknownMember { name } {
     (active.has(name) or personal.has(name) or chair == name) and not @members.has(name)
+  }
+
+  claim if fails MisspelledTopic { topic: asked, known } {
+    asked == topic and is_slip_for(@members, topic, known)
   }
 
   claim if fails NegativeLimit { member } { limits.is_to_blame(everyone, personal, member) }

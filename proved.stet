@@ -1,12 +1,31 @@
 // This file is only here for its proofs. The claims of `resolve` are about routes, which a caller
 // never sees. The claims here are about what a caller does see, and share no terms with those.
 
-import ./delegation { Association, Limits, Member, Outcome }
+import ./delegation { Association, Limits, Member, MisspelledTopic, Outcome }
 import ./displacing { is_direct_chain, spells_direct_chain }
 import ./outcome { seat_of, weight_reaching }
 import ./routing { trail_is_unique }
+import ./topics
 
 part proofs/chair
+
+// If I have a list for a topic, a vote under another spelling of it goes ahead only if some member
+// uses that spelling too. And a vote on my own spelling is never refused as a slip.
+pub proof fn no_slip_passes_over_my_list(
+  club: Association,
+  topic: Str,
+  active: [Text],
+  chair: Text?,
+  name: Text,
+  mine: Text,
+) {
+  require club.members.has(name) and club.members[name].by_topic.has(mine)
+  claim if topics.are_alike(topic, mine) and club.resolve(topic, active, chair) returns _ {
+    any _, member in club.members { member.by_topic.has(topic) }
+  }
+
+  claim not (club.resolve(mine, active, chair) fails MisspelledTopic { .. })
+}
 
 // Every member gets an answer, and nobody else does.
 pub proof fn only_members_are_answered(

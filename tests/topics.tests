@@ -1,6 +1,7 @@
 // Refusing a topic that's only a slip away from a known one.
 
-import delegation { Association, Limits, Member }
+import delegation { Association, Limits, Member, MisspelledTopic }
+import random
 
 const active: List<Text> = ["Cy", "Di"]
 
@@ -39,4 +40,53 @@ test "two known spellings are two topics, and a third is refused" {
   vote = club.resolve("Budget", active, chair: "Cy")
   expect vote.wielded.into_list() == [("Cy", 101), ("Di", 3)] and vote.given_to_chair() == ["Ann"]
   expect club.resolve("BUDGET", active, chair: "Cy") fails _
+}
+
+// The rule in the ticket's words, a character at a time.
+fn plain_spelling(topic: Str) -> List<Char> {
+  var chars = topic.char_list()
+  while chars.last() == ' ' { _ = chars.pop() }
+  while chars.first() == ' ' { _ = chars.remove(0) }
+  chars.map(char => if char is 'A'..='Z' { Char(u8(Int(char) + 32)) } else { char })
+}
+
+// Some of these differ as a capital does from a small letter, or look like spaces.
+fn pick_topic(edit rng: random.Rng) -> Text {
+  pieces = ["a", "A", "z", "Z", " ", " ", " ", "\t", "\u{a0}", "@", "`", "[", "\{", "é", "É"]
+  var topic = ""
+  for _ in 0..rng.below(4) { topic.add(pieces[rng.below(pieces.size)]) }
+  topic
+}
+
+fn check_random_topic(edit rng: random.Rng) {
+  var members = ["Ann", "Cy", "Di"].map(name => Member { name, weight: 1 }), known = List<Text>()
+  for edit member in members {
+    for _ in 0..rng.below(6) {
+      listed = pick_topic(edit rng)
+      member.by_topic[listed] = List.filled(rng.below(2), "Di")
+      known.push(listed)
+    }
+  }
+
+  club = Association.new(members)
+  topic = pick_topic(edit rng)
+  chair: Text? = if rng.below(2) == 0 { "Cy" } else { none }
+  var refusal: MisspelledTopic? = none
+  _ = (if rng.below(2) == 0 {
+    club.resolve(topic, active, chair).unused
+  } else {
+    club.resolve_within(topic, active, Limits { others: 0 }, chair: chair).unused
+  }) catch MisspelledTopic(problem) {
+    refusal = problem
+    0
+  }
+
+  alike = known.filter(each => plain_spelling(each) == plain_spelling(topic))
+  expect (refusal is none) == (alike.is_empty() or known.has(topic))
+  if refusal is some(slip) { expect slip.topic == topic and alike.has(slip.known) }
+}
+
+test "just the slips are refused, among random spellings" {
+  var rng = random.new(1)
+  for _ in 0..5000 { check_random_topic(edit rng) }
 }
