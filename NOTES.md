@@ -14,6 +14,7 @@ None.
 8. Limits that nobody would exceed change nothing.
 9. Unless I'm blank, naming a chair never changes my chain, or whether my weight is used.
 10. Naming a chair changes nobody's total but the chair's, which grows by exactly the weight of the members listed for the minutes.
+11. A topic is refused just when no member has a list for it, but one has for a topic that differs only in the capitals A to Z and in spaces at the ends.
 
 A member is blank if they aren't active, and have no proxies for the topic and no general ones. In rules 3 to 5, a blank member counts as having named an active chair, for their own weight alone. Nobody else's weight passes through them.
 

@@ -30,6 +30,11 @@ demo/main.stet is a longer example. Build it with `stet build demo/main.stet -o 
 3. If a chain made only of first choices leads from a member to an active person, just their first choices *apply*. Otherwise their topic and general proxies all apply, with the topic ones ranked higher.
 4. The weight takes the shortest chain of applicable proxies, even past a better-ranked proxy whose chain is longer. At each step, a tie goes to the better-ranked proxy.
 
+## Slips in the topic
+A topic is *known* if any member, active or not, has a list for it, even an empty one. A topic that isn't known is refused if it matches a known one once the capitals A to Z are made small, and spaces (U+0020) are dropped from both ends of each. So above, "Budget" and "budget " are refused. The failure is a `MisspelledTopic`, which has the `topic` that you asked for and the `known` spelling, or any one if there are several.
+
+**Other slips aren't caught.** "budgte" resolves as a topic that nobody has mentioned: the general proxies apply, and a chair gets the weight of the members who have none. Nor is a member's own misspelling caught. If Bo has a list for "Budget", that's a known topic, separate from "budget", and a vote on either passes over the lists for the other.
+
 ## Limits
 `resolve_within` limits the `weight` that an active person may carry, their own included, and how many `others` they may carry weight for. Either can be left out, and passing weight on counts toward neither. A member's personal pair replaces the one for everyone whole, and has no effect unless they're active. With `Limits` imported too:
 
@@ -76,10 +81,10 @@ The chair's limits cover blank members too. They come after both of the steps ab
 | `vote.displaced_unused` | How much of the unused weight is displaced members'. |
 | `vote.given_to_chair()` | For the minutes, the blank members whose weight the chair carries, in the order of the members. |
 
-`resolve`, `resolve_within`, `wielder` and `chain` fail with `UnknownMember` for a name that isn't a member's.
+`resolve`, `resolve_within`, `wielder` and `chain` fail with `UnknownMember` for a name that isn't a member's. `resolve` and `resolve_within` fail with `MisspelledTopic` for a slip in the topic.
 
 - Weights are whole numbers, so scale fractions first. To let an outsider be a proxy, make them a member with a weight of 0.
-- Names and topics are compared exactly. On a topic that nobody has mentioned, the general proxies apply.
+- Names are compared exactly, and so is a topic that isn't refused. On a topic that nobody has mentioned, the general proxies apply.
 - Naming yourself, or repeating a proxy or an active person, is allowed.
 - Resolving takes time and memory in proportion to the size of its input, however long any one name is. Chains are only written out when you ask, which takes as much room as they have names: about n² / 2 for `chains()` on one line of n members.
 - Under limits, each displaced member also costs a search, which may cover the whole association. With half of them displaced, 10,000 members take about a second, and 50,000 about half a minute. Each new chain is kept whole, at 8 bytes a step, which comes to about 250 MB if those 10,000 stand in one line.
@@ -95,6 +100,7 @@ For every association, topic and list of active members, with or without limits 
 - `wielder`, `chain`, `chains()` and `stranded` agree about every member, and have no answer for anyone else.
 - The results come in the orders given under "Calls".
 - The calls fail in just the cases listed there. When one fails, the problem is really there, and any name in it is the right one.
+- A topic is refused as a slip just when "Slips in the topic" says so, and the failure gives that topic and a known one that matches it.
 - Every call ends, and none can panic.
 
 With no limits and no chair:

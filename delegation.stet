@@ -14,7 +14,7 @@ import ./instructions {
 import ./limits { check_limits }
 import ./outcome
 import ./routing { Chain, Proxies, Routes, are_best_routes, find_routes, is_best_ranked }
-import ./topics { is_misspelled, is_slip_for }
+import ./topics { are_known_topics, check_topic, is_misspelled, is_slip_for, known_topics }
 
 part terms/delegation, proofs/delegation
 
@@ -46,9 +46,17 @@ Problem is Shown {
 }
 
 // Members whose weights and instructions have been checked, in the order that they were given.
-pub type Association { pub readonly members: Map<Text, Member>, pub readonly total: Int }
+pub type Association {
+  pub readonly members: Map<Text, Member>,
+  pub readonly total: Int,
+  // These are gathered once, so that a vote needn't read every member's lists for other topics.
+  topics: Set<Text>,
+}
   claim every _, member in @members { member.weight >= 0 }
   claim @total == total_weight(@members)
+  claim are_known_topics(@members, @topics)
+
+pub Association is Equal
 
 pub fn Association.new(members: [Member]) -> Association fails Problem {
   spec names = members.map(member => member.name)
@@ -107,7 +115,7 @@ pub fn Association.new(members: [Member]) -> Association fails Problem {
     }
   }
 
-  Association { members: by_name, total }
+  Association { topics: known_topics(by_name), members: by_name, total }
 }
 
 // Works out who wields each member's weight on a topic, when the members in `active` act directly.
@@ -239,6 +247,7 @@ pub fn Association.resolve(self, topic: Str, active: [Text], chair: Text? = none
   }
 
   if chair is some(name) and not @members.has(name) { fail UnknownMember { name } }
+  check_topic(@topics, topic)
 
   proxies = @applicable(topic, active)
   wielders = outcome.distinct(active)

@@ -189,10 +189,10 @@ test "after a fallback the shorter chain wins, and a topic proxy wins a tie" {
   expect club.resolve("budget", ["Cy", "Di"]).chain("Ann") == ["Ann", "Cy"]
 }
 
-test "topics are compared exactly" {
+test "a topic that is not just a slip is compared exactly" {
   club =
     Association.new([member("Ann", 1, ["Cy"], budget: ["Bo"]), member("Bo", 1), member("Cy", 1)])
-  expect club.resolve(each("Budget", "budget ", "budge", ""), ["Bo", "Cy"]).wielder("Ann") == "Cy"
+  expect club.resolve(each("budge", "budgets", ""), ["Bo", "Cy"]).wielder("Ann") == "Cy"
 }
 
 test "a proxy for another topic is never a fallback" {

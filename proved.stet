@@ -24,7 +24,7 @@ pub proof fn no_slip_passes_over_my_list(
     any _, member in club.members { member.by_topic.has(topic) }
   }
 
-  claim not (club.resolve(mine, active, chair) fails MisspelledTopic { .. })
+  claim if club.resolve(topic, active, chair) fails MisspelledTopic { .. } { topic != mine }
 }
 
 // Every member gets an answer, and nobody else does.

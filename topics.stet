@@ -13,6 +13,37 @@ MisspelledTopic is Shown {
 
 const space = ascii_set(" ")
 
+pub fn known_topics(members: Members) -> Set<Text> {
+  claim are_known_topics(members, result)
+
+  var known = Set<Text>()
+  for _, member in members {
+    for topic, _ in member.by_topic { known.add(topic) }
+  }
+
+  known
+}
+
+// Otherwise a slip would pass over everyone's lists for the topic that was meant.
+pub fn check_topic(known: Set<Text>, topic: Str) fails MisspelledTopic {
+  claim fails == (not known.has(topic) and any each in known { are_alike(topic, each) })
+  claim if fails MisspelledTopic { topic: asked, known: meant } {
+    asked == topic and known.has(meant) and are_alike(topic, meant)
+  }
+
+  if known.has(topic) { return }
+  trimmed = topic.trim_chars(space)
+  for each in known {
+    if trimmed.equals_no_case_ascii(each.trim_chars(space)) {
+      fail MisspelledTopic { topic, known: each }
+    }
+  }
+}
+
+pub spec fn are_known_topics(members: Members, known: Set<Text>) -> Bool {
+  every topic: Text { known.has(topic) == is_known(members, topic) }
+}
+
 // Some member, active or not, has a list for this topic, even an empty one.
 pub spec fn is_known(members: Members, topic: Str) -> Bool {
   any _, member in members { member.by_topic.has(topic) }

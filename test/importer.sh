@@ -32,6 +32,7 @@ fn main() {
   ])
 
   vote = club.resolve("budget", ["Bo"])
+  Console.print("{club == Association.new([])}")
   Console.print("{vote.wielded["Bo"]}")
   if vote.wielder("Ann") is some(wielder) { Console.print(wielder) }
   if vote.chain("Ann") is some(chain) { Console.print(chain.join(" > ")) }

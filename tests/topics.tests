@@ -25,8 +25,25 @@ test "a slip in the capitals or the outer spaces is refused, with or without a c
   club = club_of([names_di("Ann", 100, "budget")])
   topic = each("Budget", "budget ")
   chair: Text? = each("Cy", none)
-  expect club.resolve(topic, active, chair) fails _
-  expect club.resolve_within(topic, active, Limits { weight: 500 }, chair: chair) fails _
+  expect club.resolve(topic, active, chair) fails MisspelledTopic { topic: asked, known: "budget" }
+    and asked == topic
+  expect club.resolve_within(
+    topic,
+    active,
+    Limits { weight: 500 },
+    chair: chair,
+  ) fails MisspelledTopic { topic: asked, known: "budget" } and asked == topic
+}
+
+test "an active member's empty list makes a topic known" {
+  club =
+    Association.new([Member { name: "Cy", weight: 1, by_topic: Map.of_pairs([(" Parks", [])]) }])
+  expect club.resolve("parks", ["Cy"]) fails MisspelledTopic { topic: "parks", known: " Parks" }
+}
+
+test "the refusal's message shows both spellings" {
+  expect "{MisspelledTopic { topic: "budget ", known: "budget" }}"
+    == `no member has a list for "budget ", but one has for "budget"`
 }
 
 test "any other topic is one that nobody has mentioned" {
@@ -39,7 +56,10 @@ test "two known spellings are two topics, and a third is refused" {
   club = club_of([names_di("Ann", 100, "budget"), names_di("Bo", 2, "Budget")])
   vote = club.resolve("Budget", active, chair: "Cy")
   expect vote.wielded.into_list() == [("Cy", 101), ("Di", 3)] and vote.given_to_chair() == ["Ann"]
-  expect club.resolve("BUDGET", active, chair: "Cy") fails _
+  expect club.resolve("BUDGET", active, chair: "Cy") fails MisspelledTopic {
+    topic: "BUDGET",
+    known: "budget" | "Budget",
+  }
 }
 
 // The rule in the ticket's words, a character at a time.
