@@ -86,7 +86,7 @@ The chair's limits cover blank members too. They come after both of the steps ab
 - Weights are whole numbers, so scale fractions first. To let an outsider be a proxy, make them a member with a weight of 0.
 - Names are compared exactly, and so is a topic that isn't refused. On a topic that nobody has mentioned, the general proxies apply.
 - Naming yourself, or repeating a proxy or an active person, is allowed.
-- Resolving takes time and memory in proportion to the size of its input, however long any one name is. Chains are only written out when you ask, which takes as much room as they have names: about n² / 2 for `chains()` on one line of n members.
+- Resolving takes time and memory in proportion to the size of its input, however long any one name or topic is. Chains are only written out when you ask, which takes as much room as they have names: about n² / 2 for `chains()` on one line of n members.
 - Under limits, each displaced member also costs a search, which may cover the whole association. With half of them displaced, 10,000 members take about a second, and 50,000 about half a minute. Each new chain is kept whole, at 8 bytes a step, which comes to about 250 MB if those 10,000 stand in one line.
 - A chair costs no search. With 100,000 members of whom half are blank, it adds 5 to 25 ms to a call of 65 to 100 ms.
 - Your program can say `must terminate`. To prove that it can't panic, put `claim never panics` on `main`. `must only panic explicitly` works too. But expect `must not panic` to be refused if you call `resolve`, since Stet doesn't apply this package's proofs there.
@@ -134,7 +134,7 @@ The claims are on the calls themselves, and in proved.stet. They stop here:
 - Who gets the room when there's too little for everyone: the order in which members are placed, blank ones included, and that each keeps their usual chain if its wielder has room at their turn.
 - Which of the possible chains a displaced member gets. That includes its being the shortest, ties going by rank, and topic proxies coming first.
 - The error messages.
-- The speed. test/large.stet resolves four awkward shapes of 500,000 members, each within a time limit. test/large_limits.stet does the same for 10,000 members under limits. test/large_chair.stet compares the time with and without a chair. test/long_names.stet limits the time and memory when one name is huge.
+- The speed. test/large.stet resolves four awkward shapes of 500,000 members, each within a time limit. test/large_limits.stet does the same for 10,000 members under limits. test/large_chair.stet compares the time with and without a chair. test/long_names.stet limits the time and memory when one name is huge, and test/long_topics.stet when a topic is.
 - That `stet add` warns of no panic or endless loop, and that an importer can prove as much for itself (test/importer.sh).
 
 The tests also compare random associations, with and without limits and a chair, against a model that lists every chain. No rule relies on a check at run time.

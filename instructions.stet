@@ -12,22 +12,37 @@ pub data Member {
 
 pub type Members = Map<Text, Member>
 
+const longest_hashed_topic = 256
+
 // A member's proxies for the topic, or their general ones if they have none for it.
 pub fn first_choices(member: Member, topic: Str) -> [Text] {
   claim result == preferred_proxies(member, topic)
 
-  if member.by_topic.get(topic) is some(ranked) and not ranked.is_empty() {
-    ranked
-  } else {
-    member.general
-  }
+  ranked = list_for(member, topic)
+  if ranked.is_empty() { member.general } else { ranked }
 }
 
 // A member's proxies for the topic, and then their general ones.
 pub fn all_choices(member: Member, topic: Str) -> List<Text> {
   claim result == topic_proxies(member, topic) + member.general
 
-  if member.by_topic.get(topic) is some(ranked) { ranked + member.general } else { member.general }
+  list_for(member, topic) + member.general
+}
+
+// This runs for every member, and a lookup hashes the whole topic. So a long one is compared with
+// the member's own topics instead, which costs no more than reading those.
+fn list_for(member: Member, topic: Str) -> [Text] {
+  claim result == topic_proxies(member, topic)
+
+  if topic.size <= longest_hashed_topic {
+    return if member.by_topic.get(topic) is some(ranked) { ranked } else { [] }
+  }
+
+  for listed, ranked in member.by_topic {
+    if listed == topic { return ranked }
+  }
+
+  []
 }
 
 // Someone whom this member names, on any topic, and who isn't a member.
