@@ -277,3 +277,66 @@ test "a chair from any seed matches the model" (seed: u64) {
   var rng = random.new(seed)
   check_random_chair(edit rng)
 }
+
+// The model can't list every chain of a larger association. So this asks `resolve`, whose chains
+// are proved, for a member's chain if the people who lack room were absent and had named no
+// proxies.
+fn chain_avoiding(members: [Member], active: [Text], full: [Text], name: Str) -> List<Text>? {
+  supposed = members.map(each => if full.has(each.name) {
+    Member { name: each.name, weight: each.weight }
+  } else {
+    each
+  })
+
+  Association.new(supposed).resolve("budget", active.filter(each => not full.has(each))).chain(name)
+}
+
+// Many are displaced in turn, so what one search finds out may be out of date for the next. Proxies
+// are often neighbors, which makes long chains and loops within loops.
+fn check_random_crowd(edit rng: random.Rng) {
+  size = 15 + rng.below(30)
+  reach = [2, 4, size][rng.below(3)]
+  heaviest = [1, 3, 20][rng.below(3)]
+  members = List.filled_by(size, at => {
+    lists = List.filled_by(2, _ => List.filled_by(rng.below(4), _ => {
+      "m{(at + size - reach + rng.below(2 * reach + 1)) % size}"
+    }))
+
+    var member = Member { name: "m{at}", weight: 1 + rng.below(heaviest), general: lists[0] }
+    member.by_topic["budget"] = lists[1]
+    member
+  })
+
+  var pairs = Map<Text, Limits>()
+  for _ in 0..2 + rng.below(size / 4) {
+    pairs["m{rng.below(size)}"] = Limits {
+      weight: rng.below(6 * heaviest),
+      others: rng.below(size / 2),
+    }
+  }
+
+  active = pairs.keys()
+  club = Association.new(members)
+  usual = club.resolve("budget", active).chains()
+  vote = club.resolve_within("budget", active, Limits {}, pairs)
+  displaced = vote.displaced()
+
+  var chains = usual.filter((name, _) => not displaced.has(name))
+  for name in displaced.keys().sorted_by(name => usual[name].size) {
+    full =
+      active.filter(each => not has_room(members, chains, each, pairs[each], club.members[name]))
+    if chain_avoiding(members, active, full, name) is some(chain) { chains[name] = chain }
+  }
+
+  check_answers(vote, members, active, chains)
+}
+
+test "in a crowd, each displaced member gets the chain that they'd have at their turn" {
+  var rng = random.new(4)
+  for _ in 0..500 { check_random_crowd(edit rng) }
+}
+
+test "a crowd from any seed gets those chains" (seed: u64) {
+  var rng = random.new(seed)
+  check_random_crowd(edit rng)
+}
