@@ -58,7 +58,7 @@ spec fn are_positions(members: Members, names: [Text], found: [Size]) -> Bool {
     }
 }
 
-spec fn are_in_range(choices: [Choices]) -> Bool {
+pub spec fn are_in_range(choices: [Choices]) -> Bool {
   every own in choices { is_in_range(own, choices.size) }
 }
 

@@ -1,0 +1,97 @@
+// Works out who falls back to their general proxies, while the active people fill up.
+//
+// `rooms` has the heaviest weight that each member could take on. A room may shrink between calls,
+// but mustn't grow, since what one call finds out is kept for the next.
+
+must not panic
+
+import ./network { Choices, are_in_range }
+
+part terms/fallbacks
+
+pub type Fallbacks {
+  pub readonly choices: [Choices],
+  // For each member, someone whom their first choices lead to, and who had room when last asked.
+  leads: List<Size>,
+  // For each member, a weight above which their first choices lead to no room.
+  ceilings: List<Int>,
+  // Where each member is among the trials, if they're there at all. It's never cleared.
+  places: List<Size>,
+}
+  claim are_in_range(@choices) and @ceilings.size == @choices.size and @places.size == @choices.size
+  claim are_leads(@choices, @leads)
+
+// A member whose first choices are being tried, or who is in a loop with one.
+data Trial {
+  member: Size,
+  // The trial that came to them.
+  from: Size,
+  // How many of their first choices have been tried.
+  tried: Size = 0,
+  // The earliest trial that they're known to lead to.
+  earliest: Size,
+}
+
+pub fn Fallbacks.new(choices: [Choices]) -> Fallbacks {
+  proved require are_in_range(choices)
+  claim result.choices == choices
+
+  Fallbacks {
+    choices,
+    leads: List.filled_by(choices.size, member => member),
+    ceilings: List.filled(choices.size, Int.max_value()),
+    places: List.filled(choices.size, 0),
+  }
+}
+
+// Whether no chain of first choices leads from this member to someone with room for the weight.
+//
+// This is Tarjan's depth-first search for loops. Unlike a plainer one, it ends with the answer for
+// everyone whom it met, so that nobody is tried twice for one displaced member.
+pub fn Fallbacks.falls_back(edit self, rooms: [Int], start: Size, weight: Int) -> Bool {
+  proved require rooms.size == @choices.size and start < @choices.size and weight > 0
+  claim @choices == old @choices
+  claim result or leads_to_room(@choices, rooms, start, weight)
+  claim terminates
+
+  if rooms[@leads[start]] >= weight { return false }
+  if @ceilings[start] < weight { return true }
+
+  var trials: List<Trial> = [Trial { member: start, from: 0, earliest: 0 }], at: Size = 0
+  @places[start] = 0
+
+  // The most room that anyone who was met may still lead to. It's less than the weight.
+  var ceiling = 0
+  loop {
+    trial = trials[at]
+    if @choices[trial.member].first.get(trial.tried) is some(proxy) {
+      trials[at].tried += 1
+      lead = @leads[proxy]
+      place = @places[proxy]
+      if rooms[lead] >= weight {
+        for each in trials { @leads[each.member] = lead }
+        return false
+      } else if @ceilings[proxy] < weight {
+        ceiling = max(ceiling, @ceilings[proxy])
+      } else if trials.get(place)?.member == proxy {
+        trials[at].earliest = min(trial.earliest, place)
+      } else {
+        trials.push(Trial { member: proxy, from: at, earliest: trials.size })
+        at = trials.size - 1
+        @places[proxy] = at
+      }
+    } else if trial.earliest < at {
+      // They're in a loop with an earlier trial, and will get the same answer.
+      trials[trial.from].earliest = min(trials[trial.from].earliest, trial.earliest)
+      at = trial.from
+    } else {
+      // They and the later trials have run out of first choices. Only the active have any room, and
+      // they have no choices, so they're never in a loop.
+      ceiling = max(ceiling, rooms[trial.member])
+      for each in trials[at..] { @ceilings[each.member] = ceiling }
+      if at == 0 { return true }
+      trials.truncate(at)
+      at = trial.from
+    }
+  }
+}
