@@ -64,6 +64,16 @@ pub fn Room.fits(self, weight: Int) -> Bool {
   true
 }
 
+// The heaviest weight that fits.
+pub fn Room.heaviest(self) -> Int {
+  claim result >= 0 and every weight: Int {
+    if weight > 0 { can_hold(self, weight, 1) == (weight <= result) }
+  }
+
+  if @others is some(left) and left < 1 { return 0 }
+  max(@weight else Int.max_value(), 0)
+}
+
 // Takes on a member who fits.
 pub fn Room.admit(edit self, weight: Int) {
   proved require weight >= 0 and can_hold(self, weight, min(weight, 1))

@@ -22,6 +22,12 @@ test "a member of weight 0 always fits, and isn't counted" {
   expect room.fits(Int.max_value())
 }
 
+test "the heaviest weight that fits is 0 for someone who is full, or above their limit" {
+  expect Room.new(Limits { weight: 5, others: 1 }, 1).heaviest() == 4
+  expect Room.new(Limits {}, 1).heaviest() == Int.max_value()
+  expect Room.new(each(Limits { weight: 5 }, Limits { others: 0 }), 9).heaviest() == 0
+}
+
 test "a limit may be 0, and no less" {
   members: Members = Map.of_pairs([("Ann", Member { name: "Ann", weight: 1 })])
   zero = Limits { weight: 0, others: 0 }

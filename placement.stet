@@ -4,6 +4,7 @@ must not panic
 
 import ./limits { Room, can_hold, is_left }
 import ./network { Choices, Network, has_no_repeats, is_path, reaches }
+import ./search { Search }
 
 part terms/placement
 
@@ -43,7 +44,15 @@ pub fn place(network: Network, edit seats: List<Seat>, edit shares: List<Share>)
 
   keep_usual(order, edit seats, edit shares)
 
+  // The search knows an active person by their position among the members.
+  var rooms = List.filled(shares.size, 0), seat_numbers = List<Size>.filled(shares.size, 0)
+  for at, seat in seats {
+    rooms[seat.member] = seat.room.heaviest()
+    seat_numbers[seat.member] = at
+  }
+
   // Whoever is still waiting has been displaced.
+  var search = Search.new(network.choices, rooms)
   for turn, member in order {
     invariant are_well_formed(network.choices, seats, shares)
       and are_same_members(old shares, shares)
@@ -57,8 +66,10 @@ pub fn place(network: Network, edit seats: List<Seat>, edit shares: List<Share>)
     }
 
     if not shares[member].is_waiting() { continue }
-    detour = find_detour(network, seats, member, shares[member].weight) else continue
-    assign(member, detour.wielder, :detour(detour), edit seats, edit shares)
+    chain = search.find_chain(member, shares[member].weight) else continue
+    wielder = seat_numbers[chain[chain.size - 1]]
+    assign(member, wielder, :detour(Detour { wielder, chain }), edit seats, edit shares)
+    search.shrink_room(seats[wielder].member, seats[wielder].room.heaviest())
   }
 }
 
@@ -100,35 +111,6 @@ pub fn keep_usual(order: [Size], edit seats: List<Seat>, edit shares: List<Share
 }
 
 fn Share.is_waiting(self) -> Bool { @usual_wielder is not none and @place is :unplaced }
-
-// The member's chain if only the people who have room for this weight were active.
-fn find_detour(network: Network, seats: [Seat], member: Size, weight: Int) -> Detour? {
-  proved require member < network.choices.size and weight >= 0
-  proved require every seat in seats { seat.member < network.choices.size }
-  claim if result is some(detour) {
-    is_detour(network.choices, seats, member, detour) and has_room(seats[detour.wielder], weight)
-  }
-
-  claim if result is none { finds_no_room(network.choices, seats, member, weight) }
-
-  var open = List<Size>()
-  for at, seat in seats {
-    invariant every each in open {
-      any held in seats { held.member == each and has_room(held, weight) }
-    }
-
-    invariant every done in 0..at {
-      if has_room(seats[done], weight) { open.has(seats[done].member) }
-    }
-
-    if seat.room.fits(weight) { open.push(seat.member) }
-  }
-
-  chain = network.find_chain(member, open) else return none
-  wielder =
-    seats.find_where(seat => seat.member == chain.last() and seat.room.fits(weight)) else never
-  Detour { wielder, chain }
-}
 
 fn assign(
   member: Size,

@@ -65,75 +65,3 @@ pub spec fn are_in_range(choices: [Choices]) -> Bool {
 spec fn is_in_range(own: Choices, size: Int) -> Bool {
   (every proxy in own.all { proxy < size }) and every proxy in own.first { own.all.has(proxy) }
 }
-
-spec fn are_delegators(choices: [Choices], delegators: [List<Size>]) -> Bool {
-  delegators.size == choices.size and every proxy, listed in delegators {
-    every member in listed { member < choices.size and choices[member].first.has(proxy) }
-  }
-}
-
-// The rest describe a search that's under way.
-
-// Whoever has a number of steps is open, or has a first choice who is a step nearer.
-spec fn lead_to_open(choices: [Choices], open: [Size], steps: [Size?]) -> Bool {
-  steps.size == choices.size and every member in 0..steps.size {
-    if steps[member] is some(count) {
-      if count == 0 {
-        open.has(member)
-      } else {
-        any proxy in choices[member].first {
-          proxy < steps.size and steps[proxy] is some(onward) and onward < count
-        }
-      }
-    }
-  }
-}
-
-spec fn have_steps(reached: [Size], steps: [Size?]) -> Bool {
-  every at, member in reached {
-    member < steps.size and steps[member] is some(count) and count <= at
-  }
-}
-
-// Nobody is visited twice, and each visit but the first comes from an earlier one.
-spec fn are_ordered(visits: [Visit]) -> Bool {
-  every at in 1..visits.size {
-    visits[at].from < at and every earlier in 0..at { visits[earlier].member != visits[at].member }
-  }
-}
-
-spec fn is_tree(choices: [Choices], visits: [Visit]) -> Bool {
-  visits.size > 0
-    and are_ordered(visits)
-    and (every visit in visits { visit.member < choices.size })
-    and every at in 1..visits.size {
-      choices[visits[visits[at].from].member].all.has(visits[at].member)
-    }
-}
-
-spec fn is_step(visits: [Visit], member: Size, proxy: Size) -> Bool {
-  any at in 1..visits.size {
-    visits[at].member == proxy and visits.get(visits[at].from)?.member == member
-  }
-}
-
-spec fn marks_visits(visits: [Visit], is_met: [Bool]) -> Bool {
-  (every visit in visits { visit.member < is_met.size and is_met[visit.member] })
-    and every member in 0..is_met.size {
-      if is_met[member] {
-        any visit in visits { visit.member == member }
-      }
-    }
-}
-
-// This member isn't open, and the search has met all of the proxies that apply to them.
-spec fn is_passed(choices: [Choices], steps: [Size?], is_met: [Bool], member: Int) -> Bool {
-  0 <= member < choices.size
-    and member < steps.size
-    and steps[member] != 0
-    and if steps[member] is none {
-      every proxy in choices[member].all { proxy < is_met.size and is_met[proxy] }
-    } else {
-      every proxy in choices[member].first { proxy < is_met.size and is_met[proxy] }
-    }
-}

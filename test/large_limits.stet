@@ -7,7 +7,7 @@ import random
 const size = 10_000
 const active_count = size / 10
 
-// Each case takes about a second. This leaves room for a slow machine, but not for
+// Each case takes under a second. This leaves room for a slow machine, but not for
 // resolving the whole association again for each displaced member.
 const time_limit = 10s
 

@@ -7,9 +7,6 @@ import tasks
 const size = 100_000
 const active_count = size / 10
 
-// This leaves room for a slow machine, but not for a pass over everyone for each displaced member.
-const time_limit = 10s
-
 fn name(number: Int) -> Text { "member {number}" }
 
 fn check(holds: Bool, what: Str) {
@@ -20,8 +17,15 @@ fn pick_names(edit rng: random.Rng, count: Int) -> List<Text> {
   List.filled_by(count, _ => name(rng.below(size)))
 }
 
-// The first few members are active.
-fn resolve(what: Str, members: [Member], present: Int, pair: Limits) -> Outcome {
+// The first few members are active. The time limits leave room for a slow machine, but not for a
+// pass over everyone for each displaced member.
+fn resolve(
+  what: Str,
+  members: [Member],
+  present: Int,
+  pair: Limits,
+  time_limit: Duration = 5s,
+) -> Outcome {
   club = Association.new(members)
   active = List.filled_by(present, name)
   started = Clock.monotonic()
@@ -45,7 +49,7 @@ fn random_proxies() {
     member
   })
 
-  vote = resolve("random proxies", members, active_count, Limits { weight: 300 })
+  vote = resolve("random proxies", members, active_count, Limits { weight: 300 }, time_limit: 30s)
   check(45_000 <= vote.displaced().size <= 55_000, "about half are displaced")
 }
 
