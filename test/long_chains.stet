@@ -2,9 +2,11 @@
 // take gigabytes.
 
 import delegation { Association, Limits, Member, Outcome }
+import random
 import tasks
 
-const limits = tasks.Limits { cpu: :total(40s), memory: 200 << 20 }
+// A vote may take memory only in proportion to its members.
+const bytes_per_member = 3000
 
 fn name(number: Int) -> Text { "member {number}" }
 
@@ -16,6 +18,7 @@ fn check(holds: Bool, what: Str) {
 fn resolve(what: Str, members: [Member], present: Int, pair: Limits) -> Outcome {
   club = Association.new(members)
   active = List.filled_by(present, name)
+  limits = tasks.Limits { memory: members.size * bytes_per_member }
   tasks.isolated(limits: limits, () => club.resolve_within("budget", active, pair)) catch e {
     panic("{what}: {e}")
   }
@@ -37,4 +40,49 @@ fn one_line() {
   )
 }
 
-fn main() { one_line() }
+// Each member names the one just before, or three of the last few. Or the line is of topic proxies,
+// and everyone could fall back on the member two places before.
+type Line = single | braided | by_topic
+
+// The head of the line names all of the active people, or a different go-between for each.
+type Head = direct | indirect
+
+fn check_line(line: Line, head: Head, present: Int, heaviest: Int) {
+  var rng = random.new(1)
+  first = 2 * present
+  members = List.filled_by(8000, at => {
+    var member = Member { name: name(at), weight: 1 + rng.below(heaviest) }
+    if at > first {
+      match line {
+        :single => member.general = [name(at - 1)]
+        :braided => member.general = List.filled_by(3, _ => name(max(at - 1 - rng.below(3), first)))
+        :by_topic => {
+          member.by_topic["budget"] = [name(at - 1)]
+          member.general = [name(max(at - 2, first))]
+        }
+      }
+    } else if at == first {
+      member.general =
+        List.filled_by(present, rank => name(if head is :direct { rank } else { present + rank }))
+    } else if at >= present {
+      member.general = [name(at - present)]
+    }
+
+    member
+  })
+
+  what = "a {line.name} line, with {present} {head.name} proxies and weights up to {heaviest}"
+  vote =
+    resolve(what, members, present, Limits { weight: members.sum(each => each.weight) / present })
+  moved = vote.displaced().count((each, _) => not vote.stranded.has(each))
+  check(moved > 3000, "in {what}, thousands get new chains")
+}
+
+fn main() {
+  one_line()
+  for line in Line.all {
+    for head in Head.all {
+      for (present, heaviest) in [(2, 1), (200, 100)] { check_line(line, head, present, heaviest) }
+    }
+  }
+}
