@@ -1,0 +1,86 @@
+// Keeps the displaced members' chains. Kept whole, those of a line of n members would take about n²
+// steps. But a member mostly hands each weight to the same proxy as the last, so this only notes
+// when that changes.
+
+must not panic
+
+import ./network { has_no_repeats }
+
+pub type Trails {
+  // The chains are numbered in the order that they were added.
+  spans: List<Span>,
+  // For each member, the changes in whom they hand weight to.
+  handovers: List<List<Handover>>,
+  pub readonly chains: ProofOnly<List<List<Size>>>,
+}
+  claim @chains.size == @spans.size
+  claim every own in @handovers { are_in_order(own, @spans.size) }
+  claim every number, chain in @chains { is_kept(@handovers, number, @spans[number], chain) }
+
+data Span { start: Size, size: Size }
+
+// On the chain with this number, and on later ones until their next handover, a member is followed
+// by this proxy.
+data Handover { since: Size, proxy: Size }
+
+pub fn Trails.new(member_count: Size) -> Trails {
+  claim result.member_count() == member_count and result.chains.size == 0
+
+  Trails { spans: [], handovers: List.filled(member_count, []), chains: proof_only([]) }
+}
+
+// Returns the chain's number.
+pub fn Trails.add(edit self, chain: [Size]) -> Size {
+  proved require chain.size > 0 and has_no_repeats(chain)
+  proved require every member in chain { member < @member_count() }
+  claim @chains == old @chains + [chain] and result == old @chains.size
+  claim @member_count() == (old self).member_count()
+
+  number = @spans.size
+  for step in 1..chain.size {
+    edit own = @handovers[chain[step - 1]]
+    if own.last()?.proxy != chain[step] { own.push(Handover { since: number, proxy: chain[step] }) }
+  }
+
+  @spans.push(Span { start: chain[0], size: chain.size })
+  @chains = proof_only(@chains + [chain])
+  number
+}
+
+pub fn Trails.write_out(self, number: Size) -> List<Size> {
+  proved require number < @chains.size
+  claim result == @chains[number]
+
+  var chain: List<Size> = [@spans[number].start]
+  for step in 1..@spans[number].size {
+    invariant chain == @chains[number][..step]
+
+    own = @handovers[chain[step - 1]]
+    chain.push(own[own.partition_point(handover => handover.since <= number) - 1].proxy)
+  }
+
+  chain
+}
+
+pub spec fn Trails.member_count(self) -> Int { @handovers.size }
+
+spec fn are_in_order(own: [Handover], chain_count: Int) -> Bool {
+  every at, handover in own {
+    handover.since < chain_count and every earlier in 0..at { own[earlier].since < handover.since }
+  }
+}
+
+spec fn is_kept(handovers: [List<Handover>], number: Int, span: Span, chain: [Size]) -> Bool {
+  chain.size == span.size and chain.first() == span.start and every step in 1..chain.size {
+    chain[step - 1] < handovers.size and hands_to(handovers[chain[step - 1]], number, chain[step])
+  }
+}
+
+// The handover that's in force on this chain is to this proxy.
+spec fn hands_to(own: [Handover], number: Int, proxy: Size) -> Bool {
+  any at, handover in own {
+    handover.since <= number
+      and handover.proxy == proxy
+      and (at + 1 == own.size or number < own[at + 1].since)
+  }
+}
