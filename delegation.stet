@@ -15,6 +15,7 @@ import ./limits { check_limits }
 import ./outcome
 import ./routing { Chain, Proxies, Routes, are_best_routes, find_routes, is_best_ranked }
 import ./topics { are_known_topics, check_topic, is_misspelled, is_slip_for, known_topics }
+import ./trails { Trails }
 
 part terms/delegation, proofs/delegation
 
@@ -254,7 +255,15 @@ pub fn Association.resolve(self, topic: Str, active: [Text], chair: Text? = none
   routes = find_routes(proxies, wielders.keys())
   proof covers_every_chain(@members, topic, active, proxies, routes)
   blanks = find_blanks(@members, topic, wielders, chair)
-  outcome.tally(@members, wielders, routes, blanks, displacements: Map(), names: [])
+  outcome.tally(
+    @members,
+    wielders,
+    routes,
+    blanks,
+    displacements: Map(),
+    trails: Trails.new(0),
+    names: [],
+  )
 }
 
 // Like `resolve`, with limits on what each active person may carry. A member's personal pair
@@ -439,7 +448,7 @@ pub fn Association.resolve_within(
   }
 
   prove routing.keeps_active(wielders.keys(), usual.routes)
-  displacements =
+  (displacements, trails) =
     find_displacements(@members, topic, wielders, usual.routes, usual.blanks, everyone, personal)
   if displacements.is_empty() { return usual }
   proof displacing.none_is_displaced(
@@ -451,7 +460,15 @@ pub fn Association.resolve_within(
     everyone,
     personal,
   )
-  outcome.tally(@members, wielders, usual.routes, usual.blanks, displacements, @members.keys())
+  outcome.tally(
+    @members,
+    wielders,
+    usual.routes,
+    usual.blanks,
+    displacements,
+    trails,
+    @members.keys(),
+  )
 }
 
 // The proxies that apply to each member. Those are their first choices, unless no chain of first

@@ -10,6 +10,7 @@ import ./network { Choices, Network, Path, are_choices_of, has_no_repeats, is_pa
 import ./outcome { Displacement, Displacements, seat_of, weight_reaching }
 import ./placement { Detour, Seat, Share, keep_usual, place }
 import ./routing { Chain, Routes }
+import ./trails { Trails }
 
 part terms/displacing, proofs/displacing
 
@@ -21,16 +22,26 @@ pub fn find_displacements(
   blanks: Blanks,
   everyone: Limits,
   personal: Personal,
-) -> Displacements {
+) -> (Displacements, Trails) {
   proved require are_inputs(members, wielders.keys(), routes, blanks, everyone, personal)
   proved require every name, _ in blanks { is_blank(members, topic, wielders.keys(), name) }
-  claim outcome.are_consistent(wielders.keys(), routes, blanks, result, members.keys())
-  claim result.keys() == members.keys().filter(name => result.has(name))
-  claim ignores_chair(members, topic, wielders, routes, blanks, result, everyone, personal)
-  claim has_direct_detours(members, topic, wielders.keys(), result)
-  claim are_all_within(members, wielders.keys(), routes, blanks, result, everyone, personal)
-  claim wastes_no_room(members, topic, wielders.keys(), routes, blanks, result, everyone, personal)
-  claim fills_chair(members, wielders.keys(), routes, blanks, result, everyone, personal)
+  claim outcome.are_consistent(wielders.keys(), routes, blanks, result.0, members.keys())
+  claim outcome.have_trails(result.0, result.1)
+  claim result.0.keys() == members.keys().filter(name => result.0.has(name))
+  claim ignores_chair(members, topic, wielders, routes, blanks, result.0, everyone, personal)
+  claim has_direct_detours(members, topic, wielders.keys(), result.0)
+  claim are_all_within(members, wielders.keys(), routes, blanks, result.0, everyone, personal)
+  claim wastes_no_room(
+    members,
+    topic,
+    wielders.keys(),
+    routes,
+    blanks,
+    result.0,
+    everyone,
+    personal,
+  )
+  claim fills_chair(members, wielders.keys(), routes, blanks, result.0, everyone, personal)
   claim if are_all_within(
     members,
     wielders.keys(),
@@ -40,7 +51,7 @@ pub fn find_displacements(
     everyone,
     personal,
   ) {
-    result.is_empty()
+    result.0.is_empty()
   }
 
   spec empty = empty_seats(members, wielders, everyone, personal)
@@ -48,7 +59,7 @@ pub fn find_displacements(
   proof loose_limits_fit(
     members, wielders, routes, blanks, everyone, personal, empty, empty, unplaced,
   )
-  var (seats, shares) = place_routed(members, topic, wielders, routes, everyone, personal)
+  var (seats, shares, trails) = place_routed(members, topic, wielders, routes, everyone, personal)
 
   // The blank members come after even the displaced, so that they take nobody else's room.
   blank_members = appoint_chair(members, blanks, edit shares)
@@ -82,7 +93,7 @@ pub fn find_displacements(
     members, topic, wielders, routes, blanks, displacements, everyone, personal, links.choices,
     seats, placed,
   )
-  displacements
+  (displacements, trails)
 }
 
 // Places the members who have routes. This knows nothing of a chair.
@@ -93,13 +104,13 @@ fn place_routed(
   routes: Routes,
   everyone: Limits,
   personal: Personal,
-) -> (List<Seat>, List<Share>) {
+) -> (List<Seat>, List<Share>, Trails) {
   proved require are_inputs(members, wielders.keys(), routes, Blanks(), everyone, personal)
 
   var seats = empty_seats(members, wielders, everyone, personal)
   var shares = unplaced_shares(members, routes)
-  place(Network.new(members, topic, wielders), edit seats, edit shares)
-  (seats, shares)
+  trails = place(Network.new(members, topic, wielders), edit seats, edit shares)
+  (seats, shares, trails)
 }
 
 fn empty_seats(

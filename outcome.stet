@@ -4,6 +4,7 @@ import ./blank_forms { Blanks }
 import ./instructions { Member, Members, total_weight }
 import ./placement { Detour }
 import ./routing { Routes, follow }
+import ./trails { Trails }
 
 // Who wields the members' weight on one topic.
 pub type Outcome {
@@ -22,6 +23,8 @@ pub type Outcome {
   internal readonly blanks: Blanks,
   // The members who don't keep their usual chains, in the order they were given.
   internal readonly displacements: Displacements,
+  // The chains of their detours.
+  internal readonly trails: Trails,
   // The names of the positions on a detour. It's empty if nobody is displaced.
   internal readonly names: List<Text>,
 }
@@ -29,6 +32,7 @@ pub type Outcome {
   claim routing.numbers_wielders(@wielded.keys(), @routes)
   claim routing.is_shortest_first(@routes)
   claim are_consistent(@wielded.keys(), @routes, @blanks, @displacements, @names)
+  claim have_trails(@displacements, @trails)
 
 // There's no detour if the member found no room.
 pub data Displacement { usual_wielder: Size, detour: Detour? }
@@ -65,12 +69,14 @@ pub fn tally(
   take routes: Routes,
   take blanks: Blanks,
   take displacements: Displacements,
+  take trails: Trails,
   take names: List<Text>,
 ) -> Outcome {
   proved require routing.is_linked(routes) and routing.keeps_active(wielders.keys(), routes)
   proved require routing.numbers_wielders(wielders.keys(), routes)
   proved require routing.is_shortest_first(routes)
   proved require are_consistent(wielders.keys(), routes, blanks, displacements, names)
+  proved require have_trails(displacements, trails)
   proved require every _, member in members { member.weight >= 0 }
   proved require total_weight(members) <= Int.max_value()
   claim identical(result.routes, old routes) and identical(result.blanks, old blanks)
@@ -160,7 +166,17 @@ pub fn tally(
     }
   }
 
-  Outcome { wielded, unused, stranded, displaced_unused, routes, blanks, displacements, names }
+  Outcome {
+    wielded,
+    unused,
+    stranded,
+    displaced_unused,
+    routes,
+    blanks,
+    displacements,
+    trails,
+    names,
+  }
 }
 
 // The position in `wielded` of whoever carries this member's weight.
@@ -268,7 +284,7 @@ fn Outcome.write_chain(self, name: Str) -> List<Text>? {
 
   displacement = @displacements.get(name) else return follow(@routes, name)
   detour = try displacement.detour
-  detour.chain.map(member => @names[member])
+  @trails.write_out(detour.trail).map(member => @names[member])
 }
 
 // The chain of someone who has no route. It's none unless they're blank and the chair had room.
@@ -357,6 +373,12 @@ pub spec fn are_consistent(
         leaves_route(wielders, routes, names, name, displacement)
       }
     }
+}
+
+pub spec fn have_trails(displacements: Displacements, trails: Trails) -> Bool {
+  every _, displacement in displacements {
+    if displacement.detour is some(detour) { placement.has_trail(detour, trails) }
+  }
 }
 
 spec fn leaves_route(

@@ -5,14 +5,16 @@ must not panic
 import ./limits { Room, can_hold, is_left }
 import ./network { Choices, Network, has_no_repeats, is_path, reaches }
 import ./search { Search }
+import ./trails { Trails }
 
 part terms/placement
 
 // An active person. A wielder is a position in the list of these.
 pub data Seat { member: Size, room: Room }
 
-// A displaced member's new chain, as positions among the members.
-pub data Detour { wielder: Size, chain: List<Size> }
+// A displaced member's new chain, as positions among the members. `trail` is its number in the
+// Trails.
+pub data Detour { wielder: Size, trail: Size, chain: ProofOnly<List<Size>> }
 
 // One member's weight, and where it goes.
 pub data Share {
@@ -26,11 +28,12 @@ pub data Share {
 pub type Place = unplaced | usual | detour(Detour)
 
 // Places the weight of the members who delegate. There's a share for each member, in their order.
-pub fn place(network: Network, edit seats: List<Seat>, edit shares: List<Share>) {
+// Returns the chains of the detours.
+pub fn place(network: Network, edit seats: List<Seat>, edit shares: List<Share>) -> Trails {
   proved require are_well_formed(network.choices, seats, shares)
   proved require every share in shares { share.place is :unplaced }
   claim are_well_formed(network.choices, seats, shares) and are_same_members(old shares, shares)
-  claim accounts_for(old seats, seats, shares)
+  claim accounts_for(old seats, seats, shares) and have_trails(shares, result)
   claim every member, share in shares { is_settled(network.choices, seats, member, share) }
   claim if all_would_fit(old seats, old shares) {
     every share in shares { is_undisturbed(share) }
@@ -52,11 +55,11 @@ pub fn place(network: Network, edit seats: List<Seat>, edit shares: List<Share>)
   }
 
   // Whoever is still waiting has been displaced.
-  var search = Search.new(network.choices, rooms)
+  var search = Search.new(network.choices, rooms), trails = Trails.new(shares.size)
   for turn, member in order {
     invariant are_well_formed(network.choices, seats, shares)
       and are_same_members(old shares, shares)
-    invariant accounts_for(old seats, seats, shares)
+    invariant accounts_for(old seats, seats, shares) and have_trails(shares, trails)
     invariant every done in 0..turn {
       is_settled(network.choices, seats, order[done], shares[order[done]])
     }
@@ -68,9 +71,12 @@ pub fn place(network: Network, edit seats: List<Seat>, edit shares: List<Share>)
     if not shares[member].is_waiting() { continue }
     chain = search.find_chain(member, shares[member].weight) else continue
     wielder = seat_numbers[chain[chain.size - 1]]
-    assign(member, wielder, :detour(Detour { wielder, chain }), edit seats, edit shares)
+    detour = Detour { wielder, trail: trails.add(chain), chain: proof_only(chain) }
+    assign(member, wielder, :detour(detour), edit seats, edit shares)
     search.shrink_room(seats[wielder].member, seats[wielder].room.heaviest())
   }
+
+  trails
 }
 
 // Gives each of these members in turn to their usual wielder, if there's room.

@@ -1,8 +1,11 @@
 import ./instructions { Member, Members }
 import ./limits { Limits }
 
+// A Place, with a detour's chain written out.
+type Placed = unplaced | usual | detour(Size, List<Size>)
+
 // Ann names Bo, and Bo and Cy each name Di and then Ed. Those two are active, and have no weight.
-fn places(weights: [Int; 3], limits: Limits) -> List<Place> {
+fn places(weights: [Int; 3], limits: Limits) -> List<Placed> {
   var members = Members()
   for name in ["Ann", "Bo", "Cy", "Di", "Ed"] {
     members[name] = Member { name, weight: 0, general: ["Di", "Ed"] }
@@ -16,11 +19,15 @@ fn places(weights: [Int; 3], limits: Limits) -> List<Place> {
   }
 
   active: List<Text> = ["Di", "Ed"]
-  place(Network.new(members, "budget", Set.of(active)), edit seats, edit shares)
-  shares[..3].map(share => share.place)
+  trails = place(Network.new(members, "budget", Set.of(active)), edit seats, edit shares)
+  shares[..3].map(share => match share.place {
+    :unplaced => Placed.unplaced
+    :usual => :usual
+    :detour(detour) => :detour(detour.wielder, trails.write_out(detour.trail))
+  })
 }
 
-fn to_ed(chain: [Size]) -> Place { :detour(Detour { wielder: 1, chain }) }
+fn to_ed(chain: [Size]) -> Placed { :detour(1, chain) }
 
 test "shorter chains go first, and then earlier members, both to stay and to be moved" {
   expect places([1, 1, 1], Limits { others: 3 }) == [:usual, :usual, :usual]

@@ -224,7 +224,7 @@ pub spec fn ignores_chair(
 ) -> Bool {
   opaque
   if not are_inputs(members, wielders.keys(), routes, Blanks(), everyone, personal) { return false }
-  (_, shares) = place_routed(members, topic, wielders, routes, everyone, personal)
+  (_, shares, _) = place_routed(members, topic, wielders, routes, everyone, personal)
   shares.size == members.size and every at, name in members.keys() {
     blanks.has(name) or is_listed(displacements, name, shares[at])
   }

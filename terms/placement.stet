@@ -24,6 +24,16 @@ pub spec fn is_detour(choices: [Choices], seats: [Seat], member: Int, detour: De
     and detour.chain[detour.chain.size - 1] == seats[detour.wielder].member
 }
 
+pub spec fn has_trail(detour: Detour, trails: Trails) -> Bool {
+  detour.trail < trails.chains.size and trails.chains[detour.trail] == detour.chain
+}
+
+pub spec fn have_trails(shares: [Share], trails: Trails) -> Bool {
+  every share in shares {
+    if share.place is :detour(detour) { has_trail(detour, trails) }
+  }
+}
+
 // Only the places differ.
 pub spec fn are_same_members(before: [Share], after: [Share]) -> Bool {
   before.size == after.size and every at in 0..after.size {
