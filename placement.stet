@@ -31,7 +31,7 @@ pub type Place = unplaced | usual | detour(Detour)
 // Returns the chains of the detours.
 pub fn place(network: Network, edit seats: List<Seat>, edit shares: List<Share>) -> Trails {
   proved require are_well_formed(network.choices, seats, shares)
-  proved require every share in shares { share.place is :unplaced }
+  proved require shares.size < 1 << 32 and every share in shares { share.place is :unplaced }
   claim are_well_formed(network.choices, seats, shares) and are_same_members(old shares, shares)
   claim accounts_for(old seats, seats, shares) and have_trails(shares, result)
   claim every member, share in shares { is_settled(network.choices, seats, member, share) }

@@ -21,7 +21,8 @@ data Span { start: Size, size: Size }
 
 // On the chain with this number, and on later ones until their next handover, a member is followed
 // by this proxy.
-data Handover { since: Size, proxy: Size }
+// Some inputs need one for every step, so it's kept small.
+data Handover { since: u32, proxy: u32 }
 
 pub fn Trails.new(member_count: Size) -> Trails {
   claim result.member_count() == member_count and result.chains.size == 0
@@ -33,13 +34,16 @@ pub fn Trails.new(member_count: Size) -> Trails {
 pub fn Trails.add(edit self, chain: [Size]) -> Size {
   proved require chain.size > 0 and has_no_repeats(chain)
   proved require every member in chain { member < @member_count() }
+  proved require @member_count() < 1 << 32 and @chains.size < 1 << 32
   claim @chains == old @chains + [chain] and result == old @chains.size
   claim @member_count() == (old self).member_count()
 
   number = @spans.size
   for step in 1..chain.size {
     edit own = @handovers[chain[step - 1]]
-    if own.last()?.proxy != chain[step] { own.push(Handover { since: number, proxy: chain[step] }) }
+    if own.last()?.proxy != chain[step] {
+      own.push(Handover { since: u32(number), proxy: u32(chain[step]) })
+    }
   }
 
   @spans.push(Span { start: chain[0], size: chain.size })
