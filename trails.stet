@@ -40,15 +40,27 @@ pub fn Trails.add(edit self, chain: [Size]) -> Size {
 
   number = @spans.size
   for step in 1..chain.size {
-    edit own = @handovers[chain[step - 1]]
-    if own.last()?.proxy != chain[step] {
-      own.push(Handover { since: u32(number), proxy: u32(chain[step]) })
-    }
+    invariant @handovers.size == (old @handovers).size
+    invariant every own in @handovers { are_in_order(own, number + 1) }
+    invariant every later in step - 1..chain.size { are_in_order(@handovers[chain[later]], number) }
+    invariant every done in 1..step { hands_to(@handovers[chain[done - 1]], number, chain[done]) }
+    invariant every member, own in @handovers { keeps_past((old @handovers)[member], own, number) }
+
+    hand_over(edit @handovers[chain[step - 1]], u32(number), u32(chain[step]))
   }
 
   @spans.push(Span { start: chain[0], size: chain.size })
   @chains = proof_only(@chains + [chain])
   number
+}
+
+fn hand_over(edit own: List<Handover>, number: u32, proxy: u32) {
+  proved require are_in_order(own, number)
+  claim are_in_order(own, number + 1) and hands_to(own, number, proxy)
+  claim keeps_past(old own, own, number)
+
+  if own.last()?.proxy != proxy { own.push(Handover { since: number, proxy }) }
+  prove own[own.size - 1].proxy == proxy
 }
 
 pub fn Trails.write_out(self, number: Size) -> List<Size> {
@@ -86,5 +98,12 @@ spec fn hands_to(own: [Handover], number: Int, proxy: Size) -> Bool {
     handover.since <= number
       and handover.proxy == proxy
       and (at + 1 == own.size or number < own[at + 1].since)
+  }
+}
+
+// Any new handovers are for the chain with this number.
+spec fn keeps_past(before: [Handover], after: [Handover], number: Int) -> Bool {
+  before.size <= after.size and every at, handover in after {
+    if at < before.size { handover == before[at] } else { handover.since == number }
   }
 }
