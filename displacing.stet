@@ -66,10 +66,13 @@ pub fn find_displacements(
   proof loose_limits_fit(
     members, wielders, routes, blanks, everyone, personal, empty, seats, shares,
   )
+  prove placement.have_trails(shares, trails)
   keep_usual(blank_members, edit seats, edit shares)
+  prove placement.have_trails(shares, trails)
   spec placed = shares
   displacements = list_displaced(members, shares)
 
+  proof trails_are_listed(members, placed, displacements, trails)
   spec links = Network.new(members, topic, wielders)
   proof detours_are_sound(
     members, topic, wielders, routes, blanks, displacements, links.choices, seats, placed,

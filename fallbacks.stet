@@ -7,7 +7,7 @@ must not panic
 
 import ./network { Choices, are_in_range }
 
-part terms/fallbacks
+part terms/fallbacks, proofs/fallbacks
 
 pub type Fallbacks {
   pub readonly choices: [Choices],
@@ -54,21 +54,33 @@ pub fn Fallbacks.falls_back(edit self, rooms: [Int], start: Size, weight: Int) -
   claim result or leads_to_room(@choices, rooms, start, weight)
   claim terminates
 
-  if rooms[@leads[start]] >= weight { return false }
+  if @known_lead(rooms, start, weight) is not none { return false }
   if @ceilings[start] < weight { return true }
 
   var trials: List<Trial> = [Trial { member: start, from: 0, earliest: 0 }], at: Size = 0
   @places[start] = 0
 
   // The most room that anyone who was met may still lead to. It's less than the weight.
-  var ceiling = 0
+  var ceiling = rooms[start]
   loop {
+    invariant @choices == old @choices and @leads == old @leads
+    invariant @ceilings.size == @choices.size and @places.size == @choices.size
+    invariant at < trials.size and trials[0].member == start and are_linked(@choices, trials)
+    invariant all_lead_to(@choices, trials, trials[at].member)
+    invariant ceiling < weight and are_unsettled(trials, @places, @ceilings, weight)
+    decreases (
+      count_unsettled(@ceilings, weight),
+      (1 << 56) - trials.size,
+      at,
+      @choices[trials[at].member].first.size - trials[at].tried,
+    )
+
     trial = trials[at]
     if @choices[trial.member].first.get(trial.tried) is some(proxy) {
+      proof leads_to_choice(@choices, trial.member, proxy)
       trials[at].tried += 1
-      lead = @leads[proxy]
       place = @places[proxy]
-      if rooms[lead] >= weight {
+      if @known_lead(rooms, proxy, weight) is some(lead) {
         for each in trials { @leads[each.member] = lead }
         return false
       } else if @ceilings[proxy] < weight {
@@ -77,6 +89,7 @@ pub fn Fallbacks.falls_back(edit self, rooms: [Int], start: Size, weight: Int) -
         trials[at].earliest = min(trial.earliest, place)
       } else {
         trials.push(Trial { member: proxy, from: at, earliest: trials.size })
+        ceiling = max(ceiling, rooms[proxy])
         at = trials.size - 1
         @places[proxy] = at
       }
@@ -85,13 +98,31 @@ pub fn Fallbacks.falls_back(edit self, rooms: [Int], start: Size, weight: Int) -
       trials[trial.from].earliest = min(trials[trial.from].earliest, trial.earliest)
       at = trial.from
     } else {
-      // They and the later trials have run out of first choices. Only the active have any room, and
-      // they have no choices, so they're never in a loop.
-      ceiling = max(ceiling, rooms[trial.member])
-      for each in trials[at..] { @ceilings[each.member] = ceiling }
+      // They and the later trials have run out of first choices.
+      spec before = @ceilings
+      settle(trials[at..], ceiling, edit @ceilings)
+      proof fewer_are_unsettled(before, @ceilings, weight, trial.member)
       if at == 0 { return true }
       trials.truncate(at)
       at = trial.from
     }
   }
+}
+
+// Someone with room for the weight, who is this member or is known to be reached from them.
+fn Fallbacks.known_lead(self, rooms: [Int], member: Size, weight: Int) -> Size? {
+  proved require rooms.size == @choices.size and member < @choices.size
+
+  if rooms[member] >= weight { return member }
+  lead = @leads[member]
+  if rooms[lead] >= weight { lead } else { none }
+}
+
+fn settle(trials: [Trial], ceiling: Int, edit ceilings: List<Int>) {
+  proved require every trial in trials { trial.member < ceilings.size }
+  claim ceilings.size == (old ceilings).size and every member, was in old ceilings {
+    ceilings[member] == if trials.any(trial => trial.member == member) { ceiling } else { was }
+  }
+
+  for trial in trials { ceilings[trial.member] = ceiling }
 }

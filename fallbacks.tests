@@ -27,7 +27,7 @@ test "as the rooms shrink, every answer is the one that a fresh search would giv
   for _ in 0..500 {
     size = 1 + rng.below(14)
     choices = List.filled_by(size, _ => naming(List.filled_by(rng.below(4), _ => rng.below(size))))
-    var rooms = choices.map(own => if own.first.is_empty() { rng.below(9) } else { 0 })
+    var rooms = List.filled_by(size, _ => if rng.below(4) == 0 { rng.below(9) } else { 0 })
     var fallbacks = Fallbacks.new(choices)
     for _ in 0..30 {
       start = rng.below(size)

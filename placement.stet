@@ -32,6 +32,7 @@ pub type Place = unplaced | usual | detour(Detour)
 pub fn place(network: Network, edit seats: List<Seat>, edit shares: List<Share>) -> Trails {
   proved require are_well_formed(network.choices, seats, shares)
   proved require shares.size < 1 << 32 and every share in shares { share.place is :unplaced }
+  proved require are_distinct(seats)
   claim are_well_formed(network.choices, seats, shares) and are_same_members(old shares, shares)
   claim accounts_for(old seats, seats, shares) and have_trails(shares, result)
   claim every member, share in shares { is_settled(network.choices, seats, member, share) }
@@ -47,14 +48,8 @@ pub fn place(network: Network, edit seats: List<Seat>, edit shares: List<Share>)
 
   keep_usual(order, edit seats, edit shares)
 
-  // The search knows an active person by their position among the members.
-  var rooms = List.filled(shares.size, 0), seat_numbers = List<Size>.filled(shares.size, 0)
-  for at, seat in seats {
-    rooms[seat.member] = seat.room.heaviest()
-    seat_numbers[seat.member] = at
-  }
-
   // Whoever is still waiting has been displaced.
+  (rooms, seat_numbers) = seats_by_member(seats, shares.size)
   var search = Search.new(network.choices, rooms), trails = Trails.new(shares.size)
   for turn, member in order {
     invariant are_well_formed(network.choices, seats, shares)
@@ -68,9 +63,17 @@ pub fn place(network: Network, edit seats: List<Seat>, edit shares: List<Share>)
       every share in shares { is_undisturbed(share) }
     }
 
+    invariant search.choices == network.choices and are_rooms_of(seats, seat_numbers, search.rooms)
+    invariant search.is_idle()
+      and trails.member_count() == shares.size
+      and trails.chains.size <= turn
+    invariant every share in shares {
+      if share.is_waiting() { share.weight > 0 }
+    }
+
     if not shares[member].is_waiting() { continue }
     chain = search.find_chain(member, shares[member].weight) else continue
-    wielder = seat_numbers[chain[chain.size - 1]]
+    wielder = seat_numbers[chain[chain.size - 1]] else never
     detour = Detour { wielder, trail: trails.add(chain), chain: proof_only(chain) }
     assign(member, wielder, :detour(detour), edit seats, edit shares)
     search.shrink_room(seats[wielder].member, seats[wielder].room.heaviest())
@@ -117,6 +120,23 @@ pub fn keep_usual(order: [Size], edit seats: List<Seat>, edit shares: List<Share
 }
 
 fn Share.is_waiting(self) -> Bool { @usual_wielder is not none and @place is :unplaced }
+
+// The search knows an active person by their position among the members. For each member, this
+// gives the heaviest weight that they could take on, and their seat if they have one.
+fn seats_by_member(seats: [Seat], member_count: Size) -> (List<Int>, List<Size?>) {
+  proved require are_distinct(seats) and every seat in seats { seat.member < member_count }
+  claim result.0.size == member_count and are_rooms_of(seats, result.1, result.0)
+
+  var rooms = List.filled(member_count, 0), numbers: List<Size?> = List.filled(member_count, none)
+  for at, seat in seats {
+    invariant rooms.size == member_count and are_rooms_of(seats[..at], numbers, rooms)
+
+    rooms[seat.member] = seat.room.heaviest()
+    numbers[seat.member] = at
+  }
+
+  (rooms, numbers)
+}
 
 fn assign(
   member: Size,

@@ -4,10 +4,10 @@
 
 must not panic
 
-import ./fallbacks { Fallbacks }
-import ./network { Choices, are_in_range, has_no_repeats, is_path, reaches }
+import ./fallbacks { Fallbacks, Group }
+import ./network { Choices, Path, are_in_range, has_no_repeats, is_path, reaches }
 
-part terms/search
+part terms/search, proofs/search
 
 pub type Search {
   pub readonly choices: [Choices],
@@ -27,7 +27,7 @@ data Visit { member: Size, from: Size }
 
 pub fn Search.new(choices: [Choices], take rooms: List<Int>) -> Search {
   proved require are_in_range(choices) and rooms.size == choices.size
-  claim result.choices == choices and result.rooms == old rooms
+  claim result.choices == choices and result.rooms == old rooms and result.is_idle()
 
   Search {
     choices,
@@ -42,14 +42,15 @@ pub fn Search.new(choices: [Choices], take rooms: List<Int>) -> Search {
 pub fn Search.shrink_room(edit self, member: Size, room: Int) {
   proved require member < @rooms.size and room <= @rooms[member]
   claim @choices == old @choices and @rooms == (old @rooms).with_item_at(member, room)
+  claim @is_idle() == (old self).is_idle()
 
   @rooms[member] = room
 }
 
 // The chain that this member would have if only the people with room for the weight were active.
 pub fn Search.find_chain(edit self, start: Size, weight: Int) -> List<Size>? {
-  proved require start < @choices.size and weight > 0
-  claim @choices == old @choices and @rooms == old @rooms
+  proved require start < @choices.size and weight > 0 and @is_idle()
+  claim @choices == old @choices and @rooms == old @rooms and @is_idle()
   claim if result is some(chain) {
     is_path(@choices, chain)
       and has_no_repeats(chain)
@@ -69,6 +70,13 @@ pub fn Search.find_chain(edit self, start: Size, weight: Int) -> List<Size>? {
   @is_met[start] = true
   var found = @rooms[start] >= weight
   while not found and next < visits.size {
+    invariant @choices == old @choices and @rooms == old @rooms and @ceilings == old @ceilings
+    invariant next <= visits.size and is_tree(@choices, visits) and visits[0].member == start
+    invariant marks_visits(visits, @is_met) and ends_at_room(@rooms, visits, weight, found)
+    invariant found or every at in 0..next {
+      is_passed(@choices, @rooms, @ceilings, @is_met, visits[at].member, weight)
+    }
+
     decreases (1 << 56) - next
 
     member = visits[next].member
@@ -80,9 +88,17 @@ pub fn Search.find_chain(edit self, start: Size, weight: Int) -> List<Size>? {
     next += 1
   }
 
-  for visit in visits { @is_met[visit.member] = false }
+  spec is_met = @is_met
+  for at, visit in visits {
+    invariant marks_visits(visits[at..], @is_met)
+
+    @is_met[visit.member] = false
+  }
+
   if found { return retrace(visits, visits.size - 1) }
+  proof nobody_is_missed(@choices, @rooms, @ceilings, is_met, visits, weight)
   @lower_ceilings(visits, weight)
+  proof ceiling_covers_paths(@choices, @rooms, @ceilings, start)
   none
 }
 
@@ -95,7 +111,22 @@ fn Search.meet(
   weight: Int,
   edit visits: List<Visit>,
 ) -> Bool {
-  for proxy in ranked {
+  proved require from < visits.size and is_tree(@choices, visits) and marks_visits(visits, @is_met)
+  proved require every proxy in ranked { @choices[visits[from].member].all.has(proxy) }
+  proved require ends_at_room(@rooms, visits, weight, false)
+  claim @choices == old @choices and @rooms == old @rooms and @ceilings == old @ceilings
+  claim is_tree(@choices, visits) and marks_visits(visits, @is_met) and extends(old visits, visits)
+  claim ends_at_room(@rooms, visits, weight, result) and marks_more(old @is_met, @is_met)
+  claim result or are_covered(@ceilings, @is_met, ranked, weight)
+
+  for rank, proxy in ranked {
+    invariant @choices == old @choices and @rooms == old @rooms and @ceilings == old @ceilings
+    invariant is_tree(@choices, visits)
+      and marks_visits(visits, @is_met)
+      and extends(old visits, visits)
+    invariant ends_at_room(@rooms, visits, weight, false) and marks_more(old @is_met, @is_met)
+    invariant are_covered(@ceilings, @is_met, ranked[..rank], weight)
+
     if @is_met[proxy] or @ceilings[proxy] < weight { continue }
     @is_met[proxy] = true
     visits.push(Visit { member: proxy, from })
@@ -108,15 +139,34 @@ fn Search.meet(
 // Records that these visits lead to no room for the weight. Their ceiling is the most room that
 // they might lead to, so that they aren't searched again for a member who is only a little lighter.
 fn Search.lower_ceilings(edit self, visits: [Visit], weight: Int) {
+  proved require weight > 0 and is_dead_end(@choices, @rooms, @ceilings, visits, weight)
+  claim @choices == old @choices and @rooms == old @rooms and @is_met == old @is_met
+  claim every visit in visits { @ceilings[visit.member] < weight }
+
   var ceiling = 0
-  for visit in visits {
+  for at, visit in visits {
+    invariant ceiling < weight
+    invariant every done in 0..at {
+      is_below(@choices, @rooms, @ceilings, visits[done].member, weight, ceiling)
+    }
+
     ceiling = max(ceiling, @rooms[visit.member])
-    for proxy in @choices[visit.member].all {
+    spec before = ceiling
+    for rank, proxy in @choices[visit.member].all {
+      invariant before <= ceiling < weight
+      invariant every higher in @choices[visit.member].all[..rank] {
+        @ceilings[higher] >= weight or @ceilings[higher] <= ceiling
+      }
+
       if @ceilings[proxy] < weight { ceiling = max(ceiling, @ceilings[proxy]) }
     }
   }
 
-  for visit in visits {
+  for at, visit in visits {
+    invariant @ceilings.size == (old @ceilings).size and every member, was in old @ceilings {
+      @ceilings[member] == if is_visited(visits[..at], member) { min(was, ceiling) } else { was }
+    }
+
     @ceilings[visit.member] = min(@ceilings[visit.member], ceiling)
   }
 }

@@ -27,6 +27,20 @@ proof fn detours_are_sound(
   }
 }
 
+proof fn trails_are_listed(
+  members: Members,
+  shares: [Share],
+  displacements: Displacements,
+  trails: Trails,
+) {
+  require lists_displaced(members, shares, displacements), placement.have_trails(shares, trails)
+  claim outcome.have_trails(displacements, trails)
+
+  prove every name, _ in displacements {
+    members.position(name) is some(at) and is_listed(displacements, name, shares[at])
+  }
+}
+
 // What's left of each seat's room is the wielder's limits, less all that they carry.
 spec fn are_remainders(
   members: Members,

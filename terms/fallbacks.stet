@@ -33,3 +33,36 @@ spec fn are_leads(choices: [Choices], leads: [Size]) -> Bool {
   leads.size == choices.size
     and every member, lead in leads { lead < choices.size and leads_to(choices, member, lead) }
 }
+
+// The rest describe a search that's under way.
+
+spec fn all_lead_to(choices: [Choices], trials: [Trial], end: Int) -> Bool {
+  every trial in trials { leads_to(choices, trial.member, end) }
+}
+
+// Each trial leads to its earliest, and all those before it lead to the one that came to it.
+spec fn are_linked(choices: [Choices], trials: [Trial]) -> Bool {
+  every at, trial in trials {
+    trial.member < choices.size
+      and trial.tried <= choices[trial.member].first.size
+      and trial.earliest <= at
+      and leads_to(choices, trial.member, trials[trial.earliest].member)
+      and (at == 0 or trial.from < at)
+      and every earlier in 0..at {
+        leads_to(choices, trials[earlier].member, trials[trial.from].member)
+      }
+  }
+}
+
+// Each of these members is here once, and isn't yet known to lead to no room.
+spec fn are_unsettled(trials: [Trial], places: [Size], ceilings: [Int], weight: Int) -> Bool {
+  every at, trial in trials {
+    places.get(trial.member) == at
+      and trial.member < ceilings.size
+      and ceilings[trial.member] >= weight
+  }
+}
+
+spec fn count_unsettled(ceilings: [Int], weight: Int) -> Int {
+  ceilings.count(ceiling => ceiling >= weight)
+}

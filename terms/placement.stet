@@ -24,6 +24,29 @@ pub spec fn is_detour(choices: [Choices], seats: [Seat], member: Int, detour: De
     and detour.chain[detour.chain.size - 1] == seats[detour.wielder].member
 }
 
+pub spec fn are_distinct(seats: [Seat]) -> Bool {
+  every at, seat in seats {
+    every earlier in 0..at { seats[earlier].member != seat.member }
+  }
+}
+
+// These give each active person's seat and room. Nobody else has either.
+spec fn are_rooms_of(seats: [Seat], numbers: [Size?], rooms: [Int]) -> Bool {
+  numbers.size == rooms.size
+    and (every at, seat in seats {
+      seat.member < rooms.size
+        and numbers[seat.member] == at
+        and rooms[seat.member] == seat.room.heaviest()
+    })
+    and every member, number in numbers {
+      if number is some(at) {
+        at < seats.size and seats[at].member == member
+      } else {
+        rooms[member] == 0
+      }
+    }
+}
+
 pub spec fn has_trail(detour: Detour, trails: Trails) -> Bool {
   detour.trail < trails.chains.size and trails.chains[detour.trail] == detour.chain
 }
