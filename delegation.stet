@@ -450,6 +450,9 @@ pub fn Association.resolve_within(
   prove routing.keeps_active(wielders.keys(), usual.routes)
   (displacements, trails) =
     find_displacements(@members, topic, wielders, usual.routes, usual.blanks, everyone, personal)
+
+  // An importer proves this again without proofs/found, and can fail to without this lemma.
+  proof outcome.seats_have_names(usual)
   if displacements.is_empty() { return usual }
   proof displacing.none_is_displaced(
     @members,
@@ -460,7 +463,13 @@ pub fn Association.resolve_within(
     everyone,
     personal,
   )
-  outcome.tally(
+
+  // This makes the proof quick.
+  prove every name in active {
+    usual.routes.has(name) and usual.routes[name].proxy is none and not displacements.has(name)
+  }
+
+  vote = outcome.tally(
     @members,
     wielders,
     usual.routes,
@@ -469,6 +478,10 @@ pub fn Association.resolve_within(
     trails,
     @members.keys(),
   )
+
+  // As above.
+  proof outcome.seats_have_names(vote)
+  vote
 }
 
 // The proxies that apply to each member. Those are their first choices, unless no chain of first

@@ -59,26 +59,42 @@ pub fn Fallbacks.falls_back(edit self, rooms: [Int], start: Size, weight: Int) -
 
   var trials: List<Trial> = [Trial { member: start, from: 0, earliest: 0 }], at: Size = 0
   @places[start] = 0
+  proof starts_alone(@choices, trials)
 
   // The most room that anyone who was met may still lead to. It's less than the weight.
   var ceiling = rooms[start]
+
+  // The loop counts its trials, so that an importer's `must terminate` can see that it ends.
+  var untried: Size = @choices.size - 1
+  spec var is_tried = List.filled(@choices.size, false).with_item_at(start, true)
   loop {
     invariant @choices == old @choices and @leads == old @leads
     invariant @ceilings.size == @choices.size and @places.size == @choices.size
-    invariant at < trials.size and trials[0].member == start and are_linked(@choices, trials)
-    invariant all_lead_to(@choices, trials, trials[at].member)
+    invariant at < trials.size and trials[0].member == start and are_in_order(@choices, trials)
+    invariant are_at(@choices, trials, at)
     invariant ceiling < weight and are_unsettled(trials, @places, @ceilings, weight)
-    decreases (
-      count_unsettled(@ceilings, weight),
-      (1 << 56) - trials.size,
-      at,
-      @choices[trials[at].member].first.size - trials[at].tried,
-    )
+    invariant is_tried.size == @choices.size and untried == is_tried.count(each => not each)
+    invariant every member, was_tried in is_tried {
+      if was_tried {
+        @ceilings[member] < weight or trials.get(@places[member])?.member == member
+      }
+    }
 
-    trial = trials[at]
-    if @choices[trial.member].first.get(trial.tried) is some(proxy) {
+    decreases (untried, at)
+
+    // This member's first choices are tried, up to the next one who needs a trial of their own.
+    var trial = trials[at], next: Size? = none
+    ranked = @choices[trial.member].first
+    proof all_lead_here(@choices, trials, at)
+    for rank in trial.tried..ranked.size {
+      invariant ceiling < weight and next is none and @leads == old @leads
+      invariant trial.member == trials[at].member and trial.from == trials[at].from
+      invariant trial.earliest <= at
+      invariant leads_to(@choices, trial.member, trials[trial.earliest].member)
+
+      proxy = ranked[rank]
       proof leads_to_choice(@choices, trial.member, proxy)
-      trials[at].tried += 1
+      trial.tried = rank + 1
       place = @places[proxy]
       if @known_lead(rooms, proxy, weight) is some(lead) {
         for each in trials { @leads[each.member] = lead }
@@ -86,26 +102,42 @@ pub fn Fallbacks.falls_back(edit self, rooms: [Int], start: Size, weight: Int) -
       } else if @ceilings[proxy] < weight {
         ceiling = max(ceiling, @ceilings[proxy])
       } else if trials.get(place)?.member == proxy {
-        trials[at].earliest = min(trial.earliest, place)
+        trial.earliest = min(trial.earliest, place)
       } else {
-        trials.push(Trial { member: proxy, from: at, earliest: trials.size })
-        ceiling = max(ceiling, rooms[proxy])
-        at = trials.size - 1
-        @places[proxy] = at
+        next = proxy
+        break
       }
-    } else if trial.earliest < at {
+    }
+
+    proof stays_at(@choices, trials, at, trial)
+    trials[at] = trial
+    if next is some(proxy) {
+      started = Trial { member: proxy, from: at, earliest: trials.size }
+      proof goes_on(@choices, trials, at, started)
+      trials.push(started)
+      ceiling = max(ceiling, rooms[proxy])
+      at = trials.size - 1
+      @places[proxy] = at
+      prove not is_tried[proxy]
+      untried -= 1
+      spec is_tried = is_tried.with_item_at(proxy, true)
+      continue
+    }
+
+    proof backs_out(@choices, trials, at)
+    if trial.earliest < at {
       // They're in a loop with an earlier trial, and will get the same answer.
+      spec before = trials
       trials[trial.from].earliest = min(trials[trial.from].earliest, trial.earliest)
-      at = trial.from
+      proof stays_at(@choices, before, trial.from, trials[trial.from])
     } else {
       // They and the later trials have run out of first choices.
-      spec before = @ceilings
       settle(trials[at..], ceiling, edit @ceilings)
-      proof fewer_are_unsettled(before, @ceilings, weight, trial.member)
-      if at == 0 { return true }
       trials.truncate(at)
-      at = trial.from
     }
+
+    if trial.from >= at { return true }  // Only the start came from no earlier trial.
+    at = trial.from
   }
 }
 

@@ -437,6 +437,13 @@ pub spec fn wielder_of(vote: Outcome, name: Str) -> Text? {
   vote.wielded.keys().get(seat)
 }
 
+pub proof fn seats_have_names(vote: Outcome) {
+  claim every name: Text {
+    (wielder_of(vote, name) is none)
+      == (seat_of(vote.routes, vote.blanks, vote.displacements, name) is none)
+  }
+}
+
 // The weight of the members who have this wielder, or for none, who have no wielder.
 pub spec fn weight_reaching(
   members: [MapEntry<Text, Member>],

@@ -13,9 +13,9 @@ pub type Trails {
   handovers: List<List<Handover>>,
   pub readonly chains: ProofOnly<List<List<Size>>>,
 }
-  claim @chains.size == @spans.size
   claim every own in @handovers { are_in_order(own, @spans.size) }
-  claim every number, chain in @chains { is_kept(@handovers, number, @spans[number], chain) }
+  claim @chains.size == @spans.size
+    and every number, chain in @chains { is_kept(@handovers, number, @spans[number], chain) }
 
 data Span { start: Size, size: Size }
 

@@ -21,6 +21,9 @@ pub spec fn has_direct_detours(
   active: [Text],
   displacements: Displacements,
 ) -> Bool {
+  // Without this, an importer can fail to prove the claim of `resolve_within` that uses it.
+  opaque
+
   every _, displacement in displacements {
     if displacement.detour is some(detour) { is_direct_path(members, topic, active, detour.chain) }
   }

@@ -36,22 +36,30 @@ spec fn are_leads(choices: [Choices], leads: [Size]) -> Bool {
 
 // The rest describe a search that's under way.
 
-spec fn all_lead_to(choices: [Choices], trials: [Trial], end: Int) -> Bool {
-  every trial in trials { leads_to(choices, trial.member, end) }
+spec fn are_in_order(choices: [Choices], trials: [Trial]) -> Bool {
+  every at, trial in trials {
+    trial.member < choices.size and trial.earliest <= at and (at == 0 or trial.from < at)
+  }
 }
 
 // Each trial leads to its earliest, and all those before it lead to the one that came to it.
 spec fn are_linked(choices: [Choices], trials: [Trial]) -> Bool {
-  every at, trial in trials {
-    trial.member < choices.size
-      and trial.tried <= choices[trial.member].first.size
-      and trial.earliest <= at
-      and leads_to(choices, trial.member, trials[trial.earliest].member)
-      and (at == 0 or trial.from < at)
-      and every earlier in 0..at {
-        leads_to(choices, trials[earlier].member, trials[trial.from].member)
-      }
+  opaque
+
+  are_in_order(choices, trials) and every at, trial in trials {
+    leads_to(choices, trial.member, trials[trial.earliest].member) and every earlier in 0..at {
+      leads_to(choices, trials[earlier].member, trials[trial.from].member)
+    }
   }
+}
+
+// Every trial leads to the one at this position.
+spec fn are_at(choices: [Choices], trials: [Trial], at: Int) -> Bool {
+  opaque
+
+  are_linked(choices, trials)
+    and 0 <= at < trials.size
+    and every trial in trials { leads_to(choices, trial.member, trials[at].member) }
 }
 
 // Each of these members is here once, and isn't yet known to lead to no room.
@@ -61,8 +69,4 @@ spec fn are_unsettled(trials: [Trial], places: [Size], ceilings: [Int], weight: 
       and trial.member < ceilings.size
       and ceilings[trial.member] >= weight
   }
-}
-
-spec fn count_unsettled(ceilings: [Int], weight: Int) -> Int {
-  ceilings.count(ceiling => ceiling >= weight)
 }
