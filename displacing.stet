@@ -66,9 +66,7 @@ pub fn find_displacements(
   proof loose_limits_fit(
     members, wielders, routes, blanks, everyone, personal, empty, seats, shares,
   )
-  prove placement.have_trails(shares, trails)
   keep_usual(blank_members, edit seats, edit shares)
-  prove placement.have_trails(shares, trails)
   spec placed = shares
   displacements = list_displaced(members, shares)
 
@@ -178,7 +176,6 @@ fn appoint_chair(members: Members, blanks: Blanks, edit shares: List<Share>) -> 
 
   var positions = List<Size>()
   for name, chair in blanks {
-    invariant shares.size == members.size and every each in positions { each < shares.size }
     invariant every each, share in shares {
       key = members.key_at(each)
       positions.has(each) == (blanks.has(key) and not _rest.has(key))

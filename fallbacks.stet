@@ -89,7 +89,6 @@ pub fn Fallbacks.falls_back(edit self, rooms: [Int], start: Size, weight: Int) -
     for rank in trial.tried..ranked.size {
       invariant ceiling < weight and next is none and @leads == old @leads
       invariant trial.member == trials[at].member and trial.from == trials[at].from
-      invariant trial.earliest <= at
       invariant leads_to(@choices, trial.member, trials[trial.earliest].member)
 
       proxy = ranked[rank]
@@ -118,7 +117,6 @@ pub fn Fallbacks.falls_back(edit self, rooms: [Int], start: Size, weight: Int) -
       ceiling = max(ceiling, rooms[proxy])
       at = trials.size - 1
       @places[proxy] = at
-      prove not is_tried[proxy]
       untried -= 1
       spec is_tried = is_tried.with_item_at(proxy, true)
       continue

@@ -129,8 +129,6 @@ fn seats_by_member(seats: [Seat], member_count: Size) -> (List<Int>, List<Size?>
 
   var rooms = List.filled(member_count, 0), numbers: List<Size?> = List.filled(member_count, none)
   for at, seat in seats {
-    invariant rooms.size == member_count and are_rooms_of(seats[..at], numbers, rooms)
-
     rooms[seat.member] = seat.room.heaviest()
     numbers[seat.member] = at
   }

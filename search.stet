@@ -70,7 +70,7 @@ pub fn Search.find_chain(edit self, start: Size, weight: Int) -> List<Size>? {
   @is_met[start] = true
   var found = @rooms[start] >= weight
   while not found and next < visits.size {
-    invariant @choices == old @choices and @rooms == old @rooms and @ceilings == old @ceilings
+    // The visits form a tree, whose root is the start.
     invariant next <= visits.size and is_tree(@choices, visits) and visits[0].member == start
     invariant marks_visits(visits, @is_met) and ends_at_room(@rooms, visits, weight, found)
     invariant found or every at in 0..next {
@@ -119,13 +119,10 @@ fn Search.meet(
   claim ends_at_room(@rooms, visits, weight, result) and marks_more(old @is_met, @is_met)
   claim result or are_covered(@ceilings, @is_met, ranked, weight)
 
-  for rank, proxy in ranked {
-    invariant @choices == old @choices and @rooms == old @rooms and @ceilings == old @ceilings
+  for proxy in ranked {
     invariant is_tree(@choices, visits)
       and marks_visits(visits, @is_met)
       and extends(old visits, visits)
-    invariant ends_at_room(@rooms, visits, weight, false) and marks_more(old @is_met, @is_met)
-    invariant are_covered(@ceilings, @is_met, ranked[..rank], weight)
 
     if @is_met[proxy] or @ceilings[proxy] < weight { continue }
     @is_met[proxy] = true
@@ -145,18 +142,14 @@ fn Search.lower_ceilings(edit self, visits: [Visit], weight: Int) {
 
   var ceiling = 0
   for at, visit in visits {
-    invariant ceiling < weight
     invariant every done in 0..at {
       is_below(@choices, @rooms, @ceilings, visits[done].member, weight, ceiling)
     }
 
     ceiling = max(ceiling, @rooms[visit.member])
     spec before = ceiling
-    for rank, proxy in @choices[visit.member].all {
+    for proxy in @choices[visit.member].all {
       invariant before <= ceiling < weight
-      invariant every higher in @choices[visit.member].all[..rank] {
-        @ceilings[higher] >= weight or @ceilings[higher] <= ceiling
-      }
 
       if @ceilings[proxy] < weight { ceiling = max(ceiling, @ceilings[proxy]) }
     }

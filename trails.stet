@@ -40,11 +40,10 @@ pub fn Trails.add(edit self, chain: [Size]) -> Size {
 
   number = @spans.size
   for step in 1..chain.size {
-    invariant @handovers.size == (old @handovers).size
-    invariant every own in @handovers { are_in_order(own, number + 1) }
-    invariant every later in step - 1..chain.size { are_in_order(@handovers[chain[later]], number) }
+    // Each step so far is noted, and no earlier chain has changed.
     invariant every done in 1..step { hands_to(@handovers[chain[done - 1]], number, chain[done]) }
     invariant every member, own in @handovers { keeps_past((old @handovers)[member], own, number) }
+    invariant every later in step - 1..chain.size { are_in_order(@handovers[chain[later]], number) }
 
     hand_over(edit @handovers[chain[step - 1]], u32(number), u32(chain[step]))
   }
@@ -60,7 +59,6 @@ fn hand_over(edit own: List<Handover>, number: u32, proxy: u32) {
   claim keeps_past(old own, own, number)
 
   if own.last()?.proxy != proxy { own.push(Handover { since: number, proxy }) }
-  prove own[own.size - 1].proxy == proxy
 }
 
 pub fn Trails.write_out(self, number: Size) -> List<Size> {

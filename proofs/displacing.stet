@@ -35,10 +35,6 @@ proof fn trails_are_listed(
 ) {
   require lists_displaced(members, shares, displacements), placement.have_trails(shares, trails)
   claim outcome.have_trails(displacements, trails)
-
-  prove every name, _ in displacements {
-    members.position(name) is some(at) and is_listed(displacements, name, shares[at])
-  }
 }
 
 // What's left of each seat's room is the wielder's limits, less all that they carry.

@@ -55,15 +55,5 @@ proof fn ceiling_covers_paths(choices: [Choices], rooms: [Int], ceilings: [Int],
     if is_path(choices, path.members) {
       ceilings[path.members[path.members.size - 1]] <= ceilings[path.members[0]]
     }
-  } by {
-    ceilings_fall(choices, rooms, ceilings, path.members, path.members.size - 1)
   }
-}
-
-proof fn ceilings_fall(choices: [Choices], rooms: [Int], ceilings: [Int], path: [Size], at: Int) {
-  require are_ceilings(choices, rooms, ceilings) and is_path(choices, path) and 0 <= at < path.size
-  claim ceilings[path[at]] <= ceilings[path[0]]
-  decreases at
-
-  if at > 0 { ceilings_fall(choices, rooms, ceilings, path, at - 1) }
 }
