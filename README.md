@@ -87,9 +87,26 @@ The chair's limits cover blank members too. They come after both of the steps ab
 - Names are compared exactly, and so is a topic that isn't refused. On a topic that nobody has mentioned, the general proxies apply.
 - Naming yourself, or repeating a proxy or an active person, is allowed.
 - Resolving takes time and memory in proportion to the size of its input, however long any one name or topic is. Chains are only written out when you ask, which takes as much room as they have names: about n² / 2 for `chains()` on one line of n members.
-- Under limits, each displaced member also costs a search, which may cover the whole association. With half of them displaced, 10,000 members take about a second, and 50,000 about half a minute. Each new chain is kept whole, at 8 bytes a step, which comes to about 250 MB if those 10,000 stand in one line.
 - A chair costs no search. With 100,000 members of whom half are blank, it adds 5 to 25 ms to a call of 65 to 100 ms.
 - Your program can say `must terminate`. To prove that it can't panic, put `claim never panics` on `main`. `must only panic explicitly` works too. But expect `must not panic` to be refused if you call `resolve`, since Stet doesn't apply this package's proofs there.
+
+## Time and memory under limits
+Each displaced member costs a search, which goes outward from them until it meets someone with room. Dead ends are remembered from one search to the next. These votes have 100,000 members, and each takes under half a second with no limits:
+
+| Vote | Displaced | Time |
+|-|-|-|
+| Random proxies, weights from 1 to 100, a tenth active, and a weight limit of 300 | 49,000 | 6 s |
+| Random proxies, and every active person is full | 70,000 | 0.5 s |
+| Everyone ranks the same slate of 20 | 95,000 | 0.5 s |
+| Everyone names the same person, and then another who is active | 90,000 | 0.1 s |
+
+**It's still slow when many displaced members are each far from the room that they get,** since each search then covers much of the association. The time grows with the square of the members.
+- With 100,000 members and random proxies, it takes 30 s if only 100 are active and they have just enough room between them. It takes 90 s if only one person has room.
+- One line of 40,000 members, of whom half are displaced, takes 9 s. One of 100,000 takes 45 s.
+
+The new chains share their steps, so that line of 40,000 takes under 50 MB. A step costs 8 bytes, but only if that member last handed a displaced weight to someone else.
+
+**It still takes much memory when long chains keep changing all along their length,** as when light members follow a line of topic proxies, and heavy ones, in turn with them, fall back on a line of general ones. That grows with the square of the members too, and is about 200 MB for a line of 10,000. Those chains are also slower to write out. And `chains()` always needs room for every name on every chain.
 
 ## What's proved
 For every association, topic and list of active members, with or without limits or a chair:
@@ -134,7 +151,7 @@ The claims are on the calls themselves, and in proved.stet. They stop here:
 - Who gets the room when there's too little for everyone: the order in which members are placed, blank ones included, and that each keeps their usual chain if its wielder has room at their turn.
 - Which of the possible chains a displaced member gets. That includes its being the shortest, ties going by rank, and topic proxies coming first.
 - The error messages.
-- The speed. test/large.stet resolves four awkward shapes of 500,000 members, each within a time limit. test/large_limits.stet does the same for 10,000 members under limits. test/large_chair.stet compares the time with and without a chair. test/long_names.stet limits the time and memory when one name is huge, and test/long_topics.stet when a topic is.
+- The speed and the memory. test/large.stet resolves four awkward shapes of 500,000 members, each within a time limit. test/large_limits.stet, test/limit_shapes.stet and test/many_displaced.stet do the same under limits, for up to 100,000 members. test/long_chains.stet limits the memory of long lines. test/large_chair.stet compares the time with and without a chair. test/long_names.stet limits the time and memory when one name is huge, and test/long_topics.stet when a topic is.
 - That `stet add` warns of no panic or endless loop, and that an importer can prove as much for itself (test/importer.sh).
 
-The tests also compare random associations, with and without limits and a chair, against a model that lists every chain. No rule relies on a check at run time.
+The tests also compare random associations, with and without limits and a chair, against a model that lists every chain, and larger ones against `resolve`. No rule relies on a check at run time.

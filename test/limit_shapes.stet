@@ -8,7 +8,7 @@ import tasks
 const size = 40_000
 const active_count = size / 10
 
-// The slowest takes under a second. A pass over everyone for each displaced member takes five or
+// The slowest takes about a second. A pass over everyone for each displaced member takes five or
 // more.
 const limits = tasks.Limits { cpu: :total(4s) }
 
