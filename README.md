@@ -86,7 +86,7 @@ The chair's limits cover blank members too. They come after both of the steps ab
 - Weights are whole numbers, so scale fractions first. To let an outsider be a proxy, make them a member with a weight of 0.
 - Names are compared exactly, and so is a topic that isn't refused. On a topic that nobody has mentioned, the general proxies apply.
 - Naming yourself, or repeating a proxy or an active person, is allowed.
-- Resolving takes time and memory in proportion to the size of its input, however long any one name or topic is. Chains are only written out when you ask, which takes as much room as they have names: about n² / 2 for `chains()` on one line of n members.
+- Without limits, resolving takes time and memory in proportion to the size of its input, however long any one name or topic is. Chains are only written out when you ask, which takes as much room as they have names: about n² / 2 for `chains()` on one line of n members.
 - A chair costs no search. With 100,000 members of whom half are blank, it adds 5 to 25 ms to a call of 65 to 100 ms.
 - Your program can say `must terminate`. To prove that it can't panic, put `claim never panics` on `main`. `must only panic explicitly` works too. But expect `must not panic` to be refused if you call `resolve`, since Stet doesn't apply this package's proofs there.
 
