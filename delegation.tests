@@ -1,10 +1,5 @@
 import tasks
-
-fn member(name: Str, weight: Int, general: [Text] = [], budget: List<Text>? = none) -> Member {
-  var made = Member { name, weight, general }
-  if budget is some(ranked) { made.by_topic["budget"] = ranked }
-  made
-}
+import ./test/clubs { member, only }
 
 test "a member may name someone who comes later, and may have no weight" {
   club = Association.new([member("Bo", 2, ["Ann"]), member("Ann", 0), member("Cy", 3)])
@@ -227,7 +222,7 @@ test "a long name isn't copied for each displaced member, on their usual chain o
   var members = List.filled_by(1000, at => member("m{at}", 1, ["Ann"]))
   members.extend([member("Ann", 1, [full, spare]), member(full, 1), member(spare, 1)])
   club = Association.new(members)
-  personal: Map<Text, Limits> = Map.of_pairs([(full, Limits { others: 0 })])
+  personal = only(full, Limits { others: 0 })
   carried = tasks.isolated(limits: tasks.Limits { memory: 16 << 20 }, () => {
     club.resolve_within("budget", [full, spare], Limits {}, personal).wielded.values()
   })

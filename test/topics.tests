@@ -2,18 +2,12 @@
 
 import delegation { Association, Limits, Member, MisspelledTopic }
 import random
-
-const active: List<Text> = ["Cy", "Di"]
+import ./clubs { active, club_of }
 
 fn names_di(name: Str, weight: Int, topic: Str) -> Member {
   var made = Member { name, weight }
   made.by_topic[topic] = ["Di"]
   made
-}
-
-// These members, followed by Cy and Di.
-fn club_of(members: [Member]) -> Association {
-  Association.new(members + [Member { name: "Cy", weight: 1 }, Member { name: "Di", weight: 1 }])
 }
 
 test "a known topic is resolved" {

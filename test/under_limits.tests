@@ -1,62 +1,43 @@
 // Worked examples of resolving under limits.
 
-import delegation { Association, Limits, Member, NegativeLimit, Outcome, UnknownMember }
-
-fn member(name: Str, weight: Int, general: [Text] = [], budget: [Text] = []) -> Member {
-  var made = Member { name, weight, general }
-  made.by_topic["budget"] = budget
-  made
-}
-
-fn only(name: Str, pair: Limits) -> Map<Text, Limits> { Map.of_pairs([(name, pair)]) }
-
-// The chains of those who delegate, in alphabetical order.
-fn delegated(vote: Outcome) -> List<Text> {
-  vote.chains().values().filter(chain => chain.size > 1).map(chain => chain.join(" > ")).sorted()
-}
+import delegation { Association, Limits, NegativeLimit, UnknownMember }
+import ./clubs { active, club_of, delegated, member, only }
 
 fn three_name_cy() -> Association {
-  Association.new([
-    member("Ann", 3, ["Cy", "Di"]),
-    member("Bo", 2, ["Cy", "Di"]),
-    member("Ed", 1, ["Cy"]),
-    member("Cy", 1),
-    member("Di", 1),
-  ])
+  club_of([member("Ann", 3, ["Cy", "Di"]), member("Bo", 2, ["Cy", "Di"]), member("Ed", 1, ["Cy"])])
 }
 
 test "a member who doesn't fit goes to another proxy, and a later, lighter one stays" {
-  vote = three_name_cy().resolve_within("budget", ["Cy", "Di"], Limits { weight: 5 })
+  vote = three_name_cy().resolve_within("budget", active, Limits { weight: 5 })
   expect delegated(vote) == ["Ann > Cy", "Bo > Di", "Ed > Cy"]
   expect vote.wielded.into_list() == [("Cy", 5), ("Di", 3)]
   expect vote.unused == 0 and vote.displaced_unused == 0
   expect vote.displaced().into_list() == [("Bo", "Cy")] and vote.wielder("Bo") == "Di"
 }
 
+test "under limits too, an empty list for a topic is the same as none" {
+  club = club_of([member("Ann", 1, ["Bo"], budget: []), member("Bo", 1, ["Cy", "Di"], budget: [])])
+  vote = club.resolve_within("budget", active, Limits { others: 1 })
+  expect delegated(vote) == ["Ann > Bo > Di", "Bo > Cy"]
+}
+
 test "under limits, a chain's tail needn't be the next person's chain" {
-  club = Association.new([
-    member("Ann", 1, ["Bo"]),
-    member("Bo", 1, ["Cy", "Di"]),
-    member("Cy", 1),
-    member("Di", 1),
-  ])
-  vote = club.resolve_within("budget", ["Cy", "Di"], Limits { others: 1 })
+  club = club_of([member("Ann", 1, ["Bo"]), member("Bo", 1, ["Cy", "Di"])])
+  vote = club.resolve_within("budget", active, Limits { others: 1 })
   expect delegated(vote) == ["Ann > Bo > Di", "Bo > Cy"]
   expect vote.wielded.into_list() == [("Cy", 2), ("Di", 2)]
   expect vote.displaced().into_list() == [("Ann", "Cy")]
 }
 
 test "a displaced member doesn't take the room of someone who can keep their usual chain" {
-  club = Association.new([
+  club = club_of([
     member("Ann", 1, ["Cy"]),
     member("Bo", 2, ["Cy", "Di"]),
     member("Ed", 1, ["Di"]),
     member("Flo", 4),
-    member("Cy", 1),
-    member("Di", 1),
   ])
 
-  vote = club.resolve_within("budget", ["Cy", "Di"], Limits { others: 1 })
+  vote = club.resolve_within("budget", active, Limits { others: 1 })
   expect delegated(vote) == ["Ann > Cy", "Ed > Di"]
   expect vote.wielded.into_list() == [("Cy", 2), ("Di", 2)]
   expect vote.displaced().into_list() == [("Bo", "Cy")]
@@ -71,7 +52,7 @@ test "someone above the limit keeps their own weight, and passes nothing on" {
     member("Cy", 9, ["Di"]),
     member("Di", 1),
   ])
-  vote = club.resolve_within("budget", ["Cy", "Di"], Limits { weight: 5 })
+  vote = club.resolve_within("budget", active, Limits { weight: 5 })
   expect vote.wielded.into_list() == [("Cy", 9), ("Di", 1)]
   expect delegated(vote) == ["Bo > Cy"]
   expect vote.displaced().into_list() == [("Ann", "Cy")]
@@ -98,7 +79,7 @@ test "a displaced member falls back only once their topic proxies lead to no roo
 test "a personal pair replaces the whole pair, and has no effect on someone who isn't active" {
   var personal = only("Cy", Limits { others: 3 })
   personal["Ann"] = Limits { weight: 0 }
-  vote = three_name_cy().resolve_within("budget", ["Cy", "Di"], Limits { weight: 5 }, personal)
+  vote = three_name_cy().resolve_within("budget", active, Limits { weight: 5 }, personal)
   expect vote.wielded.into_list() == [("Cy", 7), ("Di", 1)] and vote.displaced().is_empty()
 }
 
@@ -119,7 +100,6 @@ test "a member of weight 0 takes no room, and a loop gives the displaced no way 
 
 test "a negative limit or a name that isn't a member's is refused" {
   club = three_name_cy()
-  active: List<Text> = ["Cy", "Di"]
   five = Limits { weight: 5 }
   expect club.resolve_within("budget", active, Limits { others: -1 }) fails NegativeLimit {
     member: none,

@@ -1,22 +1,7 @@
 // Worked examples of giving blank proxy forms to the chair.
 
-import delegation { Association, Limits, Member, Outcome, UnknownMember }
-
-const active: List<Text> = ["Cy", "Di"]
-
-fn member(name: Str, weight: Int, general: [Text] = []) -> Member {
-  Member { name, weight, general }
-}
-
-// These members, followed by Cy and Di.
-fn club_of(members: [Member]) -> Association {
-  Association.new(members + [member("Cy", 1), member("Di", 1)])
-}
-
-// The chains of those who delegate, in alphabetical order.
-fn delegated(vote: Outcome) -> List<Text> {
-  vote.chains().values().filter(chain => chain.size > 1).map(chain => chain.join(" > ")).sorted()
-}
+import delegation { Association, Limits, Member, UnknownMember }
+import ./clubs { active, club_of, delegated, member, only }
 
 fn two_are_blank() -> Association {
   club_of([member("Ann", 3), member("Bo", 2, ["Di"]), member("Ed", 0)])
@@ -78,7 +63,7 @@ test "a chair who isn't a member is refused" {
 
 test "under limits, the chair carries both the blank and the displaced" {
   club = club_of([member("Flo", 2), member("Ann", 1, ["Di", "Cy"]), member("Bo", 1, ["Di", "Cy"])])
-  personal: Map<Text, Limits> = Map.of_pairs([("Di", Limits { others: 1 })])
+  personal = only("Di", Limits { others: 1 })
   vote = club.resolve_within("budget", active, Limits { weight: 10 }, personal, chair: "Cy")
   expect delegated(vote) == ["Ann > Di", "Bo > Cy", "Flo > Cy"]
   expect vote.wielded.into_list() == [("Cy", 4), ("Di", 2)] and vote.unused == 0
@@ -91,7 +76,7 @@ test "a blank member takes no room from someone who is displaced, or has a longe
     member("Ann", 1, each(["Di", "Cy"], ["Bo", "Bo"])),
     member("Bo", 0, ["Cy"]),
   ])
-  personal: Map<Text, Limits> = Map.of_pairs([("Di", Limits { others: 0 })])
+  personal = only("Di", Limits { others: 0 })
   pair = each(Limits { weight: 2 }, Limits { others: 1 })
   vote = club.resolve_within("budget", active, pair, personal, chair: "Cy")
   expect vote.wielder("Ann") == "Cy" and vote.wielded["Cy"] == 2
