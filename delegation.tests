@@ -1,5 +1,5 @@
 import tasks
-import ./test/clubs { member, only }
+import ./test/clubs { active, club_of, member, only }
 
 test "a member may name someone who comes later, and may have no weight" {
   club = Association.new([member("Bo", 2, ["Ann"]), member("Ann", 0), member("Cy", 3)])
@@ -228,4 +228,15 @@ test "a long name isn't copied for each displaced member, on their usual chain o
   })
 
   expect carried == [1, 1002]
+}
+
+test "a proxy's unused topic instruction can move the weight of someone who named them" {
+  ann = member("Ann", 1, ["Cy"], budget: ["Bo"])
+  before = club_of([ann, member("Bo", 1, ["Di"])]).resolve("budget", active)
+  expect before.chain("Ann") == ["Ann", "Bo", "Di"]
+  expect before.wielded.into_list() == [("Cy", 1), ("Di", 3)]
+
+  after = club_of([ann, member("Bo", 1, ["Di"], budget: ["Bo"])]).resolve("budget", active)
+  expect after.chain("Bo") == ["Bo", "Di"] and after.chain("Ann") == ["Ann", "Cy"]
+  expect after.wielded.into_list() == [("Cy", 2), ("Di", 2)]
 }

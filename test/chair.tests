@@ -99,3 +99,12 @@ test "a blank member who doesn't fit is displaced from the chair, and a later, l
   expect vote.unused == 12 and vote.displaced_unused == 12
   expect vote.chain("Bo") is none and vote.wielder("Bo") is none
 }
+
+test "a chair who is above the limit still takes a blank member of weight 0, and no other" {
+  club = Association.new([member("Ann", 1), member("Bo", 0), member("Cy", 9), member("Di", 1)])
+  vote = club.resolve_within("budget", active, Limits { weight: 5 }, chair: "Cy")
+  expect vote.wielded.into_list() == [("Cy", 9), ("Di", 1)]
+  expect vote.chain("Bo") == ["Bo", "Cy"] and vote.given_to_chair() == ["Bo"]
+  expect vote.displaced().into_list() == [("Ann", "Cy")] and vote.stranded.keys() == ["Ann"]
+  expect vote.unused == 1 and vote.displaced_unused == 1
+}

@@ -56,7 +56,30 @@ test "two known spellings are two topics, and a third is refused" {
   }
 }
 
-// The rule in the ticket's words, a character at a time.
+// Ann names Di for this topic, and Cy in general.
+fn ann_prefers_di(topic: Str) -> Association {
+  club_of([Member { ..names_di("Ann", 1, topic), general: ["Cy"] }])
+}
+
+test "a long topic is told from its neighbors and its slips, whether it's hashed or compared" {
+  size = each(256, 257)
+  long = "a".repeat(size)
+  club = ann_prefers_di(long)
+  expect club.resolve(long, active).chain("Ann") == ["Ann", "Di"]
+  expect club.resolve("a".repeat(size - 1) + "b", active).chain("Ann") == ["Ann", "Cy"]
+  expect club.resolve("A".repeat(size), active) fails MisspelledTopic { topic, known }
+    and topic == "A".repeat(size)
+    and known == long
+}
+
+test "the empty topic can be known, and then spaces are a slip for it but a tab isn't" {
+  club = ann_prefers_di("")
+  expect club.resolve("", active).chain("Ann") == ["Ann", "Di"]
+  expect club.resolve("  ", active) fails MisspelledTopic { topic: "  ", known: "" }
+  expect club.resolve("\t", active).chain("Ann") == ["Ann", "Cy"]
+}
+
+// The rule in README.md's words, a character at a time.
 fn plain_spelling(topic: Str) -> List<Char> {
   var chars = topic.char_list()
   while chars.last() == ' ' { _ = chars.pop() }

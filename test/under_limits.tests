@@ -122,3 +122,56 @@ test "the largest weights and limits don't overflow" {
   vote = club.resolve_within("", ["Bo"], Limits { weight: each(0, most - 1) })
   expect vote.wielded["Bo"] == 1 and vote.displaced_unused == most - 1
 }
+
+test "raising a limit can leave more weight unused" {
+  club = club_of([member("Ann", 101, ["Cy", "Di"]), member("Bo", 100, ["Cy"])])
+  lower = club.resolve_within("budget", active, Limits {}, only("Cy", Limits { weight: 101 }))
+  expect lower.displaced().into_list() == [("Ann", "Cy")] and lower.wielder("Ann") == "Di"
+  expect lower.wielded.into_list() == [("Cy", 101), ("Di", 102)] and lower.unused == 0
+
+  higher = club.resolve_within("budget", active, Limits {}, only("Cy", Limits { weight: 102 }))
+  expect higher.displaced().into_list() == [("Bo", "Cy")] and higher.stranded.keys() == ["Bo"]
+  expect higher.wielded.into_list() == [("Cy", 102), ("Di", 1)]
+  expect higher.unused == 100 and higher.displaced_unused == 100
+}
+
+test "associations are equal whatever the order of their members, though it matters under limits" {
+  ann = member("Ann", 1, ["Cy", "Di"])
+  bo = member("Bo", 100, ["Cy"])
+  expect club_of([ann, bo]) == club_of([bo, ann])
+  expect club_of([ann, bo]).resolve_within("budget", active, Limits { others: 1 }).unused == 100
+  expect club_of([bo, ann]).resolve_within("budget", active, Limits { others: 1 }).unused == 0
+}
+
+test "a new chain can be shorter than the usual one, and is listed by its own length" {
+  club = club_of([
+    member("Ann", 1, ["Di"], budget: ["Bo"]),
+    member("Bo", 0, ["Flo"]),
+    member("Flo", 0, ["Cy"]),
+  ])
+
+  vote = club.resolve_within("budget", active, Limits {}, only("Cy", Limits { others: 0 }))
+  expect vote.displaced().into_list() == [("Ann", "Cy")]
+  expect delegated(vote) == ["Ann > Di", "Bo > Flo > Cy", "Flo > Cy"]
+  expect vote.wielded.into_list() == [("Cy", 1), ("Di", 2)]
+  expect vote.chains().values().map(chain => chain.size) == [1, 1, 2, 2, 3]
+}
+
+test "a proxy falls back for a heavy member, and not for a later, lighter one" {
+  club = Association.new([
+    member("Ann", 1, ["Bo"]),
+    member("Flo", 5, ["Bo"]),
+    member("Gus", 1, ["Bo"]),
+    member("Bo", 0, ["Ed"], budget: ["Cy", "Di"]),
+    member("Cy", 1),
+    member("Di", 1),
+    member("Ed", 1),
+  ])
+
+  var personal = only("Cy", Limits { others: 0 })
+  personal["Di"] = Limits { weight: 3 }
+  vote = club.resolve_within("budget", ["Cy", "Di", "Ed"], Limits {}, personal)
+  expect vote.displaced().into_list() == [("Ann", "Cy"), ("Flo", "Cy"), ("Gus", "Cy")]
+  expect delegated(vote) == ["Ann > Bo > Di", "Bo > Cy", "Flo > Bo > Ed", "Gus > Bo > Di"]
+  expect vote.wielded.into_list() == [("Cy", 1), ("Di", 3), ("Ed", 6)]
+}
