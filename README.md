@@ -151,7 +151,7 @@ The claims are on the calls themselves, and in proved.stet. They stop here:
 - Who gets the room when there's too little for everyone: the order in which members are placed, blank ones included, and that each keeps their usual chain if its wielder has room at their turn.
 - Which of the possible chains a displaced member gets. That includes its being the shortest, ties going by rank, and topic proxies coming first.
 - The error messages.
-- The speed and the memory. test/large.stet resolves four awkward shapes of 500,000 members, each within a time limit. test/large_limits.stet, test/limit_shapes.stet and test/many_displaced.stet do the same under limits, for up to 100,000 members. test/long_chains.stet limits the memory of long lines. test/large_chair.stet compares the time with and without a chair. test/long_names.stet limits the time and memory when one name is huge, and test/long_topics.stet when a topic is.
+- The speed and the memory. test/no_limits_awkward_shapes.stet resolves four awkward shapes of 500,000 members, each within a time limit. test/limits_half_displaced.stet, test/limits_every_mix.stet and test/limits_largest_votes.stet do the same under limits, for up to 100,000 members. test/limits_long_lines.stet limits the memory of long lines. test/chair_adds_little.stet compares the time with and without a chair. test/long_names.stet limits the time and memory when one name is huge, and test/long_topics.stet when a topic is.
 - That `stet add` warns of no panic or endless loop, and that an importer can prove as much for itself (test/importer.sh).
 
 The tests also compare random associations, with and without limits and a chair, against a model that lists every chain, and larger ones against `resolve`. No rule relies on a check at run time.

@@ -4,12 +4,13 @@
 
 import delegation { Association, Limits, Member }
 import tasks
+import ./sizing { check, run_within }
 
 const crowd_size = 50_000
 const name_size = 8 << 20
 
 // Each case takes about a tenth of a second.
-const limits = tasks.Limits { cpu: :total(3s), memory: 32 * name_size }
+const budget = tasks.Limits { cpu: :total(3s), memory: 32 * name_size }
 
 // The follower names the ranker, who names the whole crowd, including the bystander. They all name
 // the hub, who names the relay, who names the top.
@@ -58,24 +59,19 @@ fn check_cost(long: Place, instructions: Instructions, turnout: Turnout) {
   }
 
   what = "a long name for the {long.name}, {instructions.name} proxies, {turnout.name} active"
-  unused = tasks.isolated(limits: limits, () => club.resolve("budget", active).unused) catch e {
-    panic("{what}: {e}")
-  }
-
-  if unused != expected { panic("{what}: {unused} is unused, and not {expected}") }
+  unused = run_within(what, budget, () => club.resolve("budget", active).unused)
+  check(unused == expected, "with {what}, {unused} unused is {expected}")
 
   // The top has room for all but 5,000 of the others, and each of those is searched for in turn.
   pair = Limits { others: club.total - 5001 }
-  displaced = tasks.isolated(
-    limits: limits,
-    () => club.resolve_within("budget", active, pair).displaced_unused,
-  ) catch e {
-    panic("{what}, under limits: {e}")
-  }
+  displaced = run_within("{what}, under limits", budget, () => {
+    club.resolve_within("budget", active, pair).displaced_unused
+  })
 
-  if displaced != if turnout is :top { 5000 } else { 0 } {
-    panic("{what}: {displaced} is displaced")
-  }
+  check(
+    displaced == if turnout is :top { 5000 } else { 0 },
+    "with {what}, {displaced} is displaced",
+  )
 }
 
 // The whole crowd is blank, and the chair has the long name.
@@ -84,14 +80,12 @@ fn check_chair_cost() {
   crowd = List.filled_by(crowd_size, at => member("member {at}", [], :general))
   club = Association.new(crowd + [member(chair, [], :general)])
   pair = Limits { others: crowd_size / 2 }
-  unused = tasks.isolated(limits: limits, () => {
+  unused = run_within("a long name for the chair", budget, () => {
     limited = club.resolve_within("budget", [chair], pair, chair: chair)
     (club.resolve("budget", [chair], chair).unused, limited.unused)
-  }) catch e {
-    panic("a long name for the chair: {e}")
-  }
+  })
 
-  if unused != (0, crowd_size / 2) { panic("a long name for the chair: {unused} is unused") }
+  check(unused == (0, crowd_size / 2), "with a long name for the chair, {unused} is unused")
 }
 
 fn main() {

@@ -4,12 +4,13 @@
 
 import delegation { Association, Limits, Member }
 import tasks
+import ./sizing { check, run_within }
 
 const crowd_size = 20_000
 const name_size = 8 << 20
 
 // Each case takes about a tenth of a second.
-const limits = tasks.Limits { cpu: :total(3s), memory: 32 * name_size }
+const budget = tasks.Limits { cpu: :total(3s), memory: 32 * name_size }
 
 // The long topic is the one that's voted on, or the one that the last member has a list for, or
 // both. Or else they're two topics that differ only at the end.
@@ -33,15 +34,13 @@ fn check_cost(long: Text, place: Place, other_topics: Int) {
   club = Association.new(members)
   active: List<Text> = ["member 0", "member 1"]
   what = "a long topic that's {place.name}, among {other_topics} others"
-  carried = tasks.isolated(limits: limits, () => {
+  carried = run_within(what, budget, () => {
     pair = Limits { others: crowd_size - 102 }
     limited = club.resolve_within(topic, active, pair, chair: "member 0")
     (club.resolve(topic, active).wielded["member 1"], limited.wielded["member 1"])
-  }) catch e {
-    panic("{what}: {e}")
-  }
+  })
 
-  if carried != (if place is :both { 2 } else { 1 }, 101) { panic("{what}: {carried} is carried") }
+  check(carried == (if place is :both { 2 } else { 1 }, 101), "with {what}, {carried} is carried")
 }
 
 fn main() {

@@ -4,24 +4,14 @@
 import delegation { Association, Limits, Member, Outcome }
 import random
 import tasks
+import ./sizing { check, name, vote_within }
 
 // A vote may take memory only in proportion to its members.
 const bytes_per_member = 3000
 
-fn name(number: Int) -> Text { "member {number}" }
-
-fn check(holds: Bool, what: Str) {
-  if not holds { panic("not true: {what}") }
-}
-
-// The first few members are active.
-fn resolve(what: Str, members: [Member], present: Int, pair: Limits) -> Outcome {
-  club = Association.new(members)
-  active = List.filled_by(present, name)
-  limits = tasks.Limits { memory: members.size * bytes_per_member }
-  tasks.isolated(limits: limits, () => club.resolve_within("budget", active, pair)) catch e {
-    panic("{what}: {e}")
-  }
+fn resolve(what: Str, members: [Member], present: Size, pair: Limits) -> Outcome {
+  budget = tasks.Limits { memory: members.size * bytes_per_member }
+  vote_within(what, budget, Association.new(members), present, pair)
 }
 
 // The third member names the first two, and each later one names the member just before.

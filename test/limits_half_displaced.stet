@@ -3,19 +3,19 @@
 
 import delegation { Association, Limits, Member }
 import random
+import tasks
+import ./sizing { check, name, vote_within }
 
 const size = 10_000
 const active_count = size / 10
 
 // Each case takes under a second. This leaves room for a slow machine, but not for
 // resolving the whole association again for each displaced member.
-const time_limit = 10s
+const budget = tasks.Limits { cpu: :total(10s) }
 
 // Whom a member names: anyone at all, someone just before them in the list, which makes chains
 // thousands long, or most often one of the first few.
 type Shape = anyone | neighbors | popular
-
-fn name(number: Int) -> Text { "member {number}" }
 
 fn pick_member(edit rng: random.Rng, shape: Shape, at: Int) -> Member {
   var member = Member { name: name(at), weight: 1 + rng.below(100) }
@@ -36,15 +36,8 @@ fn check_cost(shape: Shape, limits: Limits, personal: Map<Text, Limits> = Map())
   var rng = random.new(1)
   club = Association.new(List.filled_by(size, at => pick_member(edit rng, shape, at)))
 
-  started = Clock.monotonic()
-  vote = club.resolve_within("budget", List.filled_by(active_count, name), limits, personal)
-  took = Clock.monotonic() - started
-
-  displaced = vote.displaced()
-  moved = displaced.count((each, _) => not vote.stranded.has(each))
-  report = "{shape.name}: {displaced.size} displaced and {moved} placed again in {took}"
-  Console.print(report)
-  if took > time_limit or not (4500 <= displaced.size <= 5500) { panic("{report}") }
+  displaced = vote_within(shape.name, budget, club, active_count, limits, personal).displaced().size
+  check(4500 <= displaced <= 5500, "with {shape.name}, {displaced} displaced is about half")
 }
 
 fn main() {

@@ -3,41 +3,17 @@
 import delegation { Association, Limits, Member, Outcome }
 import random
 import tasks
+import ./sizing { check, name, vote_within }
 
 const size = 100_000
 const active_count = size / 10
 
-fn name(number: Int) -> Text { "member {number}" }
-
-fn check(holds: Bool, what: Str) {
-  if not holds { panic("not true: {what}") }
-}
+// These leave room for a slow machine, but not for a pass over everyone for each displaced member.
+const budget = tasks.Limits { cpu: :total(5s) }
+const random_budget = tasks.Limits { cpu: :total(30s) }
 
 fn pick_names(edit rng: random.Rng, count: Int) -> List<Text> {
   List.filled_by(count, _ => name(rng.below(size)))
-}
-
-// The first few members are active. The time limits leave room for a slow machine, but not for a
-// pass over everyone for each displaced member.
-fn resolve(
-  what: Str,
-  members: [Member],
-  present: Int,
-  pair: Limits,
-  time_limit: Duration = 5s,
-) -> Outcome {
-  club = Association.new(members)
-  active = List.filled_by(present, name)
-  started = Clock.monotonic()
-  vote = tasks.isolated(
-    limits: tasks.Limits { cpu: :total(time_limit) },
-    () => club.resolve_within("budget", active, pair),
-  ) catch e {
-    panic("{what}: {e}")
-  }
-
-  Console.print("{what}: {Clock.monotonic() - started}")
-  vote
 }
 
 fn random_proxies() {
@@ -49,7 +25,8 @@ fn random_proxies() {
     member
   })
 
-  vote = resolve("random proxies", members, active_count, Limits { weight: 300 }, time_limit: 30s)
+  club = Association.new(members)
+  vote = vote_within("random proxies", random_budget, club, active_count, Limits { weight: 300 })
   check(45_000 <= vote.displaced().size <= 55_000, "about half are displaced")
 }
 
@@ -61,7 +38,8 @@ fn everyone_is_full() {
     Member { name: name(at), weight: 1, general }
   })
 
-  vote = resolve("everyone is full", members, active_count, Limits { others: 2 })
+  club = Association.new(members)
+  vote = vote_within("everyone is full", budget, club, active_count, Limits { others: 2 })
   check(vote.wielded.values() == List.filled(active_count, 3), "each active person carries 3")
   check(vote.stranded.keys() == List.filled_by(70_000, at => name(30_000 + at)), "the last are out")
   check(vote.unused == 70_000, "their weight is unused")
@@ -70,7 +48,8 @@ fn everyone_is_full() {
 fn rank_one_slate(member_count: Int, slate_size: Int, others: Int) -> Outcome {
   slate = List.filled_by(slate_size, name)
   members = List.filled_by(member_count, at => Member { name: name(at), weight: 1, general: slate })
-  resolve("a slate of {slate_size}", members, slate_size, Limits { others })
+  club = Association.new(members)
+  vote_within("a slate of {slate_size}", budget, club, slate_size, Limits { others })
 }
 
 fn one_slate() {
@@ -93,7 +72,8 @@ fn plain_forms() {
     Member { name: name(at), weight: 1, general }
   })
 
-  vote = resolve("plain forms", members, active_count, Limits { others: 20 })
+  club = Association.new(members)
+  vote = vote_within("plain forms", budget, club, active_count, Limits { others: 20 })
   displaced = vote.displaced()
   check(vote.wielded[name(0)] == 21 and vote.unused == 0, "the first member carries 21")
   check(displaced.size == 89_980, "the rest are displaced")

@@ -2,17 +2,13 @@
 // a careless one quadratic time.
 
 import delegation { Association, Member }
+import tasks
+import ./sizing { check, name, run_within }
 
 const size = 500_000
 
 // Each shape takes about a second. This leaves room for a slow machine, but not for quadratic time.
-const time_limit = 15s
-
-fn name(number: Int) -> Text { "member {number}" }
-
-fn check(holds: Bool, what: Str) {
-  if not holds { panic("not true: {what}") }
-}
+const budget = tasks.Limits { cpu: :total(15s) }
 
 // Everyone names the next member, and the last names the first.
 fn one_long_loop() {
@@ -65,15 +61,9 @@ fn a_tie_at_every_step() {
   check(vote.wielded.values() == [1, size - 1], "every tie goes to the better rank")
 }
 
-fn in_time<E>(shape: fn() fails E) fails E {
-  started = Clock.monotonic()
-  shape()
-  check(Clock.monotonic() - started < time_limit, "the shape is resolved in time")
-}
-
 fn main() {
-  in_time(one_long_loop)
-  in_time(one_popular_fallback)
-  in_time(one_long_ranking)
-  in_time(a_tie_at_every_step)
+  run_within("one long loop", budget, one_long_loop)
+  run_within("one popular fallback", budget, one_popular_fallback)
+  run_within("one long ranking", budget, one_long_ranking)
+  run_within("a tie at every step", budget, a_tie_at_every_step)
 }

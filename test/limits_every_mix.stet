@@ -4,13 +4,14 @@
 import delegation { Association, Limits, Member }
 import random
 import tasks
+import ./sizing { check, name, vote_within }
 
 const size = 40_000
 const active_count = size / 10
 
 // The slowest takes about a second. A pass over everyone for each displaced member takes five or
 // more.
-const limits = tasks.Limits { cpu: :total(4s) }
+const budget = tasks.Limits { cpu: :total(4s) }
 
 // Whom everyone names: anyone, the same slate, the first member and then any active person, or an
 // absent hub who names the slate. Or else a full person, and then absentees who lead to nobody
@@ -21,8 +22,6 @@ type Shape = anyone | slate | forms | hub | dead_end
 type Instructions = general | by_topic
 type Weights = equal | mixed | falling
 type Limit = weight | others
-
-fn name(number: Int) -> Text { "member {number}" }
 
 fn pick_proxies(edit rng: random.Rng, shape: Shape, at: Int) -> List<Int> {
   match shape {
@@ -64,17 +63,8 @@ fn check_cost(what: Str, club: Association, limit: Limit) {
     :others => Limits { others: 4 }
   }
 
-  active = List.filled_by(active_count, name)
-  started = Clock.monotonic()
-  vote = tasks.isolated(limits: limits, () => club.resolve_within("budget", active, pair)) catch e {
-    panic("{what}: {e}")
-  }
-
-  took = Clock.monotonic() - started
-  displaced = vote.displaced().size
-  report = "{what}: {displaced} displaced in {took}"
-  Console.print(report)
-  if displaced < size / 4 { panic("{report}") }
+  displaced = vote_within(what, budget, club, active_count, pair).displaced().size
+  check(displaced >= size / 4, "with {what}, {displaced} displaced is at least a quarter")
 }
 
 fn main() {

@@ -2,11 +2,10 @@
 
 import delegation { Association, Limits, Member, Outcome }
 import random
+import ./sizing { name }
 
 const size = 100_000
 const active_count = size / 10
-
-fn name(number: Int) -> Text { "member {number}" }
 
 // The quickest of several runs, since the machine may be busy.
 fn best_time<E>(listed: Int, resolve: fn() -> Outcome fails E) -> Duration fails E {
