@@ -2,9 +2,9 @@
 
 import ./instructions { Members, first_choices, topic_proxies }
 
-// The blank members, in the order they were given, each with the chair's position among the
-// wielders. They get no routes, so that nobody else's chain can pass through them, and so that the
-// chair's name, which can be long, isn't copied for each.
+// The blank members, in the order they were given, each with the chair's seat. They get no routes,
+// so that nobody else's chain can pass through them, and so that the chair's name, which can be
+// long, isn't copied for each.
 pub type Blanks = Map<Text, Size>
 
 // There are none unless the chair is active.

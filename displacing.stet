@@ -8,7 +8,7 @@ import ./instructions { Member, Members, topic_proxies }
 import ./limits { Limits, Personal, Room, pair_for }
 import ./network { Choices, Network, Path, are_choices_of, has_no_repeats, is_path, reaches }
 import ./outcome { Displacement, Displacements, seat_of, weight_reaching }
-import ./placement { Detour, Seat, Share, keep_usual, place }
+import ./placement { Detour, Carrier, Share, keep_usual, place }
 import ./routing { Chain, Routes }
 import ./trails { Trails }
 
@@ -54,26 +54,27 @@ pub fn find_displacements(
     result.0.is_empty()
   }
 
-  spec empty = empty_seats(members, wielders, everyone, personal)
+  spec empty = empty_carriers(members, wielders, everyone, personal)
   spec unplaced = unplaced_shares(members, routes)
   proof loose_limits_fit(
     members, wielders, routes, blanks, everyone, personal, empty, empty, unplaced,
   )
-  var (seats, shares, trails) = place_routed(members, topic, wielders, routes, everyone, personal)
+  var (carriers, shares, trails) =
+    place_routed(members, topic, wielders, routes, everyone, personal)
 
   // The blank members come after even the displaced, so that they take nobody else's room.
   blank_members = appoint_chair(members, blanks, edit shares)
   proof loose_limits_fit(
-    members, wielders, routes, blanks, everyone, personal, empty, seats, shares,
+    members, wielders, routes, blanks, everyone, personal, empty, carriers, shares,
   )
-  keep_usual(blank_members, edit seats, edit shares)
+  keep_usual(blank_members, edit carriers, edit shares)
   spec placed = shares
   displacements = list_displaced(members, shares)
 
   proof trails_are_listed(members, placed, displacements, trails)
   spec links = Network.new(members, topic, wielders)
   proof detours_are_sound(
-    members, topic, wielders, routes, blanks, displacements, links.choices, seats, placed,
+    members, topic, wielders, routes, blanks, displacements, links.choices, carriers, placed,
   )
   proof rooms_match_limits(
     members,
@@ -84,15 +85,15 @@ pub fn find_displacements(
     everyone,
     personal,
     empty,
-    seats,
+    carriers,
     placed,
   )
   proof chair_is_filled(
-    members, wielders, routes, blanks, displacements, everyone, personal, seats, placed,
+    members, wielders, routes, blanks, displacements, everyone, personal, carriers, placed,
   )
   proof no_room_is_wasted(
     members, topic, wielders, routes, blanks, displacements, everyone, personal, links.choices,
-    seats, placed,
+    carriers, placed,
   )
   (displacements, trails)
 }
@@ -105,37 +106,37 @@ fn place_routed(
   routes: Routes,
   everyone: Limits,
   personal: Personal,
-) -> (List<Seat>, List<Share>, Trails) {
+) -> (List<Carrier>, List<Share>, Trails) {
   proved require are_inputs(members, wielders.keys(), routes, Blanks(), everyone, personal)
 
-  var seats = empty_seats(members, wielders, everyone, personal)
+  var carriers = empty_carriers(members, wielders, everyone, personal)
   var shares = unplaced_shares(members, routes)
-  trails = place(Network.new(members, topic, wielders), edit seats, edit shares)
-  (seats, shares, trails)
+  trails = place(Network.new(members, topic, wielders), edit carriers, edit shares)
+  (carriers, shares, trails)
 }
 
-fn empty_seats(
+fn empty_carriers(
   members: Members,
   wielders: Set<Text>,
   everyone: Limits,
   personal: Personal,
-) -> List<Seat> {
+) -> List<Carrier> {
   proved require limits.are_valid(members, everyone, personal)
   proved require every name in wielders.keys() { members.has(name) and members[name].weight >= 0 }
-  claim are_seats_of(members, wielders.keys(), result)
+  claim are_carriers_of(members, wielders.keys(), result)
   claim are_empty(members, wielders.keys(), everyone, personal, result)
 
-  var seats = List<Seat>()
+  var carriers = List<Carrier>()
   for at in 0..wielders.size {
-    invariant are_seats_of(members, wielders.keys()[..at], seats)
+    invariant are_carriers_of(members, wielders.keys()[..at], carriers)
 
     name = wielders.key_at(at)
     member = members.position(name) else never
     pair = personal.get(name) else everyone
-    seats.push(Seat { member, room: Room.new(pair, members.value_at(member).weight) })
+    carriers.push(Carrier { member, room: Room.new(pair, members.value_at(member).weight) })
   }
 
-  seats
+  carriers
 }
 
 fn unplaced_shares(members: Members, routes: Routes) -> List<Share> {
@@ -150,9 +151,9 @@ fn unplaced_shares(members: Members, routes: Routes) -> List<Share> {
 
     weight = members.value_at(at).weight
     if routes.get(members.key_at(at)) is some(route) and route.proxy is not none {
-      shares.push(Share { weight, usual_wielder: route.wielder, usual_steps: route.steps })
+      shares.push(Share { weight, usual_seat: route.seat, usual_steps: route.steps })
     } else {
-      shares.push(Share { weight, usual_wielder: none, usual_steps: 0 })
+      shares.push(Share { weight, usual_seat: none, usual_steps: 0 })
     }
   }
 
@@ -187,7 +188,7 @@ fn appoint_chair(members: Members, blanks: Blanks, edit shares: List<Share>) -> 
     }
 
     at = members.position(name) else never
-    shares[at].usual_wielder = chair
+    shares[at].usual_seat = chair
     positions.push(at)
   }
 
@@ -208,14 +209,14 @@ fn list_displaced(members: Members, take shares: List<Share>) -> Displacements {
     invariant displacements.keys()
       == members.keys()[..at].filter(name => is_displaced(members, given, name))
 
-    usual_wielder = share.usual_wielder else continue
+    usual_seat = share.usual_seat else continue
     detour: Detour? = match take share.place {
       :usual => continue
       :detour(found) => found
       :unplaced => none
     }
 
-    displacements[members.key_at(at)] = Displacement { usual_wielder, detour }
+    displacements[members.key_at(at)] = Displacement { usual_seat, detour }
   }
 
   proof filter_same(

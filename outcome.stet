@@ -17,7 +17,7 @@ pub type Outcome {
   // The part of the unused weight that belongs to displaced members.
   pub readonly displaced_unused: Int,
   // The usual chains share their tails, so only their first steps are kept. Written out, a line of
-  // n members would take n² / 2 names. A route's wielder is a position in `wielded`.
+  // n members would take n² / 2 names. A seat is a position in `wielded`.
   internal readonly routes: Routes,
   // The members who have no route, but whose usual chain goes straight to the chair.
   internal readonly blanks: Blanks,
@@ -29,13 +29,13 @@ pub type Outcome {
   internal readonly names: List<Text>,
 }
   claim routing.is_linked(@routes)
-  claim routing.numbers_wielders(@wielded.keys(), @routes)
+  claim routing.numbers_seats(@wielded.keys(), @routes)
   claim routing.is_shortest_first(@routes)
   claim are_consistent(@wielded.keys(), @routes, @blanks, @displacements, @names)
   claim have_trails(@displacements, @trails)
 
 // There's no detour if the member found no room.
-pub data Displacement { usual_wielder: Size, detour: Detour? }
+pub data Displacement { usual_seat: Size, detour: Detour? }
 
 pub type Displacements = Map<Text, Displacement>
 
@@ -73,7 +73,7 @@ pub fn tally(
   take names: List<Text>,
 ) -> Outcome {
   proved require routing.is_linked(routes) and routing.keeps_active(wielders.keys(), routes)
-  proved require routing.numbers_wielders(wielders.keys(), routes)
+  proved require routing.numbers_seats(wielders.keys(), routes)
   proved require routing.is_shortest_first(routes)
   proved require are_consistent(wielders.keys(), routes, blanks, displacements, names)
   proved require have_trails(displacements, trails)
@@ -183,8 +183,8 @@ pub fn tally(
 fn find_seat(routes: Routes, blanks: Blanks, displacements: Displacements, name: Str) -> Size? {
   claim result == seat_of(routes, blanks, displacements, name)
 
-  if displacements.get(name) is some(displacement) { return displacement.detour?.wielder }
-  routes.get(name)?.wielder else blanks.get(name)
+  if displacements.get(name) is some(displacement) { return displacement.detour?.seat }
+  routes.get(name)?.seat else blanks.get(name)
 }
 
 // The active person who carries this member's weight, or none if it's unused.
@@ -259,7 +259,7 @@ pub fn Outcome.displaced(self) -> Map<Text, Text> {
   for name, displacement in @displacements {
     invariant displaced.keys() + _rest.keys() == @displacements.keys()
 
-    displaced[name] = @wielded.key_at(displacement.usual_wielder)
+    displaced[name] = @wielded.key_at(displacement.usual_seat)
   }
 
   displaced
@@ -368,7 +368,7 @@ pub spec fn are_consistent(
   (every name, seat in blanks { not routes.has(name) and seat < wielders.size })
     and every name, displacement in displacements {
       if blanks.has(name) {
-        blanks[name] == displacement.usual_wielder and displacement.detour is none
+        blanks[name] == displacement.usual_seat and displacement.detour is none
       } else {
         leaves_route(wielders, routes, names, name, displacement)
       }
@@ -390,19 +390,19 @@ spec fn leaves_route(
 ) -> Bool {
   routes.has(name)
     and routes[name].proxy is not none
-    and routes[name].wielder == displacement.usual_wielder
+    and routes[name].seat == displacement.usual_seat
     and if displacement.detour is some(detour) {
       detour.chain.size > 0
-        and detour.wielder < wielders.size
+        and detour.seat < wielders.size
         and (every member in detour.chain { member < names.size })
         and names[detour.chain[0]] == name
-        and names[detour.chain[detour.chain.size - 1]] == wielders[detour.wielder]
+        and names[detour.chain[detour.chain.size - 1]] == wielders[detour.seat]
     }
 }
 
 // Without limits, a member's weight goes where their route ends, or to the chair if they're blank.
 pub spec fn usual_seat(routes: Routes, blanks: Blanks, name: Str) -> Int? {
-  if routes.has(name) { routes[name].wielder } else { blanks.get(name) }
+  if routes.has(name) { routes[name].seat } else { blanks.get(name) }
 }
 
 // A displaced member's weight goes where their detour ends.
@@ -413,7 +413,7 @@ pub spec fn seat_of(
   name: Str,
 ) -> Int? {
   if displacements.has(name) {
-    displacements[name].detour?.wielder
+    displacements[name].detour?.seat
   } else {
     usual_seat(routes, blanks, name)
   }
@@ -444,15 +444,15 @@ pub proof fn seats_have_names(vote: Outcome) {
   }
 }
 
-// The weight of the members who have this wielder, or for none, who have no wielder.
+// The weight of the members whose weight goes to this seat, or for none, to nobody.
 pub spec fn weight_reaching(
   members: [MapEntry<Text, Member>],
   routes: Routes,
   blanks: Blanks,
   displacements: Displacements,
-  wielder: Int?,
+  seat: Int?,
 ) -> Int {
-  members.sum(entry => if seat_of(routes, blanks, displacements, entry.key) == wielder {
+  members.sum(entry => if seat_of(routes, blanks, displacements, entry.key) == seat {
     entry.value.weight
   } else {
     0

@@ -12,18 +12,18 @@ fn places(weights: [Int; 3], limits: Limits) -> List<Placed> {
   }
 
   members["Ann"].general = ["Bo"]
-  var seats = List.filled_by(2, at => Seat { member: 3 + at, room: Room.new(limits, 0) })
-  var shares = List.filled(5, Share { weight: 0, usual_wielder: none, usual_steps: 0 })
+  var carriers = List.filled_by(2, at => Carrier { member: 3 + at, room: Room.new(limits, 0) })
+  var shares = List.filled(5, Share { weight: 0, usual_seat: none, usual_steps: 0 })
   for at, weight in weights {
-    shares[at] = Share { weight, usual_wielder: 0, usual_steps: if at == 0 { 2 } else { 1 } }
+    shares[at] = Share { weight, usual_seat: 0, usual_steps: if at == 0 { 2 } else { 1 } }
   }
 
   active: List<Text> = ["Di", "Ed"]
-  trails = place(Network.new(members, "budget", Set.of(active)), edit seats, edit shares)
+  trails = place(Network.new(members, "budget", Set.of(active)), edit carriers, edit shares)
   shares[..3].map(share => match share.place {
     :unplaced => Placed.unplaced
     :usual => :usual
-    :detour(detour) => :detour(detour.wielder, trails.write_out(detour.trail))
+    :detour(detour) => :detour(detour.seat, trails.write_out(detour.trail))
   })
 }
 

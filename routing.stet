@@ -15,9 +15,9 @@ pub type Proxies = Map<Text, List<Text>>
 type Delegators = Map<Text, List<Size>>
 
 // The first step of a person's chain, and where the chain ends. The rest of it is the proxy's
-// route. Someone who is active has no proxy, and is their own wielder. The wielder is a position
-// in the list of active people, since any number of routes may end at one long name.
-pub data Route { proxy: Text?, wielder: Size, steps: Size }
+// route. Someone who is active has no proxy, and is their own wielder. A seat is a wielder's
+// position in the list of active people, since any number of routes may end at one long name.
+pub data Route { proxy: Text?, seat: Size, steps: Size }
 
 // Someone who can't reach an active person has no entry.
 pub type Routes = Map<Text, Route>
@@ -26,7 +26,7 @@ pub type Routes = Map<Text, Route>
 // none of them is never visited, so neither needs any special treatment.
 pub fn find_routes(proxies: Proxies, active: [Text]) -> Routes {
   claim are_best_routes(proxies, active, result)
-  claim numbers_wielders(active, result)
+  claim numbers_seats(active, result)
   claim is_shortest_first(result)
   claim terminates
 
@@ -34,10 +34,10 @@ pub fn find_routes(proxies: Proxies, active: [Text]) -> Routes {
   var routes = Routes()
   for at, name in active {
     invariant every each in active[..at] { routes.has(each) }
-    invariant numbers_wielders(active, routes)
+    invariant numbers_seats(active, routes)
     invariant every _, route in routes { route.proxy is none and route.steps == 0 }
 
-    routes[name] = Route { proxy: none, wielder: at, steps: 0 }
+    routes[name] = Route { proxy: none, seat: at, steps: 0 }
   }
 
   // These are the people whose chains have exactly `steps` steps, each listed once.
@@ -47,7 +47,7 @@ pub fn find_routes(proxies: Proxies, active: [Text]) -> Routes {
   var is_met = List.filled(proxies.size, false)
   while not frontier.is_empty() {
     invariant is_linked(routes) and keeps_active(active, routes) and follows_rank(proxies, routes)
-    invariant numbers_wielders(active, routes)
+    invariant numbers_seats(active, routes)
     invariant every _, route in routes { route.steps <= steps }
     invariant is_level(routes, steps, frontier)
     invariant is_shortest_first(routes)
@@ -60,9 +60,7 @@ pub fn find_routes(proxies: Proxies, active: [Text]) -> Routes {
     frontier = add_level(proxies, delegators, edit routes, edit is_met, frontier, steps)
     prove every name, route in routes {
       before.has(name)
-        or (route.proxy is some(proxy)
-          and before.has(proxy)
-          and before[proxy].wielder == route.wielder)
+        or (route.proxy is some(proxy) and before.has(proxy) and before[proxy].seat == route.seat)
     }
 
     steps += 1
@@ -155,7 +153,7 @@ fn best_route(ranked: [Text], routes: Routes, steps: Size) -> Route {
 
   for proxy in ranked {
     if routes.get(proxy) is some(onward) and onward.steps == steps {
-      return Route { proxy, wielder: onward.wielder, steps: steps + 1 }
+      return Route { proxy, seat: onward.seat, steps: steps + 1 }
     }
   }
 

@@ -10,12 +10,12 @@ proof fn detours_are_sound(
   blanks: Blanks,
   displacements: Displacements,
   choices: [Choices],
-  seats: [Seat],
+  carriers: [Carrier],
   shares: [Share],
 ) {
   require are_choices_of(members, topic, wielders, choices),
-    placement.are_well_formed(choices, seats, shares)
-  require are_seats_of(members, wielders.keys(), seats),
+    placement.are_well_formed(choices, carriers, shares)
+  require are_carriers_of(members, wielders.keys(), carriers),
     are_shares_of(members, routes, blanks, shares)
   require lists_displaced(members, shares, displacements)
   require every name, seat in blanks { not routes.has(name) and seat < wielders.size }
@@ -37,7 +37,7 @@ proof fn trails_are_listed(
   claim outcome.have_trails(displacements, trails)
 }
 
-// What's left of each seat's room is the wielder's limits, less all that they carry.
+// What's left of each carrier's room is their limits, less all that they carry.
 spec fn are_remainders(
   members: Members,
   wielders: [Text],
@@ -46,15 +46,15 @@ spec fn are_remainders(
   displacements: Displacements,
   everyone: Limits,
   personal: Personal,
-  seats: [Seat],
+  carriers: [Carrier],
 ) -> Bool {
-  seats.size == wielders.size and every seat, wielder in wielders {
+  carriers.size == wielders.size and every seat, wielder in wielders {
     pair = pair_for(everyone, personal, wielder)
     weight = weight_reaching(members.entry_list(), routes, blanks, displacements, seat)
     others = others_reaching(members.entry_list(), routes, blanks, displacements, seat, wielder)
     limits.is_left(
       Room { weight: pair.weight, others: pair.others },
-      seats[seat].room,
+      carriers[seat].room,
       weight,
       others,
     )
@@ -69,16 +69,18 @@ proof fn rooms_match_limits(
   displacements: Displacements,
   everyone: Limits,
   personal: Personal,
-  empty: [Seat],
-  seats: [Seat],
+  empty: [Carrier],
+  carriers: [Carrier],
   shares: [Share],
 ) {
   require are_inputs(members, wielders, routes, blanks, everyone, personal)
   require are_empty(members, wielders, everyone, personal, empty),
-    placement.accounts_for(empty, seats, shares)
+    placement.accounts_for(empty, carriers, shares)
   require are_shares_of(members, routes, blanks, shares),
     lists_displaced(members, shares, displacements)
-  claim are_remainders(members, wielders, routes, blanks, displacements, everyone, personal, seats)
+  claim are_remainders(
+    members, wielders, routes, blanks, displacements, everyone, personal, carriers,
+  )
   claim are_all_within(members, wielders, routes, blanks, displacements, everyone, personal)
 
   entries = members.entry_list()
@@ -116,10 +118,10 @@ proof fn given_adds_up(
       and entry.value.weight >= 0
       and if entry.key == wielder {
         seat_of(routes, blanks, displacements, entry.key) == seat
-          and placement.carrier(shares[at]) != seat
+          and placement.given_seat(shares[at]) != seat
       } else {
         (seat_of(routes, blanks, displacements, entry.key) == seat)
-          == (placement.carrier(shares[at]) == seat)
+          == (placement.given_seat(shares[at]) == seat)
       }
   }
 
@@ -171,13 +173,13 @@ proof fn loose_limits_fit(
   blanks: Blanks,
   everyone: Limits,
   personal: Personal,
-  empty: [Seat],
-  seats: [Seat],
+  empty: [Carrier],
+  carriers: [Carrier],
   shares: [Share],
 ) {
   require are_inputs(members, wielders.keys(), routes, blanks, everyone, personal)
   require are_empty(members, wielders.keys(), everyone, personal, empty),
-    placement.accounts_for(empty, seats, shares)
+    placement.accounts_for(empty, carriers, shares)
   require are_shares_of(members, routes, blanks, shares)
     or are_shares_of(members, routes, Blanks(), shares)
   claim if has_no_detours(shares)
@@ -190,7 +192,7 @@ proof fn loose_limits_fit(
         everyone,
         personal,
       ) {
-    placement.all_would_fit(seats, shares)
+    placement.all_would_fit(carriers, shares)
   }
 
   if not has_no_detours(shares) { return }
@@ -223,11 +225,9 @@ proof fn waiting_adds_up(
       and entry.value.weight >= 0
       and shares[at].place is not :detour(_)
       and if entry.key == wielder {
-        seat_of(routes, blanks, displacements, entry.key) == seat
-          and shares[at].usual_wielder != seat
+        seat_of(routes, blanks, displacements, entry.key) == seat and shares[at].usual_seat != seat
       } else {
-        seat_of(routes, blanks, displacements, entry.key) == seat
-          or shares[at].usual_wielder != seat
+        seat_of(routes, blanks, displacements, entry.key) == seat or shares[at].usual_seat != seat
       }
   }
 
@@ -256,11 +256,11 @@ proof fn no_room_is_wasted(
   everyone: Limits,
   personal: Personal,
   choices: [Choices],
-  seats: [Seat],
+  carriers: [Carrier],
   shares: [Share],
 ) {
   require are_choices_of(members, topic, wielders, choices),
-    are_seats_of(members, wielders.keys(), seats)
+    are_carriers_of(members, wielders.keys(), carriers)
   require are_remainders(
     members,
     wielders.keys(),
@@ -269,14 +269,14 @@ proof fn no_room_is_wasted(
     displacements,
     everyone,
     personal,
-    seats,
+    carriers,
   )
   require are_shares_of(members, routes, blanks, shares),
     lists_displaced(members, shares, displacements)
   require every member, share in shares {
     share.weight >= 0
       and (is_blank(members, topic, wielders.keys(), members.key_at(member))
-        or placement.is_settled(choices, seats, member, share))
+        or placement.is_settled(choices, carriers, member, share))
   }
 
   claim wastes_no_room(
@@ -311,13 +311,13 @@ proof fn no_room_is_wasted(
         prove passes_to(members, topic, wielders.keys(), chain.names[0], chain.names[1])
       }
 
-      prove placement.finds_no_room(choices, seats, start, members[chain.names[0]].weight)
+      prove placement.finds_no_room(choices, carriers, start, members[chain.names[0]].weight)
       prove every at, wielder in wielders.keys() {
         if wielder == chain.names[chain.names.size - 1] {
-          reaches(choices, start, seats[at].member)
+          reaches(choices, start, carriers[at].member)
         }
       } by {
-        chain_is_path(members, topic, wielders, choices, chain.names, start, seats[at].member)
+        chain_is_path(members, topic, wielders, choices, chain.names, start, carriers[at].member)
       }
     }
   }
@@ -331,7 +331,7 @@ proof fn chair_is_filled(
   displacements: Displacements,
   everyone: Limits,
   personal: Personal,
-  seats: [Seat],
+  carriers: [Carrier],
   shares: [Share],
 ) {
   require are_remainders(
@@ -342,7 +342,7 @@ proof fn chair_is_filled(
     displacements,
     everyone,
     personal,
-    seats,
+    carriers,
   )
   require are_shares_of(members, routes, blanks, shares),
     lists_displaced(members, shares, displacements)
@@ -350,7 +350,7 @@ proof fn chair_is_filled(
     if blanks.has(members.key_at(at)) {
       share.weight >= 0
         and not routes.has(members.key_at(at))
-        and not placement.could_be_kept(seats, share)
+        and not placement.could_be_kept(carriers, share)
     }
   }
 

@@ -147,7 +147,7 @@ spec fn are_inputs(
 ) -> Bool {
   limits.are_valid(members, everyone, personal)
     and (every _, member in members { member.weight >= 0 })
-    and routing.numbers_wielders(wielders, routes)
+    and routing.numbers_seats(wielders, routes)
     and (every name, seat in blanks {
       members.has(name) and not routes.has(name) and seat < wielders.size
     })
@@ -155,13 +155,13 @@ spec fn are_inputs(
       members.has(name)
         and routes.has(name)
         and routes[name].proxy is none
-        and routes[name].wielder == seat
+        and routes[name].seat == seat
     }
 }
 
-spec fn are_seats_of(members: Members, wielders: [Text], seats: [Seat]) -> Bool {
-  seats.size == wielders.size and every at, seat in seats {
-    seat.member < members.size and members.key_at(seat.member) == wielders[at]
+spec fn are_carriers_of(members: Members, wielders: [Text], carriers: [Carrier]) -> Bool {
+  carriers.size == wielders.size and every seat, carrier in carriers {
+    carrier.member < members.size and members.key_at(carrier.member) == wielders[seat]
   }
 }
 
@@ -170,12 +170,12 @@ spec fn are_empty(
   wielders: [Text],
   everyone: Limits,
   personal: Personal,
-  seats: [Seat],
+  carriers: [Carrier],
 ) -> Bool {
-  seats.size == wielders.size and every at, name in wielders {
+  carriers.size == wielders.size and every at, name in wielders {
     members.has(name)
       and limits.is_empty_room(
-        seats[at].room,
+        carriers[at].room,
         pair_for(everyone, personal, name),
         members[name].weight,
       )
@@ -195,17 +195,17 @@ spec fn is_share_of(
 ) -> Bool {
   share.weight == entry.value.weight
     and if routes.has(entry.key) and routes[entry.key].proxy is not none {
-      share.usual_wielder == routes[entry.key].wielder
+      share.usual_seat == routes[entry.key].seat
     } else if blanks.has(entry.key) {
-      share.usual_wielder == blanks[entry.key] and share.place is not :detour(_)
+      share.usual_seat == blanks[entry.key] and share.place is not :detour(_)
     } else {
-      share.usual_wielder is none and share.place is :unplaced
+      share.usual_seat is none and share.place is :unplaced
     }
 }
 
 // The chair, if there is one, has become the usual wielder.
 spec fn is_appointed(chair: Size?, before: Share, after: Share) -> Bool {
-  after == Share { ..before, usual_wielder: chair else before.usual_wielder }
+  after == Share { ..before, usual_seat: chair else before.usual_seat }
 }
 
 spec fn lists_displaced(members: Members, shares: [Share], displacements: Displacements) -> Bool {
@@ -236,7 +236,7 @@ pub spec fn ignores_chair(
 spec fn is_listed(displacements: Displacements, name: Text, share: Share) -> Bool {
   if placement.is_undisturbed(share) { return not displacements.has(name) }
   displacement = displacements.get(name) else return false
-  share.usual_wielder == displacement.usual_wielder
+  share.usual_seat == displacement.usual_seat
     and if share.place is :detour(detour) {
       displacement.detour == detour
     } else {

@@ -22,7 +22,7 @@ pub spec fn is_linked(routes: Routes) -> Bool {
 spec fn leads_on(routes: Routes, route: Route) -> Bool {
   route.proxy is some(proxy)
     and routes.get(proxy) is some(onward)
-    and route.wielder == onward.wielder
+    and route.seat == onward.seat
     and route.steps == onward.steps + 1
 }
 
@@ -32,10 +32,10 @@ pub spec fn keeps_active(active: [Text], routes: Routes) -> Bool {
     and every name, route in routes { route.proxy is not none or active.has(name) }
 }
 
-// A route's wielder is the position in this list of the person at its end.
-pub spec fn numbers_wielders(wielders: [Text], routes: Routes) -> Bool {
+// A route's seat is the position in this list of the person at its end.
+pub spec fn numbers_seats(wielders: [Text], routes: Routes) -> Bool {
   every name, route in routes {
-    route.wielder < wielders.size and (route.proxy is not none or wielders[route.wielder] == name)
+    route.seat < wielders.size and (route.proxy is not none or wielders[route.seat] == name)
   }
 }
 
@@ -83,7 +83,7 @@ spec fn starts_trail(routes: Routes, name: Str, chain: [Text]) -> Bool {
     and (every at, each in chain {
       routes.has(each)
         and routes[each].steps == routes[name].steps - at
-        and routes[each].wielder == routes[name].wielder
+        and routes[each].seat == routes[name].seat
     })
     and every at in 1..chain.size { routes[chain[at - 1]].proxy == chain[at] }
 }
