@@ -6,16 +6,16 @@ must not panic
 must terminate
 
 import ./blank_forms { are_blanks_of, find_blanks }
-import ./displacing { are_all_within, find_displacements, is_direct_chain, leads_to_room }
+import ./displacing { are_all_within, find_displacements, is_direct_chain, wielder_has_room }
 import ./instructions {
-  Members, all_choices, first_choices, has_named, names_only, preferred_proxies, topic_proxies,
+  Members, all_choices, first_choices, has_named, names_only, first_choices_of, topic_proxies,
   total_weight, unknown_proxy,
 }
 import ./limits { check_limits }
 import ./outcome
 import ./routing { Chain, Proxies, Routes, are_best_routes, find_routes, is_best_ranked }
 import ./topics { are_known_topics, check_topic, is_misspelled, is_slip_for, known_topics }
-import ./trails { Trails }
+import ./chain_store { ChainStore }
 
 part terms/delegation, proofs/delegation
 
@@ -236,7 +236,7 @@ pub fn Association.resolve(self, topic: Str, active: [Text], chair: Text? = none
   claim if succeeds {
     every name, member in @members {
       if topic_proxies(member, topic).size > 0
-          and has_preferred_chain(@members, topic, active, name)
+          and has_first_choice_chain(@members, topic, active, name)
           and not active.has(name) {
         result.routes.get(name)?.proxy is some(proxy) and topic_proxies(member, topic).has(proxy)
       }
@@ -261,7 +261,7 @@ pub fn Association.resolve(self, topic: Str, active: [Text], chair: Text? = none
     routes,
     blanks,
     displacements: Map(),
-    trails: Trails.new(0),
+    store: ChainStore.new(0),
     names: [],
   )
 }
@@ -323,7 +323,7 @@ pub fn Association.resolve_within(
     every chain: Chain {
       if is_direct_chain(@members, topic, active, chain.names)
           and result.stranded.has(chain.names[0]) {
-        not leads_to_room(
+        not wielder_has_room(
           @members,
           result.wielded.keys(),
           result.routes,
@@ -448,7 +448,7 @@ pub fn Association.resolve_within(
   }
 
   prove routing.keeps_active(wielders.keys(), usual.routes)
-  (displacements, trails) =
+  (displacements, store) =
     find_displacements(@members, topic, wielders, usual.routes, usual.blanks, everyone, personal)
 
   // An importer proves this again without proofs/found, and can fail to without this lemma.
@@ -475,7 +475,7 @@ pub fn Association.resolve_within(
     usual.routes,
     usual.blanks,
     displacements,
-    trails,
+    store,
     @members.keys(),
   )
 
@@ -492,10 +492,10 @@ fn Association.applicable(self, topic: Str, active: [Text]) -> Proxies {
   var proxies = Proxies()
   for name, member in @members { proxies[name] = first_choices(member, topic) }
 
-  preferred = find_routes(proxies, active)
-  proof finds_who_falls_back(@members, topic, active, proxies, preferred)
+  first_routes = find_routes(proxies, active)
+  proof finds_who_falls_back(@members, topic, active, proxies, first_routes)
   for name, member in @members {
-    if not preferred.has(name) { proxies[name] = all_choices(member, topic) }
+    if not first_routes.has(name) { proxies[name] = all_choices(member, topic) }
   }
 
   proxies

@@ -10,7 +10,7 @@ import ./network { Choices, Network, Path, are_choices_of, has_no_repeats, is_pa
 import ./outcome { Displacement, Displacements, seat_of, weight_reaching }
 import ./placement { Detour, Carrier, Share, keep_usual, place }
 import ./routing { Chain, Routes }
-import ./trails { Trails }
+import ./chain_store { ChainStore }
 
 part terms/displacing, proofs/displacing
 
@@ -22,11 +22,11 @@ pub fn find_displacements(
   blanks: Blanks,
   everyone: Limits,
   personal: Personal,
-) -> (Displacements, Trails) {
+) -> (Displacements, ChainStore) {
   proved require are_inputs(members, wielders.keys(), routes, blanks, everyone, personal)
   proved require every name, _ in blanks { is_blank(members, topic, wielders.keys(), name) }
   claim outcome.are_consistent(wielders.keys(), routes, blanks, result.0, members.keys())
-  claim outcome.have_trails(result.0, result.1)
+  claim outcome.are_stored(result.0, result.1)
   claim result.0.keys() == members.keys().filter(name => result.0.has(name))
   claim ignores_chair(members, topic, wielders, routes, blanks, result.0, everyone, personal)
   claim has_direct_detours(members, topic, wielders.keys(), result.0)
@@ -59,8 +59,7 @@ pub fn find_displacements(
   proof loose_limits_fit(
     members, wielders, routes, blanks, everyone, personal, empty, empty, unplaced,
   )
-  var (carriers, shares, trails) =
-    place_routed(members, topic, wielders, routes, everyone, personal)
+  var (carriers, shares, store) = place_routed(members, topic, wielders, routes, everyone, personal)
 
   // The blank members come after even the displaced, so that they take nobody else's room.
   blank_members = appoint_chair(members, blanks, edit shares)
@@ -71,7 +70,7 @@ pub fn find_displacements(
   spec placed = shares
   displacements = list_displaced(members, shares)
 
-  proof trails_are_listed(members, placed, displacements, trails)
+  proof stored_chains_are_listed(members, placed, displacements, store)
   spec links = Network.new(members, topic, wielders)
   proof detours_are_sound(
     members, topic, wielders, routes, blanks, displacements, links.choices, carriers, placed,
@@ -95,7 +94,7 @@ pub fn find_displacements(
     members, topic, wielders, routes, blanks, displacements, everyone, personal, links.choices,
     carriers, placed,
   )
-  (displacements, trails)
+  (displacements, store)
 }
 
 // Places the members who have routes. This knows nothing of a chair.
@@ -106,13 +105,13 @@ fn place_routed(
   routes: Routes,
   everyone: Limits,
   personal: Personal,
-) -> (List<Carrier>, List<Share>, Trails) {
+) -> (List<Carrier>, List<Share>, ChainStore) {
   proved require are_inputs(members, wielders.keys(), routes, Blanks(), everyone, personal)
 
   var carriers = empty_carriers(members, wielders, everyone, personal)
   var shares = unplaced_shares(members, routes)
-  trails = place(Network.new(members, topic, wielders), edit carriers, edit shares)
-  (carriers, shares, trails)
+  store = place(Network.new(members, topic, wielders), edit carriers, edit shares)
+  (carriers, shares, store)
 }
 
 fn empty_carriers(

@@ -51,7 +51,7 @@ pub fn Fallbacks.new(choices: [Choices]) -> Fallbacks {
 pub fn Fallbacks.falls_back(edit self, rooms: [Int], start: Size, weight: Int) -> Bool {
   proved require rooms.size == @choices.size and start < @choices.size and weight > 0
   claim @choices == old @choices
-  claim result or leads_to_room(@choices, rooms, start, weight)
+  claim result or first_choices_reach_room(@choices, rooms, start, weight)
   claim terminates
 
   if @known_lead(rooms, start, weight) is not none { return false }

@@ -1,6 +1,7 @@
 // One member's weight and standing instructions.
 
-// Names and topics are compared exactly as they're spelled.
+// Names and topics are compared exactly as they're spelled. But a vote on a topic that nobody has a
+// list for is refused, if it differs from a listed one only in its capitals and outer spaces.
 pub data Member {
   name: Text,
   weight: Int,
@@ -16,7 +17,7 @@ const longest_hashed_topic = 256
 
 // A member's proxies for the topic, or their general ones if they have none for it.
 pub fn first_choices(member: Member, topic: Str) -> [Text] {
-  claim result == preferred_proxies(member, topic)
+  claim result == first_choices_of(member, topic)
 
   ranked = list_for(member, topic)
   if ranked.is_empty() { member.general } else { ranked }
@@ -62,7 +63,7 @@ pub spec fn topic_proxies(member: Member, topic: Str) -> [Text] {
   if member.by_topic.get(topic) is some(ranked) { ranked } else { [] }
 }
 
-pub spec fn preferred_proxies(member: Member, topic: Str) -> [Text] {
+pub spec fn first_choices_of(member: Member, topic: Str) -> [Text] {
   specific = topic_proxies(member, topic)
   if specific.size > 0 { specific } else { member.general }
 }

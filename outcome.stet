@@ -4,13 +4,13 @@ import ./blank_forms { Blanks }
 import ./instructions { Member, Members, total_weight }
 import ./placement { Detour }
 import ./routing { Routes, follow }
-import ./trails { Trails }
+import ./chain_store { ChainStore }
 
 // Who wields the members' weight on one topic.
 pub type Outcome {
   // The weight that each active person carries, including their own, in the order they were given.
   pub readonly wielded: Map<Text, Int>,
-  // The weight that reaches nobody.
+  // The weight that reaches no active person, or under limits, none who has room for it.
   pub readonly unused: Int,
   // The members whose weight that is, in the order they were given.
   pub readonly stranded: Set<Text>,
@@ -24,7 +24,7 @@ pub type Outcome {
   // The members who don't keep their usual chains, in the order they were given.
   internal readonly displacements: Displacements,
   // The chains of their detours.
-  internal readonly trails: Trails,
+  internal readonly store: ChainStore,
   // The names of the positions on a detour. It's empty if nobody is displaced.
   internal readonly names: List<Text>,
 }
@@ -32,7 +32,7 @@ pub type Outcome {
   claim routing.numbers_seats(@wielded.keys(), @routes)
   claim routing.is_shortest_first(@routes)
   claim are_consistent(@wielded.keys(), @routes, @blanks, @displacements, @names)
-  claim have_trails(@displacements, @trails)
+  claim are_stored(@displacements, @store)
 
 // There's no detour if the member found no room.
 pub data Displacement { usual_seat: Size, detour: Detour? }
@@ -69,14 +69,14 @@ pub fn tally(
   take routes: Routes,
   take blanks: Blanks,
   take displacements: Displacements,
-  take trails: Trails,
+  take store: ChainStore,
   take names: List<Text>,
 ) -> Outcome {
   proved require routing.is_linked(routes) and routing.keeps_active(wielders.keys(), routes)
   proved require routing.numbers_seats(wielders.keys(), routes)
   proved require routing.is_shortest_first(routes)
   proved require are_consistent(wielders.keys(), routes, blanks, displacements, names)
-  proved require have_trails(displacements, trails)
+  proved require are_stored(displacements, store)
   proved require every _, member in members { member.weight >= 0 }
   proved require total_weight(members) <= Int.max_value()
   claim identical(result.routes, old routes) and identical(result.blanks, old blanks)
@@ -174,7 +174,7 @@ pub fn tally(
     routes,
     blanks,
     displacements,
-    trails,
+    store,
     names,
   }
 }
@@ -284,7 +284,7 @@ fn Outcome.write_chain(self, name: Str) -> List<Text>? {
 
   displacement = @displacements.get(name) else return follow(@routes, name)
   detour = try displacement.detour
-  @trails.write_out(detour.trail).map(member => @names[member])
+  @store.write_out(detour.number).map(member => @names[member])
 }
 
 // The chain of someone who has no route. It's none unless they're blank and the chair had room.
@@ -375,9 +375,9 @@ pub spec fn are_consistent(
     }
 }
 
-pub spec fn have_trails(displacements: Displacements, trails: Trails) -> Bool {
+pub spec fn are_stored(displacements: Displacements, store: ChainStore) -> Bool {
   every _, displacement in displacements {
-    if displacement.detour is some(detour) { placement.has_trail(detour, trails) }
+    if displacement.detour is some(detour) { placement.is_stored(detour, store) }
   }
 }
 
@@ -427,7 +427,7 @@ pub spec fn is_chain_of(vote: Outcome, name: Str, chain: [Text]) -> Bool {
   } else if vote.blanks.has(name) {
     chain.size == 2 and chain[0] == name and chain[1] == wielder_of(vote, name)
   } else {
-    routing.is_trail(vote.routes, name, chain)
+    routing.is_routed_chain(vote.routes, name, chain)
   }
 }
 

@@ -5,7 +5,7 @@ must not panic
 import ./limits { Room, can_hold, is_left }
 import ./network { Choices, Network, has_no_repeats, is_path, reaches }
 import ./search { Search }
-import ./trails { Trails }
+import ./chain_store { ChainStore }
 
 part terms/placement
 
@@ -13,9 +13,9 @@ part terms/placement
 // these.
 pub data Carrier { member: Size, room: Room }
 
-// A displaced member's new chain, as positions among the members. `trail` is its number in the
-// Trails.
-pub data Detour { seat: Size, trail: Size, chain: ProofOnly<List<Size>> }
+// A displaced member's new chain, as positions among the members, and its number in the
+// ChainStore.
+pub data Detour { seat: Size, number: Size, chain: ProofOnly<List<Size>> }
 
 // One member's weight, and where it goes.
 pub data Share {
@@ -30,12 +30,16 @@ pub type Place = unplaced | usual | detour(Detour)
 
 // Places the weight of the members who delegate. There's a share for each member, in their order.
 // Returns the chains of the detours.
-pub fn place(network: Network, edit carriers: List<Carrier>, edit shares: List<Share>) -> Trails {
+pub fn place(
+  network: Network,
+  edit carriers: List<Carrier>,
+  edit shares: List<Share>,
+) -> ChainStore {
   proved require are_well_formed(network.choices, carriers, shares)
   proved require shares.size < 1 << 32 and every share in shares { share.place is :unplaced }
   proved require are_distinct(carriers)
   claim are_well_formed(network.choices, carriers, shares) and are_same_members(old shares, shares)
-  claim accounts_for(old carriers, carriers, shares) and have_trails(shares, result)
+  claim accounts_for(old carriers, carriers, shares) and are_stored(shares, result)
   claim every member, share in shares { is_settled(network.choices, carriers, member, share) }
   claim if all_would_fit(old carriers, old shares) {
     every share in shares { is_undisturbed(share) }
@@ -51,11 +55,11 @@ pub fn place(network: Network, edit carriers: List<Carrier>, edit shares: List<S
 
   // Whoever is still waiting has been displaced.
   (rooms, seats) = seats_by_member(carriers, shares.size)
-  var search = Search.new(network.choices, rooms), trails = Trails.new(shares.size)
+  var search = Search.new(network.choices, rooms), store = ChainStore.new(shares.size)
   for turn, member in order {
     invariant are_well_formed(network.choices, carriers, shares)
       and are_same_members(old shares, shares)
-    invariant accounts_for(old carriers, carriers, shares) and have_trails(shares, trails)
+    invariant accounts_for(old carriers, carriers, shares) and are_stored(shares, store)
     invariant every done in 0..turn {
       is_settled(network.choices, carriers, order[done], shares[order[done]])
     }
@@ -65,9 +69,7 @@ pub fn place(network: Network, edit carriers: List<Carrier>, edit shares: List<S
     }
 
     invariant search.choices == network.choices and are_rooms_of(carriers, seats, search.rooms)
-    invariant search.is_idle()
-      and trails.member_count() == shares.size
-      and trails.chains.size <= turn
+    invariant search.is_idle() and store.member_count() == shares.size and store.chains.size <= turn
     invariant every share in shares {
       if share.is_waiting() { share.weight > 0 }
     }
@@ -75,12 +77,12 @@ pub fn place(network: Network, edit carriers: List<Carrier>, edit shares: List<S
     if not shares[member].is_waiting() { continue }
     chain = search.find_chain(member, shares[member].weight) else continue
     seat = seats[chain[chain.size - 1]] else never
-    detour = Detour { seat, trail: trails.add(chain), chain: proof_only(chain) }
+    detour = Detour { seat, number: store.add(chain), chain: proof_only(chain) }
     assign(member, seat, :detour(detour), edit carriers, edit shares)
     search.shrink_room(carriers[seat].member, carriers[seat].room.heaviest())
   }
 
-  trails
+  store
 }
 
 // Gives each of these members in turn to their usual wielder, if there's room.

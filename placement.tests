@@ -19,11 +19,11 @@ fn places(weights: [Int; 3], limits: Limits) -> List<Placed> {
   }
 
   active: List<Text> = ["Di", "Ed"]
-  trails = place(Network.new(members, "budget", Set.of(active)), edit carriers, edit shares)
+  store = place(Network.new(members, "budget", Set.of(active)), edit carriers, edit shares)
   shares[..3].map(share => match share.place {
     :unplaced => Placed.unplaced
     :usual => :usual
-    :detour(detour) => :detour(detour.seat, trails.write_out(detour.trail))
+    :detour(detour) => :detour(detour.seat, store.write_out(detour.number))
   })
 }
 

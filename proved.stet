@@ -1,10 +1,11 @@
 // This file is only here for its proofs. The claims of `resolve` are about routes, which a caller
-// never sees. The claims here are about what a caller does see, and share no terms with those.
+// never sees. The claims here are about what a caller does see. They have terms of their own, apart
+// from `are_alike`, which the first one shares with the claims of `resolve`.
 
 import ./delegation { Association, Limits, Member, MisspelledTopic, Outcome }
 import ./displacing { is_direct_chain, spells_direct_chain }
 import ./outcome { seat_of, weight_reaching }
-import ./routing { trail_is_unique }
+import ./routing { routed_chain_is_unique }
 import ./topics
 
 part proofs/chair
@@ -59,7 +60,7 @@ pub proof fn answers_agree(
   if club.resolve(topic, active, chair) returns vote
       and vote.chain(name) returns some(chain)
       and vote.chains() returns chains {
-    trail_is_unique(vote.routes, name, chain, chains[name])
+    routed_chain_is_unique(vote.routes, name, chain, chains[name])
   }
 }
 
@@ -120,7 +121,7 @@ pub proof fn proxies_treat_all_weight_alike(
       and vote.chain(name) returns some(chain)
       and chain.size > 1
       and vote.chain(chain[1]) returns some(onward) {
-    trail_is_unique(vote.routes, chain[1], onward, chain[1..])
+    routed_chain_is_unique(vote.routes, chain[1], onward, chain[1..])
   }
 }
 
@@ -174,7 +175,7 @@ pub proof fn answers_agree_under_limits(
       and not vote.displacements.has(name)
       and vote.chain(name) returns some(chain)
       and vote.chains() returns chains {
-    trail_is_unique(vote.routes, name, chain, chains[name])
+    routed_chain_is_unique(vote.routes, name, chain, chains[name])
   }
 }
 
@@ -226,7 +227,7 @@ pub proof fn nobody_is_moved_silently(
       and not vote.displacements.has(name)
       and vote.chain(name) returns some(chain)
       and usual.chain(name) returns some(usual_chain) {
-    trail_is_unique(vote.routes, name, chain, usual_chain)
+    routed_chain_is_unique(vote.routes, name, chain, usual_chain)
   }
 }
 

@@ -163,13 +163,13 @@ fn best_route(ranked: [Text], routes: Routes, steps: Size) -> Route {
 // The chain of someone who has a route, from them to their wielder.
 pub fn follow(routes: Routes, name: Str) -> List<Text> {
   proved require is_linked(routes) and routes.has(name)
-  claim is_trail(routes, name, result)
+  claim is_routed_chain(routes, name, result)
   claim terminates
 
   // The loop counts its steps, so that an importer's `must terminate` can see that it ends.
   var chain: List<Text> = [name]
   for step in 0..routes[name].steps {
-    invariant starts_trail(routes, name, chain) and chain.size == step + 1
+    invariant starts_routed_chain(routes, name, chain) and chain.size == step + 1
 
     proxy = routes[chain[step]].proxy else never
     chain.push(proxy)

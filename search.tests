@@ -14,8 +14,8 @@ fn network_of(lists: [(List<Int>, List<Int>)], active: [Int]) -> Network {
 }
 
 // The chain of the first member, if only these people have room.
-fn chain_to(made: Network, open: [Size]) -> List<Size>? {
-  rooms = List.filled_by(made.choices.size, member => Int(open.has(member)))
+fn chain_to(made: Network, with_room: [Size]) -> List<Size>? {
+  rooms = List.filled_by(made.choices.size, member => Int(with_room.has(member)))
   var search = Search.new(made.choices, rooms)
   search.find_chain(0, 1)
 }
@@ -29,11 +29,11 @@ test "a shorter chain beats a better rank, and the first step's rank breaks a ti
   expect chain_to(made, []) is none
 }
 
-test "an active person who isn't open passes nothing on" {
+test "an active person who has no room passes nothing on" {
   expect chain_to(network_of([([], [1]), ([], [2]), ([], [])], [1, 2]), [2]) is none
 }
 
-test "someone on the chain falls back only if their first choices lead to nobody who is open" {
+test "someone on the chain falls back only if their first choices lead to nobody with room" {
   made = network_of([([], [1]), ([2], [4]), ([], [3]), ([], []), ([], [])], [3, 4])
   expect chain_to(made, [3, 4]) == [0, 1, 2, 3]
   expect chain_to(made, [4]) == [0, 1, 4]

@@ -98,7 +98,7 @@ proof fn compare_chains(
       and not vote.displacements.has(name)
       and vote.chain(name) returns some(chain)
       and plain.chain(name) returns some(plain_chain) {
-    trail_is_unique(vote.routes, name, chain, plain_chain)
+    routed_chain_is_unique(vote.routes, name, chain, plain_chain)
   }
 }
 

@@ -12,17 +12,17 @@ proof fn finds_who_falls_back(
 ) {
   require are_first_choices(members, topic, proxies), are_best_routes(proxies, active, routes)
   claim every name, _ in members {
-    routes.has(name) == has_preferred_chain(members, topic, active, name)
+    routes.has(name) == has_first_choice_chain(members, topic, active, name)
   }
 
-  prove every name, _ in routes { has_preferred_chain(members, topic, active, name) } by {
-    route_is_preferred(members, topic, active, proxies, routes, name)
+  prove every name, _ in routes { has_first_choice_chain(members, topic, active, name) } by {
+    route_is_of_first_choices(members, topic, active, proxies, routes, name)
   }
 
   prove every chain: Chain {
-    if is_preferred_chain(members, topic, active, chain.names) { routes.has(chain.names[0]) }
+    if is_first_choice_chain(members, topic, active, chain.names) { routes.has(chain.names[0]) }
   } by {
-    preferred_chain_is_found(members, topic, active, proxies, routes, chain.names)
+    first_choice_chain_is_found(members, topic, active, proxies, routes, chain.names)
   }
 }
 
@@ -50,8 +50,8 @@ proof fn covers_every_chain(
   }
 }
 
-// A preferred chain's start has a route, under any proxies that include the first choices.
-proof fn preferred_chain_is_found(
+// A first-choice chain's start has a route, under any proxies that include the first choices.
+proof fn first_choice_chain_is_found(
   members: Members,
   topic: Str,
   active: [Text],
@@ -62,17 +62,17 @@ proof fn preferred_chain_is_found(
   require are_first_choices(members, topic, proxies)
     or are_applicable(members, topic, active, proxies)
   require are_best_routes(proxies, active, routes)
-  require is_preferred_chain(members, topic, active, names)
+  require is_first_choice_chain(members, topic, active, names)
   claim routes.has(names[0])
 
   if names.size > 1 {
-    preferred_chain_is_found(members, topic, active, proxies, routes, names[1..])
+    first_choice_chain_is_found(members, topic, active, proxies, routes, names[1..])
     prove proxies.has(names[0]) and proxies[names[0]].has(names[1])
   }
 }
 
-// A route over first choices spells out a preferred chain.
-proof fn route_is_preferred(
+// A route over first choices spells out a first-choice chain.
+proof fn route_is_of_first_choices(
   members: Members,
   topic: Str,
   active: [Text],
@@ -82,27 +82,27 @@ proof fn route_is_preferred(
 ) {
   require are_first_choices(members, topic, proxies), are_best_routes(proxies, active, routes)
   require routes.has(name)
-  claim has_preferred_chain(members, topic, active, name)
+  claim has_first_choice_chain(members, topic, active, name)
   decreases routes[name].steps
 
   if routes[name].proxy is some(proxy) {
-    route_is_preferred(members, topic, active, proxies, routes, proxy)
-    prove members.has(name) and preferred_proxies(members[name], topic).has(proxy)
+    route_is_of_first_choices(members, topic, active, proxies, routes, proxy)
+    prove members.has(name) and first_choices_of(members[name], topic).has(proxy)
     prove every rest: Chain {
-      if is_preferred_chain(members, topic, active, rest.names) and rest.names[0] == proxy {
-        has_preferred_chain(members, topic, active, name)
+      if is_first_choice_chain(members, topic, active, rest.names) and rest.names[0] == proxy {
+        has_first_choice_chain(members, topic, active, name)
       }
     } by {
-      show_preferred_chain(members, topic, active, Chain { names: [name] + rest.names })
+      show_first_choice_chain(members, topic, active, Chain { names: [name] + rest.names })
     }
   } else {
-    show_preferred_chain(members, topic, active, Chain { names: [name] })
+    show_first_choice_chain(members, topic, active, Chain { names: [name] })
   }
 }
 
-proof fn show_preferred_chain(members: Members, topic: Str, active: [Text], chain: Chain) {
-  require is_preferred_chain(members, topic, active, chain.names)
-  claim has_preferred_chain(members, topic, active, chain.names[0])
+proof fn show_first_choice_chain(members: Members, topic: Str, active: [Text], chain: Chain) {
+  require is_first_choice_chain(members, topic, active, chain.names)
+  claim has_first_choice_chain(members, topic, active, chain.names[0])
 }
 
 proof fn no_chain_is_shorter(
@@ -123,7 +123,7 @@ proof fn no_chain_is_shorter(
   }
 }
 
-// A member either has a preferred chain, or may use any proxy that they named.
+// A member either has a first-choice chain, or may use any proxy that they named.
 proof fn named_chain_is_found(
   members: Members,
   topic: Str,
@@ -136,11 +136,11 @@ proof fn named_chain_is_found(
   require is_named_chain(members, topic, active, names)
   claim routes.has(names[0])
 
-  if has_preferred_chain(members, topic, active, names[0]) {
+  if has_first_choice_chain(members, topic, active, names[0]) {
     prove every chain: Chain {
-      if is_preferred_chain(members, topic, active, chain.names) { routes.has(chain.names[0]) }
+      if is_first_choice_chain(members, topic, active, chain.names) { routes.has(chain.names[0]) }
     } by {
-      preferred_chain_is_found(members, topic, active, proxies, routes, chain.names)
+      first_choice_chain_is_found(members, topic, active, proxies, routes, chain.names)
     }
   } else if names.size > 1 {
     named_chain_is_found(members, topic, active, proxies, routes, names[1..])

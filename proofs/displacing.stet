@@ -27,14 +27,14 @@ proof fn detours_are_sound(
   }
 }
 
-proof fn trails_are_listed(
+proof fn stored_chains_are_listed(
   members: Members,
   shares: [Share],
   displacements: Displacements,
-  trails: Trails,
+  store: ChainStore,
 ) {
-  require lists_displaced(members, shares, displacements), placement.have_trails(shares, trails)
-  claim outcome.have_trails(displacements, trails)
+  require lists_displaced(members, shares, displacements), placement.are_stored(shares, store)
+  claim outcome.are_stored(displacements, store)
 }
 
 // What's left of each carrier's room is their limits, less all that they carry.
@@ -294,7 +294,7 @@ proof fn no_room_is_wasted(
     if is_direct_chain(members, topic, wielders.keys(), chain.names)
         and displacements.has(chain.names[0])
         and displacements[chain.names[0]].detour is none {
-      not leads_to_room(
+      not wielder_has_room(
         members,
         wielders.keys(),
         routes,

@@ -31,7 +31,7 @@ proof fn nobody_is_missed(
 
   prove fallbacks.is_closed(choices, covered)
   prove every visit in visits {
-    not fallbacks.leads_to_room(choices, rooms, visit.member, weight)
+    not fallbacks.first_choices_reach_room(choices, rooms, visit.member, weight)
   } by {
     prove every end, room in rooms {
       if fallbacks.leads_to(choices, visit.member, end) { room < weight }

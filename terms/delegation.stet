@@ -19,23 +19,23 @@ spec fn is_named_chain(members: Members, topic: Str, active: [Text], names: [Tex
 }
 
 // The same, where each step is a first choice.
-spec fn is_preferred_chain(members: Members, topic: Str, active: [Text], names: [Text]) -> Bool {
+spec fn is_first_choice_chain(members: Members, topic: Str, active: [Text], names: [Text]) -> Bool {
   ends_at_active(active, names) and every at in 1..names.size {
-    members.get(names[at - 1]) is some(member) and preferred_proxies(member, topic).has(names[at])
+    members.get(names[at - 1]) is some(member) and first_choices_of(member, topic).has(names[at])
   }
 }
 
-spec fn has_preferred_chain(members: Members, topic: Str, active: [Text], name: Text) -> Bool {
+spec fn has_first_choice_chain(members: Members, topic: Str, active: [Text], name: Text) -> Bool {
   any chain: Chain {
-    is_preferred_chain(members, topic, active, chain.names) and chain.names[0] == name
+    is_first_choice_chain(members, topic, active, chain.names) and chain.names[0] == name
   }
 }
 
 // The proxies that apply to a member, best first.
 spec fn applicable_to(members: Members, topic: Str, active: [Text], name: Text) -> [Text] {
   member = members.get(name) else return []
-  if has_preferred_chain(members, topic, active, name) {
-    preferred_proxies(member, topic)
+  if has_first_choice_chain(members, topic, active, name) {
+    first_choices_of(member, topic)
   } else {
     topic_proxies(member, topic) + member.general
   }
@@ -49,7 +49,7 @@ spec fn is_applicable_chain(members: Members, topic: Str, active: [Text], names:
 
 spec fn are_first_choices(members: Members, topic: Str, proxies: Proxies) -> Bool {
   (every name, _ in proxies { members.has(name) }) and every name, member in members {
-    proxies.has(name) and proxies[name] == preferred_proxies(member, topic)
+    proxies.has(name) and proxies[name] == first_choices_of(member, topic)
   }
 }
 

@@ -75,7 +75,7 @@ pub spec fn are_all_within(
 }
 
 // The last person on this chain has room for the first.
-pub spec fn leads_to_room(
+pub spec fn wielder_has_room(
   members: Members,
   wielders: [Text],
   routes: Routes,
@@ -108,7 +108,7 @@ spec fn wastes_no_room(
     if is_direct_chain(members, topic, wielders, chain.names)
         and displacements.has(chain.names[0])
         and displacements[chain.names[0]].detour is none {
-      not leads_to_room(
+      not wielder_has_room(
         members, wielders, routes, blanks, displacements, everyone, personal, chain.names,
       )
     }
@@ -127,7 +127,7 @@ pub spec fn fills_chair(
 ) -> Bool {
   every name, seat in blanks {
     if displacements.has(name) and wielders.get(seat) is some(chair) {
-      not leads_to_room(members, wielders, routes, blanks, displacements, everyone, personal, [
+      not wielder_has_room(members, wielders, routes, blanks, displacements, everyone, personal, [
         name,
         chair,
       ])

@@ -25,7 +25,12 @@ pub spec fn leads_to(choices: [Choices], start: Int, end: Int) -> Bool {
   }
 }
 
-pub spec fn leads_to_room(choices: [Choices], rooms: [Int], start: Int, weight: Int) -> Bool {
+pub spec fn first_choices_reach_room(
+  choices: [Choices],
+  rooms: [Int],
+  start: Int,
+  weight: Int,
+) -> Bool {
   any end, room in rooms { room >= weight and leads_to(choices, start, end) }
 }
 

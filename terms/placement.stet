@@ -52,13 +52,13 @@ spec fn are_rooms_of(carriers: [Carrier], seats: [Size?], rooms: [Int]) -> Bool 
     }
 }
 
-pub spec fn has_trail(detour: Detour, trails: Trails) -> Bool {
-  detour.trail < trails.chains.size and trails.chains[detour.trail] == detour.chain
+pub spec fn is_stored(detour: Detour, store: ChainStore) -> Bool {
+  detour.number < store.chains.size and store.chains[detour.number] == detour.chain
 }
 
-pub spec fn have_trails(shares: [Share], trails: Trails) -> Bool {
+pub spec fn are_stored(shares: [Share], store: ChainStore) -> Bool {
   every share in shares {
-    if share.place is :detour(detour) { has_trail(detour, trails) }
+    if share.place is :detour(detour) { is_stored(detour, store) }
   }
 }
 

@@ -72,11 +72,11 @@ pub spec fn is_shortest_first(routes: Routes) -> Bool {
 }
 
 // The chain is what you get by following the routes from this person to the end.
-pub spec fn is_trail(routes: Routes, name: Str, chain: [Text]) -> Bool {
-  starts_trail(routes, name, chain) and chain.size == routes[name].steps + 1
+pub spec fn is_routed_chain(routes: Routes, name: Str, chain: [Text]) -> Bool {
+  starts_routed_chain(routes, name, chain) and chain.size == routes[name].steps + 1
 }
 
-spec fn starts_trail(routes: Routes, name: Str, chain: [Text]) -> Bool {
+spec fn starts_routed_chain(routes: Routes, name: Str, chain: [Text]) -> Bool {
   routes.has(name)
     and chain.size > 0
     and chain[0] == name

@@ -88,7 +88,7 @@ spec fn is_passed(
   0 <= member < choices.size
     and are_covered(ceilings, is_met, choices[member].first, weight)
     and (are_covered(ceilings, is_met, choices[member].all, weight)
-      or fallbacks.leads_to_room(choices, rooms, member, weight))
+      or fallbacks.first_choices_reach_room(choices, rooms, member, weight))
 }
 
 // None of these members has room, and they name only each other or those who lead to none.

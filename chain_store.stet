@@ -6,7 +6,7 @@ must not panic
 
 import ./network { has_no_repeats }
 
-pub type Trails {
+pub type ChainStore {
   // The chains are numbered in the order that they were added.
   spans: List<Span>,
   // For each member, the changes in whom they hand weight to.
@@ -24,14 +24,14 @@ data Span { start: Size, size: Size }
 // Some inputs need one for every step, so it's kept small.
 data Handover { since: u32, proxy: u32 }
 
-pub fn Trails.new(member_count: Size) -> Trails {
+pub fn ChainStore.new(member_count: Size) -> ChainStore {
   claim result.member_count() == member_count and result.chains.size == 0
 
-  Trails { spans: [], handovers: List.filled(member_count, []), chains: proof_only([]) }
+  ChainStore { spans: [], handovers: List.filled(member_count, []), chains: proof_only([]) }
 }
 
 // Returns the chain's number.
-pub fn Trails.add(edit self, chain: [Size]) -> Size {
+pub fn ChainStore.add(edit self, chain: [Size]) -> Size {
   proved require chain.size > 0 and has_no_repeats(chain)
   proved require every member in chain { member < @member_count() }
   proved require @member_count() < 1 << 32 and @chains.size < 1 << 32
@@ -61,7 +61,7 @@ fn hand_over(edit own: List<Handover>, number: u32, proxy: u32) {
   if own.last()?.proxy != proxy { own.push(Handover { since: number, proxy }) }
 }
 
-pub fn Trails.write_out(self, number: Size) -> List<Size> {
+pub fn ChainStore.write_out(self, number: Size) -> List<Size> {
   proved require number < @chains.size
   claim result == @chains[number]
 
@@ -76,7 +76,7 @@ pub fn Trails.write_out(self, number: Size) -> List<Size> {
   chain
 }
 
-pub spec fn Trails.member_count(self) -> Int { @handovers.size }
+pub spec fn ChainStore.member_count(self) -> Int { @handovers.size }
 
 spec fn are_in_order(own: [Handover], chain_count: Int) -> Bool {
   every at, handover in own {
