@@ -6,7 +6,7 @@ must not panic
 import ./blank_forms { Blanks, is_blank }
 import ./instructions { Member, Members, topic_proxies }
 import ./limits { Limits, Personal, Room, pair_for }
-import ./network { Choices, Network, Path, are_choices_of, has_no_repeats, is_path, reaches }
+import ./network { Choices, Path, are_choices_of, has_no_repeats, is_path, list_choices, reaches }
 import ./outcome { Displacement, Displacements, seat_of, weight_reaching }
 import ./placement { Detour, Carrier, Share, keep_usual, place }
 import ./routing { Chain, Routes }
@@ -71,9 +71,9 @@ pub fn find_displacements(
   displacements = list_displaced(members, shares)
 
   proof stored_chains_are_listed(members, placed, displacements, store)
-  spec links = Network.new(members, topic, wielders)
+  spec choices = list_choices(members, topic, wielders)
   proof detours_are_sound(
-    members, topic, wielders, routes, blanks, displacements, links.choices, carriers, placed,
+    members, topic, wielders, routes, blanks, displacements, choices, carriers, placed,
   )
   proof rooms_match_limits(
     members,
@@ -91,8 +91,8 @@ pub fn find_displacements(
     members, wielders, routes, blanks, displacements, everyone, personal, carriers, placed,
   )
   proof no_room_is_wasted(
-    members, topic, wielders, routes, blanks, displacements, everyone, personal, links.choices,
-    carriers, placed,
+    members, topic, wielders, routes, blanks, displacements, everyone, personal, choices, carriers,
+    placed,
   )
   (displacements, store)
 }
@@ -110,7 +110,7 @@ fn place_routed(
 
   var carriers = empty_carriers(members, wielders, everyone, personal)
   var shares = unplaced_shares(members, routes)
-  store = place(Network.new(members, topic, wielders), edit carriers, edit shares)
+  store = place(list_choices(members, topic, wielders), edit carriers, edit shares)
   (carriers, shares, store)
 }
 

@@ -10,14 +10,9 @@ part terms/network, proofs/network
 // A member's first choices, and the proxies that apply if they fall back. Both are best first.
 pub data Choices { first: List<Size> = [], all: List<Size> = [] }
 
-pub type Network {
-  // Someone who is active has none, since they never pass anything on.
-  pub readonly choices: List<Choices>,
-}
-  claim are_in_range(@choices)
-
-pub fn Network.new(members: Members, topic: Str, active: Set<Text>) -> Network {
-  claim are_choices_of(members, topic, active, result.choices)
+// Each member's choices. Someone who is active has none, since they never pass anything on.
+pub fn list_choices(members: Members, topic: Str, active: Set<Text>) -> List<Choices> {
+  claim are_choices_of(members, topic, active, result) and are_in_range(result)
 
   var choices = List<Choices>()
   for at in 0..members.size {
@@ -34,7 +29,7 @@ pub fn Network.new(members: Members, topic: Str, active: Set<Text>) -> Network {
     }
   }
 
-  Network { choices }
+  choices
 }
 
 fn positions(members: Members, names: [Text]) -> List<Size> {

@@ -3,7 +3,7 @@
 must not panic
 
 import ./limits { Room, can_hold, is_left }
-import ./network { Choices, Network, has_no_repeats, is_path, reaches }
+import ./network { Choices, are_in_range, has_no_repeats, is_path, reaches }
 import ./search { Search }
 import ./chain_store { ChainStore }
 
@@ -31,16 +31,16 @@ pub type Place = unplaced | usual | detour(Detour)
 // Places the weight of the members who delegate. There's a share for each member, in their order.
 // Returns the chains of the detours.
 pub fn place(
-  network: Network,
+  choices: [Choices],
   edit carriers: List<Carrier>,
   edit shares: List<Share>,
 ) -> ChainStore {
-  proved require are_well_formed(network.choices, carriers, shares)
+  proved require are_in_range(choices) and are_well_formed(choices, carriers, shares)
   proved require shares.size < 1 << 32 and every share in shares { share.place is :unplaced }
   proved require are_distinct(carriers)
-  claim are_well_formed(network.choices, carriers, shares) and are_same_members(old shares, shares)
+  claim are_well_formed(choices, carriers, shares) and are_same_members(old shares, shares)
   claim accounts_for(old carriers, carriers, shares) and are_stored(shares, result)
-  claim every member, share in shares { is_settled(network.choices, carriers, member, share) }
+  claim every member, share in shares { is_settled(choices, carriers, member, share) }
   claim if all_would_fit(old carriers, old shares) {
     every share in shares { is_undisturbed(share) }
   }
@@ -55,20 +55,19 @@ pub fn place(
 
   // Whoever is still waiting has been displaced.
   (rooms, seats) = seats_by_member(carriers, shares.size)
-  var search = Search.new(network.choices, rooms), store = ChainStore.new(shares.size)
+  var search = Search.new(choices, rooms), store = ChainStore.new(shares.size)
   for turn, member in order {
-    invariant are_well_formed(network.choices, carriers, shares)
-      and are_same_members(old shares, shares)
+    invariant are_well_formed(choices, carriers, shares) and are_same_members(old shares, shares)
     invariant accounts_for(old carriers, carriers, shares) and are_stored(shares, store)
     invariant every done in 0..turn {
-      is_settled(network.choices, carriers, order[done], shares[order[done]])
+      is_settled(choices, carriers, order[done], shares[order[done]])
     }
 
     invariant if all_would_fit(old carriers, old shares) {
       every share in shares { is_undisturbed(share) }
     }
 
-    invariant search.choices == network.choices and are_rooms_of(carriers, seats, search.rooms)
+    invariant search.choices == choices and are_rooms_of(carriers, seats, search.rooms)
     invariant search.is_idle() and store.member_count() == shares.size and store.chains.size <= turn
     invariant every share in shares {
       if share.is_waiting() { share.weight > 0 }

@@ -1,5 +1,6 @@
 import ./instructions { Member, Members }
 import ./limits { Limits }
+import ./network { list_choices }
 
 // A Place, with a detour's chain written out.
 type Placed = unplaced | usual | detour(Size, List<Size>)
@@ -19,7 +20,7 @@ fn places(weights: [Int; 3], limits: Limits) -> List<Placed> {
   }
 
   active: List<Text> = ["Di", "Ed"]
-  store = place(Network.new(members, "budget", Set.of(active)), edit carriers, edit shares)
+  store = place(list_choices(members, "budget", Set.of(active)), edit carriers, edit shares)
   shares[..3].map(share => match share.place {
     :unplaced => Placed.unplaced
     :usual => :usual
