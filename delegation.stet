@@ -12,6 +12,7 @@ import ./instructions {
   total_weight, unknown_proxy,
 }
 import ./limits { check_limits }
+import ./repeats { distinct, without_repeats }
 import ./outcome
 import ./routing { Chain, Proxies, Routes, are_best_routes, find_routes, is_best_ranked }
 import ./topics { are_known_topics, check_topic, is_misspelled, is_slip_for, known_topics }
@@ -24,7 +25,7 @@ pub type Member = instructions.Member
 pub type MisspelledTopic = topics.MisspelledTopic
 pub type NegativeLimit = limits.NegativeLimit
 pub type Outcome = outcome.Outcome
-pub type UnknownMember = outcome.UnknownMember
+pub type UnknownMember = instructions.UnknownMember
 
 // Why a list of members was refused.
 pub type Problem =
@@ -145,10 +146,7 @@ pub fn Association.resolve(self, topic: Str, active: [Text], chair: Text? = none
 
   // The routes don't depend on the chair.
   claim if succeeds {
-    identical(
-      result.routes,
-      find_routes(@applicable(topic, active), outcome.distinct(active).keys()),
-    )
+    identical(result.routes, find_routes(@applicable(topic, active), distinct(active).keys()))
   }
 
   // Just the blank members go to the chair without a route, and only if the chair is active.
@@ -200,7 +198,7 @@ pub fn Association.resolve(self, topic: Str, active: [Text], chair: Text? = none
 
   // The wielders are in the order of `active`, and the stranded are in the order of the members.
   claim if succeeds {
-    result.wielded.keys() == outcome.without_repeats(active)
+    result.wielded.keys() == without_repeats(active)
       and result.stranded.keys() == @members.keys().filter(
         name => outcome.seat_of(result.routes, result.blanks, result.displacements, name) is none
       )
@@ -251,7 +249,7 @@ pub fn Association.resolve(self, topic: Str, active: [Text], chair: Text? = none
   check_topic(@topics, topic)
 
   proxies = @applicable(topic, active)
-  wielders = outcome.distinct(active)
+  wielders = distinct(active)
   routes = find_routes(proxies, wielders.keys())
   proof covers_every_chain(@members, topic, active, proxies, routes)
   blanks = find_blanks(@members, topic, wielders, chair)
@@ -377,7 +375,7 @@ pub fn Association.resolve_within(
     displacing.ignores_chair(
       @members,
       topic,
-      outcome.distinct(active),
+      distinct(active),
       result.routes,
       result.blanks,
       result.displacements,
@@ -431,7 +429,7 @@ pub fn Association.resolve_within(
   // The wielders are in the order of `active`, and the stranded and the displaced are in the order
   // of the members.
   claim if succeeds {
-    result.wielded.keys() == outcome.without_repeats(active)
+    result.wielded.keys() == without_repeats(active)
       and result.stranded.keys() == @members.keys().filter(
         name => outcome.seat_of(result.routes, result.blanks, result.displacements, name) is none
       )
@@ -441,7 +439,7 @@ pub fn Association.resolve_within(
 
   check_limits(@members, everyone, personal)
   usual = @resolve(topic, active, chair)
-  wielders = outcome.distinct(active)
+  wielders = distinct(active)
   prove wielders.keys() == usual.wielded.keys()
   prove every name, seat in usual.blanks {
     @members.has(name) and not usual.routes.has(name) and seat < wielders.size

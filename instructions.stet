@@ -1,4 +1,4 @@
-// One member's weight and standing instructions.
+// The members, with their weights and standing instructions.
 
 // Names and topics are compared exactly as they're spelled. But a vote on a topic that nobody has a
 // list for is refused, if it differs from a listed one only in its capitals and outer spaces.
@@ -12,6 +12,12 @@ pub data Member {
 }
 
 pub type Members = Map<Text, Member>
+
+pub data UnknownMember { name: Text }
+
+UnknownMember is Shown {
+  fn text(self) -> Text { "{@name} isn't a member" }
+}
 
 const longest_hashed_topic = 256
 

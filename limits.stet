@@ -1,7 +1,6 @@
 // How much one active person may carry.
 
-import ./instructions { Members }
-import ./outcome { UnknownMember }
+import ./instructions { Members, UnknownMember }
 
 // A limit that's none doesn't apply. Passing weight on counts toward neither.
 pub data Limits {

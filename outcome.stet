@@ -1,10 +1,12 @@
 // Where the members' weight ends up, and how it gets there.
 
 import ./blank_forms { Blanks }
-import ./instructions { Member, Members, total_weight }
+import ./instructions { Member, Members, UnknownMember, total_weight }
 import ./placement { Detour }
 import ./routing { Routes, follow }
 import ./chain_store { ChainStore }
+
+part tally, terms/outcome, proofs/outcome
 
 // Who wields the members' weight on one topic.
 pub type Outcome {
@@ -38,146 +40,6 @@ pub type Outcome {
 pub data Displacement { usual_seat: Size, detour: Detour? }
 
 pub type Displacements = Map<Text, Displacement>
-
-pub data UnknownMember { name: Text }
-
-UnknownMember is Shown {
-  fn text(self) -> Text { "{@name} isn't a member" }
-}
-
-// `Set.of`, with the two facts about it that the proofs of `resolve` need. An importer proves
-// them again without proofs/found, and can fail to if this just calls `Set.of`.
-pub fn distinct(names: [Text]) -> Set<Text> {
-  claim result.keys() == without_repeats(names)
-  claim every name: Text { result.keys().has(name) == names.has(name) }
-
-  var kept = Set<Text>()
-  for at, name in names {
-    // These make the proof quick.
-    invariant kept.keys() == without_repeats(names[..at])
-      and every each: Text { kept.has(each) == names[..at].has(each) }
-
-    kept.add(name)
-  }
-
-  kept
-}
-
-pub fn tally(
-  members: Members,
-  wielders: Set<Text>,
-  take routes: Routes,
-  take blanks: Blanks,
-  take displacements: Displacements,
-  take store: ChainStore,
-  take names: List<Text>,
-) -> Outcome {
-  proved require routing.is_linked(routes) and routing.keeps_active(wielders.keys(), routes)
-  proved require routing.numbers_seats(wielders.keys(), routes)
-  proved require routing.is_shortest_first(routes)
-  proved require are_consistent(wielders.keys(), routes, blanks, displacements, names)
-  proved require are_stored(displacements, store)
-  proved require every _, member in members { member.weight >= 0 }
-  proved require total_weight(members) <= Int.max_value()
-  claim identical(result.routes, old routes) and identical(result.blanks, old blanks)
-  claim identical(result.displacements, old displacements) and result.names == old names
-  claim result.wielded.values().sum() + result.unused == total_weight(members)
-  claim every at, weight in result.wielded.values() {
-    weight == weight_reaching(
-      members.entry_list(),
-      result.routes,
-      result.blanks,
-      result.displacements,
-      at,
-    )
-  }
-
-  claim every name, member in members {
-    if wielders.has(name) { result.wielded[name] >= member.weight }
-  }
-
-  claim result.unused == weight_reaching(
-    members.entry_list(),
-    result.routes,
-    result.blanks,
-    result.displacements,
-    none,
-  )
-  claim every name: Text {
-    result.stranded.has(name)
-      == (members.has(name)
-        and seat_of(result.routes, result.blanks, result.displacements, name) is none)
-  }
-
-  claim result.displaced_unused == weight_without_room(members.entry_list(), result.displacements)
-  claim result.wielded.keys() == wielders.keys()
-  claim result.stranded.keys() == members.keys()
-    .filter(name => seat_of(result.routes, result.blanks, result.displacements, name) is none)
-
-  var wielded = Map<Text, Int>()
-  for at in 0..wielders.size {
-    invariant wielded.keys() == wielders.keys()[..at]
-    invariant every weight in wielded.values() { weight == 0 }
-
-    wielded[wielders.key_at(at)] = 0
-  }
-
-  var unused = 0, displaced_unused = 0, stranded = Set<Text>()
-  spec var done = 0
-  for name, member in members {
-    invariant 0 <= done <= members.size
-      and identical(_rest.entry_list(), members.entry_list()[done..])
-    invariant wielded.keys() == wielders.keys()
-    invariant wielded.values().sum() + unused
-      == members.entry_list()[..done].sum(entry => entry.value.weight)
-    invariant every at, weight in wielded.values() {
-      weight == weight_reaching(members.entry_list()[..done], routes, blanks, displacements, at)
-    }
-
-    invariant unused >= 0 and every weight in wielded.values() { weight >= 0 }
-    invariant every each, own in members {
-      if not _rest.has(each) and seat_of(routes, blanks, displacements, each) is some(seat) {
-        wielded.values()[seat] >= own.weight
-      }
-    }
-
-    invariant unused
-      == weight_reaching(members.entry_list()[..done], routes, blanks, displacements, none)
-    invariant every each: Text {
-      stranded.has(each)
-        == (members.has(each)
-          and not _rest.has(each)
-          and seat_of(routes, blanks, displacements, each) is none)
-    }
-
-    invariant stranded.keys()
-      == members.keys()[..done].filter(each => seat_of(routes, blanks, displacements, each) is none)
-
-    invariant 0 <= displaced_unused <= unused
-    invariant displaced_unused == weight_without_room(members.entry_list()[..done], displacements)
-
-    spec done += 1
-    if find_seat(routes, blanks, displacements, name) is some(seat) {
-      wielded.value_at(seat) += member.weight
-    } else {
-      unused += member.weight
-      if displacements.has(name) { displaced_unused += member.weight }
-      stranded.add(name)
-    }
-  }
-
-  Outcome {
-    wielded,
-    unused,
-    stranded,
-    displaced_unused,
-    routes,
-    blanks,
-    displacements,
-    store,
-    names,
-  }
-}
 
 // The position in `wielded` of whoever carries this member's weight.
 fn find_seat(routes: Routes, blanks: Blanks, displacements: Displacements, name: Str) -> Size? {
@@ -354,126 +216,4 @@ fn Outcome.check_member(self, name: Str) fails UnknownMember {
   if not @routes.has(name) and not @blanks.has(name) and not @stranded.has(name) {
     fail UnknownMember { name }
   }
-}
-
-// Only someone who delegates is displaced, and a detour leads from them to its wielder. A blank
-// member has neither a route nor a detour.
-pub spec fn are_consistent(
-  wielders: [Text],
-  routes: Routes,
-  blanks: Blanks,
-  displacements: Displacements,
-  names: [Text],
-) -> Bool {
-  (every name, seat in blanks { not routes.has(name) and seat < wielders.size })
-    and every name, displacement in displacements {
-      if blanks.has(name) {
-        blanks[name] == displacement.usual_seat and displacement.detour is none
-      } else {
-        leaves_route(wielders, routes, names, name, displacement)
-      }
-    }
-}
-
-pub spec fn are_stored(displacements: Displacements, store: ChainStore) -> Bool {
-  every _, displacement in displacements {
-    if displacement.detour is some(detour) { placement.is_stored(detour, store) }
-  }
-}
-
-spec fn leaves_route(
-  wielders: [Text],
-  routes: Routes,
-  names: [Text],
-  name: Text,
-  displacement: Displacement,
-) -> Bool {
-  routes.has(name)
-    and routes[name].proxy is not none
-    and routes[name].seat == displacement.usual_seat
-    and if displacement.detour is some(detour) {
-      detour.chain.size > 0
-        and detour.seat < wielders.size
-        and (every member in detour.chain { member < names.size })
-        and names[detour.chain[0]] == name
-        and names[detour.chain[detour.chain.size - 1]] == wielders[detour.seat]
-    }
-}
-
-// Without limits, a member's weight goes where their route ends, or to the chair if they're blank.
-pub spec fn usual_seat(routes: Routes, blanks: Blanks, name: Str) -> Int? {
-  if routes.has(name) { routes[name].seat } else { blanks.get(name) }
-}
-
-// A displaced member's weight goes where their detour ends.
-pub spec fn seat_of(
-  routes: Routes,
-  blanks: Blanks,
-  displacements: Displacements,
-  name: Str,
-) -> Int? {
-  if displacements.has(name) {
-    displacements[name].detour?.seat
-  } else {
-    usual_seat(routes, blanks, name)
-  }
-}
-
-pub spec fn is_chain_of(vote: Outcome, name: Str, chain: [Text]) -> Bool {
-  if vote.displacements.has(name) {
-    vote.displacements[name].detour is some(detour)
-      and chain.size == detour.chain.size
-      and every at, member in detour.chain { vote.names.get(member) == chain[at] }
-  } else if vote.blanks.has(name) {
-    chain.size == 2 and chain[0] == name and chain[1] == wielder_of(vote, name)
-  } else {
-    routing.is_routed_chain(vote.routes, name, chain)
-  }
-}
-
-// The name of this member's wielder.
-pub spec fn wielder_of(vote: Outcome, name: Str) -> Text? {
-  seat = try seat_of(vote.routes, vote.blanks, vote.displacements, name)
-  vote.wielded.keys().get(seat)
-}
-
-pub proof fn seats_have_names(vote: Outcome) {
-  claim every name: Text {
-    (wielder_of(vote, name) is none)
-      == (seat_of(vote.routes, vote.blanks, vote.displacements, name) is none)
-  }
-}
-
-// The weight of the members whose weight goes to this seat, or for none, to nobody.
-pub spec fn weight_reaching(
-  members: [MapEntry<Text, Member>],
-  routes: Routes,
-  blanks: Blanks,
-  displacements: Displacements,
-  seat: Int?,
-) -> Int {
-  members.sum(entry => if seat_of(routes, blanks, displacements, entry.key) == seat {
-    entry.value.weight
-  } else {
-    0
-  })
-}
-
-// The weight of the displaced members who have no detour.
-pub spec fn weight_without_room(
-  members: [MapEntry<Text, Member>],
-  displacements: Displacements,
-) -> Int {
-  members.sum(entry => if displacements.has(entry.key) and displacements[entry.key].detour is none {
-    entry.value.weight
-  } else {
-    0
-  })
-}
-
-// Each of these names once, in the place where it first appears.
-pub spec fn without_repeats(names: [Text]) -> [Text] {
-  last = names.last() else return []
-  earlier = names[..names.size - 1]
-  if earlier.has(last) { without_repeats(earlier) } else { without_repeats(earlier) + [last] }
 }

@@ -67,7 +67,7 @@ proof fn limits_ignore_chair(
     displacing.others_are_displaced_alike(
       club.members,
       topic,
-      outcome.distinct(active),
+      distinct(active),
       everyone,
       personal,
       plain,

@@ -1,0 +1,26 @@
+// Drops the repeats from a list of names.
+
+// `Set.of`, with the two facts about it that the proofs of `resolve` need. An importer proves
+// them again without proofs/found, and can fail to if this just calls `Set.of`.
+pub fn distinct(names: [Text]) -> Set<Text> {
+  claim result.keys() == without_repeats(names)
+  claim every name: Text { result.keys().has(name) == names.has(name) }
+
+  var kept = Set<Text>()
+  for at, name in names {
+    // These make the proof quick.
+    invariant kept.keys() == without_repeats(names[..at])
+      and every each: Text { kept.has(each) == names[..at].has(each) }
+
+    kept.add(name)
+  }
+
+  kept
+}
+
+// Each of these names once, in the place where it first appears.
+pub spec fn without_repeats(names: [Text]) -> [Text] {
+  last = names.last() else return []
+  earlier = names[..names.size - 1]
+  if earlier.has(last) { without_repeats(earlier) } else { without_repeats(earlier) + [last] }
+}
