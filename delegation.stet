@@ -11,7 +11,7 @@ import ./instructions {
   Members, all_choices, first_choices, has_named, names_only, first_choices_of, topic_proxies,
   total_weight, unknown_proxy,
 }
-import ./limits { check_limits }
+import ./limits { Policy, check_limits }
 import ./repeats { distinct, without_repeats }
 import ./outcome
 import ./routing { Chain, Proxies, Routes, are_best_routes, find_routes, is_best_ranked }
@@ -274,8 +274,10 @@ pub fn Association.resolve_within(
   personal: Map<Text, Limits> = Map(),
   chair: Text? = none,
 ) -> Outcome fails UnknownMember | MisspelledTopic | NegativeLimit {
+  spec policy = Policy { everyone, personal }
+
   claim succeeds
-    == (limits.are_valid(@members, everyone, personal)
+    == (limits.are_valid(@members, policy)
       and not is_outsider(@members, chair)
       and not is_misspelled(@members, topic)
       and every name in active { @members.has(name) })
@@ -287,7 +289,7 @@ pub fn Association.resolve_within(
     asked == topic and is_slip_for(@members, topic, known)
   }
 
-  claim if fails NegativeLimit { member } { limits.is_to_blame(everyone, personal, member) }
+  claim if fails NegativeLimit { member } { limits.is_to_blame(policy, member) }
   claim terminates
   claim never panics
 
@@ -311,8 +313,7 @@ pub fn Association.resolve_within(
       result.routes,
       result.blanks,
       result.displacements,
-      everyone,
-      personal,
+      policy,
     )
   }
 
@@ -327,8 +328,7 @@ pub fn Association.resolve_within(
           result.routes,
           result.blanks,
           result.displacements,
-          everyone,
-          personal,
+          policy,
           chain.names,
         )
       }
@@ -343,8 +343,7 @@ pub fn Association.resolve_within(
       result.routes,
       result.blanks,
       result.displacements,
-      everyone,
-      personal,
+      policy,
     )
   }
 
@@ -357,8 +356,7 @@ pub fn Association.resolve_within(
         usual.routes,
         usual.blanks,
         usual.displacements,
-        everyone,
-        personal,
+        policy,
       ) {
     identical(result, usual)
   }
@@ -379,8 +377,7 @@ pub fn Association.resolve_within(
       result.routes,
       result.blanks,
       result.displacements,
-      everyone,
-      personal,
+      policy,
     )
   }
 
@@ -437,7 +434,8 @@ pub fn Association.resolve_within(
         == @members.keys().filter(name => result.displacements.has(name))
   }
 
-  check_limits(@members, everyone, personal)
+  given = Policy { everyone, personal }
+  check_limits(@members, given)
   usual = @resolve(topic, active, chair)
   wielders = distinct(active)
   prove wielders.keys() == usual.wielded.keys()
@@ -447,7 +445,7 @@ pub fn Association.resolve_within(
 
   prove routing.keeps_active(wielders.keys(), usual.routes)
   (displacements, store) =
-    find_displacements(@members, topic, wielders, usual.routes, usual.blanks, everyone, personal)
+    find_displacements(@members, topic, wielders, usual.routes, usual.blanks, given)
 
   // An importer proves this again without proofs/found, and can fail to without this lemma.
   proof outcome.seats_have_names(usual)
@@ -458,8 +456,7 @@ pub fn Association.resolve_within(
     usual.routes,
     usual.blanks,
     usual.displacements,
-    everyone,
-    personal,
+    given,
   )
 
   // This makes the proof quick.

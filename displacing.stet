@@ -5,7 +5,7 @@ must not panic
 
 import ./blank_forms { Blanks, is_blank }
 import ./instructions { Member, Members, topic_proxies }
-import ./limits { Limits, Personal, Room, pair_for }
+import ./limits { Limits, Policy, Room, pair_for }
 import ./network { Choices, Path, are_choices_of, has_no_repeats, is_path, list_choices, reaches }
 import ./outcome { Displacement, Displacements, seat_of, weight_reaching }
 import ./placement { Detour, Carrier, Share, keep_usual, place }
@@ -20,52 +20,30 @@ pub fn find_displacements(
   wielders: Set<Text>,
   routes: Routes,
   blanks: Blanks,
-  everyone: Limits,
-  personal: Personal,
+  policy: Policy,
 ) -> (Displacements, ChainStore) {
-  proved require are_inputs(members, wielders.keys(), routes, blanks, everyone, personal)
+  proved require are_inputs(members, wielders.keys(), routes, blanks, policy)
   proved require every name, _ in blanks { is_blank(members, topic, wielders.keys(), name) }
   claim outcome.are_consistent(wielders.keys(), routes, blanks, result.0, members.keys())
   claim outcome.are_stored(result.0, result.1)
   claim result.0.keys() == members.keys().filter(name => result.0.has(name))
-  claim ignores_chair(members, topic, wielders, routes, blanks, result.0, everyone, personal)
+  claim ignores_chair(members, topic, wielders, routes, blanks, result.0, policy)
   claim has_direct_detours(members, topic, wielders.keys(), result.0)
-  claim are_all_within(members, wielders.keys(), routes, blanks, result.0, everyone, personal)
-  claim wastes_no_room(
-    members,
-    topic,
-    wielders.keys(),
-    routes,
-    blanks,
-    result.0,
-    everyone,
-    personal,
-  )
-  claim fills_chair(members, wielders.keys(), routes, blanks, result.0, everyone, personal)
-  claim if are_all_within(
-    members,
-    wielders.keys(),
-    routes,
-    blanks,
-    Displacements(),
-    everyone,
-    personal,
-  ) {
+  claim are_all_within(members, wielders.keys(), routes, blanks, result.0, policy)
+  claim wastes_no_room(members, topic, wielders.keys(), routes, blanks, result.0, policy)
+  claim fills_chair(members, wielders.keys(), routes, blanks, result.0, policy)
+  claim if are_all_within(members, wielders.keys(), routes, blanks, Displacements(), policy) {
     result.0.is_empty()
   }
 
-  spec empty = empty_carriers(members, wielders, everyone, personal)
+  spec empty = empty_carriers(members, wielders, policy)
   spec unplaced = unplaced_shares(members, routes)
-  proof loose_limits_fit(
-    members, wielders, routes, blanks, everyone, personal, empty, empty, unplaced,
-  )
-  var (carriers, shares, store) = place_routed(members, topic, wielders, routes, everyone, personal)
+  proof loose_limits_fit(members, wielders, routes, blanks, policy, empty, empty, unplaced)
+  var (carriers, shares, store) = place_routed(members, topic, wielders, routes, policy)
 
   // The blank members come after even the displaced, so that they take nobody else's room.
   blank_members = appoint_chair(members, blanks, edit shares)
-  proof loose_limits_fit(
-    members, wielders, routes, blanks, everyone, personal, empty, carriers, shares,
-  )
+  proof loose_limits_fit(members, wielders, routes, blanks, policy, empty, carriers, shares)
   keep_usual(blank_members, edit carriers, edit shares)
   spec placed = shares
   displacements = list_displaced(members, shares)
@@ -81,18 +59,14 @@ pub fn find_displacements(
     routes,
     blanks,
     displacements,
-    everyone,
-    personal,
+    policy,
     empty,
     carriers,
     placed,
   )
-  proof chair_is_filled(
-    members, wielders, routes, blanks, displacements, everyone, personal, carriers, placed,
-  )
+  proof chair_is_filled(members, wielders, routes, blanks, displacements, policy, carriers, placed)
   proof no_room_is_wasted(
-    members, topic, wielders, routes, blanks, displacements, everyone, personal, choices, carriers,
-    placed,
+    members, topic, wielders, routes, blanks, displacements, policy, choices, carriers, placed,
   )
   (displacements, store)
 }
@@ -103,27 +77,21 @@ fn place_routed(
   topic: Str,
   wielders: Set<Text>,
   routes: Routes,
-  everyone: Limits,
-  personal: Personal,
+  policy: Policy,
 ) -> (List<Carrier>, List<Share>, ChainStore) {
-  proved require are_inputs(members, wielders.keys(), routes, Blanks(), everyone, personal)
+  proved require are_inputs(members, wielders.keys(), routes, Blanks(), policy)
 
-  var carriers = empty_carriers(members, wielders, everyone, personal)
+  var carriers = empty_carriers(members, wielders, policy)
   var shares = unplaced_shares(members, routes)
   store = place(list_choices(members, topic, wielders), edit carriers, edit shares)
   (carriers, shares, store)
 }
 
-fn empty_carriers(
-  members: Members,
-  wielders: Set<Text>,
-  everyone: Limits,
-  personal: Personal,
-) -> List<Carrier> {
-  proved require limits.are_valid(members, everyone, personal)
+fn empty_carriers(members: Members, wielders: Set<Text>, policy: Policy) -> List<Carrier> {
+  proved require limits.are_valid(members, policy)
   proved require every name in wielders.keys() { members.has(name) and members[name].weight >= 0 }
   claim are_carriers_of(members, wielders.keys(), result)
-  claim are_empty(members, wielders.keys(), everyone, personal, result)
+  claim are_empty(members, wielders.keys(), policy, result)
 
   var carriers = List<Carrier>()
   for at in 0..wielders.size {
@@ -131,7 +99,7 @@ fn empty_carriers(
 
     name = wielders.key_at(at)
     member = members.position(name) else never
-    pair = personal.get(name) else everyone
+    pair = policy.personal.get(name) else policy.everyone
     carriers.push(Carrier { member, room: Room.new(pair, members.value_at(member).weight) })
   }
 

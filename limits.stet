@@ -10,8 +10,8 @@ pub data Limits {
   others: Int? = none,
 }
 
-// Personal pairs of limits, by member.
-pub type Personal = Map<Text, Limits>
+// All the limits of one vote. A member's personal pair replaces the one for everyone.
+pub data Policy { everyone: Limits, personal: read Map<Text, Limits> }
 
 // The member is none if the limit was for everyone.
 pub data NegativeLimit { member: Text? }
@@ -29,14 +29,13 @@ NegativeLimit is Shown {
 // What's left of an active person's limits. The weight is negative if their own is above the limit.
 pub data Room { weight: Int?, others: Int? }
 
-pub fn check_limits(members: Members, everyone: Limits, personal: Personal)
-    fails UnknownMember | NegativeLimit {
-  claim succeeds == are_valid(members, everyone, personal)
-  claim if fails UnknownMember { name } { personal.has(name) and not members.has(name) }
-  claim if fails NegativeLimit { member } { is_to_blame(everyone, personal, member) }
+pub fn check_limits(members: Members, policy: Policy) fails UnknownMember | NegativeLimit {
+  claim succeeds == are_valid(members, policy)
+  claim if fails UnknownMember { name } { policy.personal.has(name) and not members.has(name) }
+  claim if fails NegativeLimit { member } { is_to_blame(policy, member) }
 
-  if everyone.is_negative() { fail NegativeLimit { member: none } }
-  for name, pair in personal {
+  if policy.everyone.is_negative() { fail NegativeLimit { member: none } }
+  for name, pair in policy.personal {
     if not members.has(name) { fail UnknownMember { name } }
     if pair.is_negative() { fail NegativeLimit { member: name } }
   }
@@ -87,18 +86,19 @@ pub spec fn is_valid(pair: Limits) -> Bool {
   (pair.weight else 0) >= 0 and (pair.others else 0) >= 0
 }
 
-pub spec fn are_valid(members: Members, everyone: Limits, personal: Personal) -> Bool {
-  is_valid(everyone) and every name, pair in personal { members.has(name) and is_valid(pair) }
+pub spec fn are_valid(members: Members, policy: Policy) -> Bool {
+  is_valid(policy.everyone)
+    and every name, pair in policy.personal { members.has(name) and is_valid(pair) }
 }
 
 // This member's personal pair has a negative limit, or for none, the pair for everyone does.
-pub spec fn is_to_blame(everyone: Limits, personal: Personal, member: Text?) -> Bool {
-  name = member else return not is_valid(everyone)
-  personal.has(name) and not is_valid(personal[name])
+pub spec fn is_to_blame(policy: Policy, member: Text?) -> Bool {
+  name = member else return not is_valid(policy.everyone)
+  policy.personal.has(name) and not is_valid(policy.personal[name])
 }
 
-pub spec fn pair_for(everyone: Limits, personal: Personal, name: Text) -> Limits {
-  if personal.has(name) { personal[name] } else { everyone }
+pub spec fn pair_for(policy: Policy, name: Text) -> Limits {
+  if policy.personal.has(name) { policy.personal[name] } else { policy.everyone }
 }
 
 pub spec fn is_empty_room(room: Room, pair: Limits, own_weight: Int) -> Bool {

@@ -28,15 +28,19 @@ test "the heaviest weight that fits is 0 for someone who is full, or above their
   expect Room.new(each(Limits { weight: 5 }, Limits { others: 0 }), 9).heaviest() == 0
 }
 
-test "a limit may be 0, and no less" {
+// Ann is the only member.
+fn check_for_ann(everyone: Limits, personal: Map<Text, Limits>) {
   members: Members = Map.of_pairs([("Ann", Member { name: "Ann", weight: 1 })])
+  check_limits(members, Policy { everyone, personal })
+}
+
+test "a limit may be 0, and no less" {
   zero = Limits { weight: 0, others: 0 }
-  check_limits(members, zero, Map.of_pairs([("Ann", zero)]))
+  check_for_ann(zero, Map.of_pairs([("Ann", zero)]))
 
   bad = each(Limits { weight: -1, others: 1 }, Limits { weight: 1, others: Int.min_value() })
-  expect check_limits(members, bad, Map()) fails NegativeLimit { member: none }
-  personal: Personal = Map.of_pairs([("Ann", bad)])
-  expect check_limits(members, zero, personal) fails NegativeLimit { member: "Ann" }
+  expect check_for_ann(bad, Map()) fails NegativeLimit { member: none }
+  expect check_for_ann(zero, Map.of_pairs([("Ann", bad)])) fails NegativeLimit { member: "Ann" }
 }
 
 test "a negative limit's message says whose it is" {

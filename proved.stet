@@ -4,6 +4,7 @@
 
 import ./delegation { Association, Limits, Member, MisspelledTopic, Outcome }
 import ./displacing { is_direct_chain, spells_direct_chain }
+import ./limits { Policy }
 import ./repeats { distinct }
 import ./outcome { seat_of, weight_reaching }
 import ./routing { routed_chain_is_unique }

@@ -68,8 +68,7 @@ proof fn limits_ignore_chair(
       club.members,
       topic,
       distinct(active),
-      everyone,
-      personal,
+      Policy { everyone, personal },
       plain,
       vote,
     )

@@ -44,12 +44,11 @@ spec fn are_remainders(
   routes: Routes,
   blanks: Blanks,
   displacements: Displacements,
-  everyone: Limits,
-  personal: Personal,
+  policy: Policy,
   carriers: [Carrier],
 ) -> Bool {
   carriers.size == wielders.size and every seat, wielder in wielders {
-    pair = pair_for(everyone, personal, wielder)
+    pair = pair_for(policy, wielder)
     weight = weight_reaching(members.entry_list(), routes, blanks, displacements, seat)
     others = others_reaching(members.entry_list(), routes, blanks, displacements, seat, wielder)
     limits.is_left(
@@ -67,21 +66,18 @@ proof fn rooms_match_limits(
   routes: Routes,
   blanks: Blanks,
   displacements: Displacements,
-  everyone: Limits,
-  personal: Personal,
+  policy: Policy,
   empty: [Carrier],
   carriers: [Carrier],
   shares: [Share],
 ) {
-  require are_inputs(members, wielders, routes, blanks, everyone, personal)
-  require are_empty(members, wielders, everyone, personal, empty),
+  require are_inputs(members, wielders, routes, blanks, policy)
+  require are_empty(members, wielders, policy, empty),
     placement.accounts_for(empty, carriers, shares)
   require are_shares_of(members, routes, blanks, shares),
     lists_displaced(members, shares, displacements)
-  claim are_remainders(
-    members, wielders, routes, blanks, displacements, everyone, personal, carriers,
-  )
-  claim are_all_within(members, wielders, routes, blanks, displacements, everyone, personal)
+  claim are_remainders(members, wielders, routes, blanks, displacements, policy, carriers)
+  claim are_all_within(members, wielders, routes, blanks, displacements, policy)
 
   entries = members.entry_list()
   prove every seat, wielder in wielders {
@@ -145,12 +141,11 @@ pub proof fn none_is_displaced(
   routes: Routes,
   blanks: Blanks,
   displacements: Displacements,
-  everyone: Limits,
-  personal: Personal,
+  policy: Policy,
 ) {
   require displacements.is_empty()
-  claim are_all_within(members, wielders, routes, blanks, displacements, everyone, personal)
-    == are_all_within(members, wielders, routes, blanks, Displacements(), everyone, personal)
+  claim are_all_within(members, wielders, routes, blanks, displacements, policy)
+    == are_all_within(members, wielders, routes, blanks, Displacements(), policy)
 
   entries = members.entry_list()
   prove every seat, wielder in wielders {
@@ -171,27 +166,18 @@ proof fn loose_limits_fit(
   wielders: Set<Text>,
   routes: Routes,
   blanks: Blanks,
-  everyone: Limits,
-  personal: Personal,
+  policy: Policy,
   empty: [Carrier],
   carriers: [Carrier],
   shares: [Share],
 ) {
-  require are_inputs(members, wielders.keys(), routes, blanks, everyone, personal)
-  require are_empty(members, wielders.keys(), everyone, personal, empty),
+  require are_inputs(members, wielders.keys(), routes, blanks, policy)
+  require are_empty(members, wielders.keys(), policy, empty),
     placement.accounts_for(empty, carriers, shares)
   require are_shares_of(members, routes, blanks, shares)
     or are_shares_of(members, routes, Blanks(), shares)
   claim if has_no_detours(shares)
-      and are_all_within(
-        members,
-        wielders.keys(),
-        routes,
-        blanks,
-        Displacements(),
-        everyone,
-        personal,
-      ) {
+      and are_all_within(members, wielders.keys(), routes, blanks, Displacements(), policy) {
     placement.all_would_fit(carriers, shares)
   }
 
@@ -253,24 +239,14 @@ proof fn no_room_is_wasted(
   routes: Routes,
   blanks: Blanks,
   displacements: Displacements,
-  everyone: Limits,
-  personal: Personal,
+  policy: Policy,
   choices: [Choices],
   carriers: [Carrier],
   shares: [Share],
 ) {
   require are_choices_of(members, topic, wielders, choices),
     are_carriers_of(members, wielders.keys(), carriers)
-  require are_remainders(
-    members,
-    wielders.keys(),
-    routes,
-    blanks,
-    displacements,
-    everyone,
-    personal,
-    carriers,
-  )
+  require are_remainders(members, wielders.keys(), routes, blanks, displacements, policy, carriers)
   require are_shares_of(members, routes, blanks, shares),
     lists_displaced(members, shares, displacements)
   require every member, share in shares {
@@ -279,16 +255,7 @@ proof fn no_room_is_wasted(
         or placement.is_settled(choices, carriers, member, share))
   }
 
-  claim wastes_no_room(
-    members,
-    topic,
-    wielders.keys(),
-    routes,
-    blanks,
-    displacements,
-    everyone,
-    personal,
-  )
+  claim wastes_no_room(members, topic, wielders.keys(), routes, blanks, displacements, policy)
 
   prove every chain: Chain {
     if is_direct_chain(members, topic, wielders.keys(), chain.names)
@@ -300,8 +267,7 @@ proof fn no_room_is_wasted(
         routes,
         blanks,
         displacements,
-        everyone,
-        personal,
+        policy,
         chain.names,
       )
     }
@@ -329,21 +295,11 @@ proof fn chair_is_filled(
   routes: Routes,
   blanks: Blanks,
   displacements: Displacements,
-  everyone: Limits,
-  personal: Personal,
+  policy: Policy,
   carriers: [Carrier],
   shares: [Share],
 ) {
-  require are_remainders(
-    members,
-    wielders.keys(),
-    routes,
-    blanks,
-    displacements,
-    everyone,
-    personal,
-    carriers,
-  )
+  require are_remainders(members, wielders.keys(), routes, blanks, displacements, policy, carriers)
   require are_shares_of(members, routes, blanks, shares),
     lists_displaced(members, shares, displacements)
   require every at, share in shares {
@@ -354,7 +310,7 @@ proof fn chair_is_filled(
     }
   }
 
-  claim fills_chair(members, wielders.keys(), routes, blanks, displacements, everyone, personal)
+  claim fills_chair(members, wielders.keys(), routes, blanks, displacements, policy)
 }
 
 proof fn chain_is_path(
@@ -408,17 +364,14 @@ pub proof fn others_are_displaced_alike(
   members: Members,
   topic: Str,
   wielders: Set<Text>,
-  everyone: Limits,
-  personal: Personal,
+  policy: Policy,
   one: outcome.Outcome,
   other: outcome.Outcome,
 ) {
   require identical(one.routes, other.routes)
+  require ignores_chair(members, topic, wielders, one.routes, one.blanks, one.displacements, policy)
   require ignores_chair(
-    members, topic, wielders, one.routes, one.blanks, one.displacements, everyone, personal,
-  )
-  require ignores_chair(
-    members, topic, wielders, other.routes, other.blanks, other.displacements, everyone, personal,
+    members, topic, wielders, other.routes, other.blanks, other.displacements, policy,
   )
   claim every name in members.keys() {
     one.blanks.has(name)

@@ -64,13 +64,12 @@ pub spec fn are_all_within(
   routes: Routes,
   blanks: Blanks,
   displacements: Displacements,
-  everyone: Limits,
-  personal: Personal,
+  policy: Policy,
 ) -> Bool {
   every seat, wielder in wielders {
     weight = weight_reaching(members.entry_list(), routes, blanks, displacements, seat)
     others = others_reaching(members.entry_list(), routes, blanks, displacements, seat, wielder)
-    is_within(pair_for(everyone, personal, wielder), weight, others)
+    is_within(pair_for(policy, wielder), weight, others)
   }
 }
 
@@ -81,8 +80,7 @@ pub spec fn wielder_has_room(
   routes: Routes,
   blanks: Blanks,
   displacements: Displacements,
-  everyone: Limits,
-  personal: Personal,
+  policy: Policy,
   chain: [Text],
 ) -> Bool {
   chain.size > 0 and members.get(chain[0]) is some(member) and any seat, wielder in wielders {
@@ -90,7 +88,7 @@ pub spec fn wielder_has_room(
     others = others_reaching(members.entry_list(), routes, blanks, displacements, seat, wielder)
     wielder == chain[chain.size - 1]
       and (member.weight == 0
-        or is_within(pair_for(everyone, personal, wielder), weight + member.weight, others + 1))
+        or is_within(pair_for(policy, wielder), weight + member.weight, others + 1))
   }
 }
 
@@ -101,16 +99,13 @@ spec fn wastes_no_room(
   routes: Routes,
   blanks: Blanks,
   displacements: Displacements,
-  everyone: Limits,
-  personal: Personal,
+  policy: Policy,
 ) -> Bool {
   every chain: Chain {
     if is_direct_chain(members, topic, wielders, chain.names)
         and displacements.has(chain.names[0])
         and displacements[chain.names[0]].detour is none {
-      not wielder_has_room(
-        members, wielders, routes, blanks, displacements, everyone, personal, chain.names,
-      )
+      not wielder_has_room(members, wielders, routes, blanks, displacements, policy, chain.names)
     }
   }
 }
@@ -122,15 +117,11 @@ pub spec fn fills_chair(
   routes: Routes,
   blanks: Blanks,
   displacements: Displacements,
-  everyone: Limits,
-  personal: Personal,
+  policy: Policy,
 ) -> Bool {
   every name, seat in blanks {
     if displacements.has(name) and wielders.get(seat) is some(chair) {
-      not wielder_has_room(members, wielders, routes, blanks, displacements, everyone, personal, [
-        name,
-        chair,
-      ])
+      not wielder_has_room(members, wielders, routes, blanks, displacements, policy, [name, chair])
     }
   }
 }
@@ -142,10 +133,9 @@ spec fn are_inputs(
   wielders: [Text],
   routes: Routes,
   blanks: Blanks,
-  everyone: Limits,
-  personal: Personal,
+  policy: Policy,
 ) -> Bool {
-  limits.are_valid(members, everyone, personal)
+  limits.are_valid(members, policy)
     and (every _, member in members { member.weight >= 0 })
     and routing.numbers_seats(wielders, routes)
     and (every name, seat in blanks {
@@ -165,20 +155,10 @@ spec fn are_carriers_of(members: Members, wielders: [Text], carriers: [Carrier])
   }
 }
 
-spec fn are_empty(
-  members: Members,
-  wielders: [Text],
-  everyone: Limits,
-  personal: Personal,
-  carriers: [Carrier],
-) -> Bool {
+spec fn are_empty(members: Members, wielders: [Text], policy: Policy, carriers: [Carrier]) -> Bool {
   carriers.size == wielders.size and every at, name in wielders {
     members.has(name)
-      and limits.is_empty_room(
-        carriers[at].room,
-        pair_for(everyone, personal, name),
-        members[name].weight,
-      )
+      and limits.is_empty_room(carriers[at].room, pair_for(policy, name), members[name].weight)
   }
 }
 
@@ -222,12 +202,11 @@ pub spec fn ignores_chair(
   routes: Routes,
   blanks: Blanks,
   displacements: Displacements,
-  everyone: Limits,
-  personal: Personal,
+  policy: Policy,
 ) -> Bool {
   opaque
-  if not are_inputs(members, wielders.keys(), routes, Blanks(), everyone, personal) { return false }
-  (_, shares, _) = place_routed(members, topic, wielders, routes, everyone, personal)
+  if not are_inputs(members, wielders.keys(), routes, Blanks(), policy) { return false }
+  (_, shares, _) = place_routed(members, topic, wielders, routes, policy)
   shares.size == members.size and every at, name in members.keys() {
     blanks.has(name) or is_listed(displacements, name, shares[at])
   }
