@@ -5,18 +5,21 @@ pub module
 must not panic
 must terminate
 
+import ./allocation { Allocation, have_same_usual_chains }
 import ./blank_forms { are_blanks_of, find_blanks }
-import ./displacing { are_all_within, find_displacements, is_direct_chain, wielder_has_room }
+import ./displacing {
+  apply_limits, are_all_within, fills_chair, has_direct_detours, ignores_chair, is_direct_chain,
+  lists_displaced_in_order, names_positions, wielder_has_room,
+}
 import ./instructions {
   Members, all_choices, first_choices, has_named, names_only, first_choices_of, topic_proxies,
   total_weight, unknown_proxy,
 }
 import ./limits { Policy, check_limits }
 import ./repeats { distinct, without_repeats }
-import ./outcome
+import ./outcome { has_exact_totals, lists_stranded, tally, wielder_of }
 import ./routing { Chain, Proxies, Routes, are_best_routes, find_routes, is_best_ranked }
 import ./topics { are_known_topics, check_topic, is_misspelled, is_slip_for, known_topics }
-import ./chain_store { ChainStore }
 
 part terms/delegation, proofs/delegation
 
@@ -139,106 +142,47 @@ pub fn Association.resolve(self, topic: Str, active: [Text], chair: Text? = none
   claim terminates
   claim never panics
 
-  // Without limits, everyone keeps their usual chain.
+  // The weight wielded and the weight unused add up to the total.
+  claim if succeeds { result.wielded.values().sum() + result.unused == @total }
   claim if succeeds {
-    result.displacements.is_empty() and result.displaced_unused == 0
+    has_exact_totals(@members, result) and lists_stranded(@members, result)
   }
+
+  claim if succeeds {
+    are_wielders(active, result) and keep_own_weight(@members, active, result)
+  }
+
+  // Without limits, everyone keeps their usual chain.
+  claim if succeeds { result.allocation.displaced.by_member.is_empty() }
+  claim if succeeds { result.displaced_unused == 0 }
 
   // The routes don't depend on the chair.
   claim if succeeds {
-    identical(result.routes, find_routes(@applicable(topic, active), distinct(active).keys()))
+    identical(
+      result.allocation.routes,
+      find_routes(@applicable(topic, active), distinct(active).keys()),
+    )
   }
 
   // Just the blank members go to the chair without a route, and only if the chair is active.
   claim if succeeds {
-    are_blanks_of(@members, topic, result.wielded.keys(), chair, result.blanks)
-      and result.blanks.keys() == @members.keys().filter(name => result.blanks.has(name))
+    blanks = result.allocation.blanks
+    are_blanks_of(@members, topic, result.wielded.keys(), chair, blanks)
+      and blanks.keys() == @members.keys().filter(name => blanks.has(name))
   }
 
-  // The weight wielded and the weight unused add up to the total.
-  claim if succeeds { result.wielded.values().sum() + result.unused == @total }
-
-  // Whoever acts directly keeps their own weight.
+  // The routes are those of "How a chain is chosen", in README.md.
   claim if succeeds {
-    every name in active {
-      outcome.wielder_of(result, name) == name
-        and result.wielded.has(name)
-        and result.wielded[name] >= @members[name].weight
-    }
+    misses_no_chain(@members, topic, active, result.allocation.routes)
   }
 
-  // Only active people carry weight, and each carries just the weight that's routed to them.
   claim if succeeds {
-    every at, entry in result.wielded.entry_list() {
-      active.has(entry.key)
-        and entry.value == outcome.weight_reaching(
-          @members.entry_list(),
-          result.routes,
-          result.blanks,
-          result.displacements,
-          at,
-        )
-    }
+    are_shortest(@members, topic, active, result.allocation.routes)
   }
 
-  // The stranded members are those who have no route or chair, and the unused weight is theirs.
+  claim if succeeds { go_by_rank_to_active(@members, topic, active, result) }
   claim if succeeds {
-    result.unused == outcome.weight_reaching(
-      @members.entry_list(),
-      result.routes,
-      result.blanks,
-      result.displacements,
-      none,
-    )
-      and every name: Text {
-        result.stranded.has(name)
-          == (@members.has(name) and not result.routes.has(name) and not result.blanks.has(name))
-      }
-  }
-
-  // The wielders are in the order of `active`, and the stranded are in the order of the members.
-  claim if succeeds {
-    result.wielded.keys() == without_repeats(active)
-      and result.stranded.keys() == @members.keys().filter(
-        name => outcome.seat_of(result.routes, result.blanks, result.displacements, name) is none
-      )
-  }
-
-  // A member has a route if any chain of topic or general proxies reaches an active person.
-  claim if succeeds {
-    every chain: Chain {
-      if is_named_chain(@members, topic, active, chain.names) { result.routes.has(chain.names[0]) }
-    }
-  }
-
-  // No chain of applicable proxies is shorter than a member's route.
-  claim if succeeds {
-    every chain: Chain {
-      if is_applicable_chain(@members, topic, active, chain.names) {
-        result.routes.get(chain.names[0]) is some(route) and route.steps <= chain.names.size - 1
-      }
-    }
-  }
-
-  // A route ends at an active person. It goes by an applicable proxy, and rank breaks a tie.
-  claim if succeeds {
-    every name, route in result.routes {
-      outcome.wielder_of(result, name) is some(wielder)
-        and active.has(wielder)
-        and (route.proxy is none
-          or is_best_ranked(applicable_to(@members, topic, active, name), result.routes, route))
-    }
-  }
-
-  // Nobody's topic proxies are passed over while first choices lead from one to an active person.
-  claim if succeeds {
-    every name, member in @members {
-      if topic_proxies(member, topic).size > 0
-          and has_first_choice_chain(@members, topic, active, name)
-          and not active.has(name) {
-        result.routes.get(name)?.proxy is some(proxy) and topic_proxies(member, topic).has(proxy)
-      }
-    }
+    put_topic_first(@members, topic, active, result.allocation.routes)
   }
 
   if active.first_where(name => not @members.has(name)) is some(name) {
@@ -253,15 +197,7 @@ pub fn Association.resolve(self, topic: Str, active: [Text], chair: Text? = none
   routes = find_routes(proxies, wielders.keys())
   proof covers_every_chain(@members, topic, active, proxies, routes)
   blanks = find_blanks(@members, topic, wielders, chair)
-  outcome.tally(
-    @members,
-    wielders,
-    routes,
-    blanks,
-    displacements: Map(),
-    store: ChainStore.new(0),
-    names: [],
-  )
+  tally(@members, wielders, Allocation { routes, blanks })
 }
 
 // Like `resolve`, with limits on what each active person may carry. A member's personal pair
@@ -295,143 +231,55 @@ pub fn Association.resolve_within(
 
   // The weight wielded and the weight unused add up to the total.
   claim if succeeds { result.wielded.values().sum() + result.unused == @total }
-
-  // Whoever acts directly keeps their own weight.
   claim if succeeds {
-    every name in active {
-      outcome.wielder_of(result, name) == name
-        and result.wielded.has(name)
-        and result.wielded[name] >= @members[name].weight
-    }
+    has_exact_totals(@members, result) and lists_stranded(@members, result)
   }
+
+  claim if succeeds {
+    are_wielders(active, result) and keep_own_weight(@members, active, result)
+  }
+
+  claim if succeeds { is_about_members(@members, result) }
 
   // Nobody is given weight that leaves them over a limit.
   claim if succeeds {
-    are_all_within(
-      @members,
-      result.wielded.keys(),
-      result.routes,
-      result.blanks,
-      result.displacements,
-      policy,
-    )
+    are_all_within(@members, result.wielded.keys(), result.allocation, policy)
   }
 
-  // Nobody is stranded while a chain leads from them to someone who still has room for them.
+  // Nobody is stranded while someone whom they can reach has room for them. For a blank member,
+  // that's the chair.
   claim if succeeds {
-    every chain: Chain {
-      if is_direct_chain(@members, topic, active, chain.names)
-          and result.stranded.has(chain.names[0]) {
-        not wielder_has_room(
-          @members,
-          result.wielded.keys(),
-          result.routes,
-          result.blanks,
-          result.displacements,
-          policy,
-          chain.names,
-        )
-      }
-    }
+    strands_only_for_lack_of_room(@members, topic, active, result, policy)
   }
 
-  // Nor is a blank member, while the chair still has room for them.
   claim if succeeds {
-    displacing.fills_chair(
-      @members,
-      result.wielded.keys(),
-      result.routes,
-      result.blanks,
-      result.displacements,
-      policy,
-    )
+    fills_chair(@members, result.wielded.keys(), result.allocation, policy)
   }
 
   // Limits that nobody would exceed change nothing.
   claim if succeeds
       and @resolve(topic, active, chair) returns usual
-      and are_all_within(
-        @members,
-        usual.wielded.keys(),
-        usual.routes,
-        usual.blanks,
-        usual.displacements,
-        policy,
-      ) {
+      and are_all_within(@members, usual.wielded.keys(), usual.allocation, policy) {
     identical(result, usual)
   }
 
-  // The routes and blanks are the usual ones, so whoever isn't displaced keeps their usual chain.
+  // Whoever isn't displaced keeps their usual chain.
   claim if succeeds {
     @resolve(topic, active, chair) returns usual
-      and identical(result.routes, usual.routes)
-      and identical(result.blanks, usual.blanks)
+      and have_same_usual_chains(result.allocation, usual.allocation)
   }
 
   // Apart from the blank members, who is displaced and where they go doesn't depend on the chair.
   claim if succeeds {
-    displacing.ignores_chair(
-      @members,
-      topic,
-      distinct(active),
-      result.routes,
-      result.blanks,
-      result.displacements,
-      policy,
-    )
+    ignores_chair(@members, topic, distinct(active), result.allocation, policy)
   }
+
+  claim if succeeds { lists_displaced_in_order(@members, result.allocation) }
 
   // On a detour, everyone named the next, nobody appears twice, and only the last is active.
-  claim if succeeds and not result.displacements.is_empty() {
-    result.names == @members.keys()
-      and displacing.has_direct_detours(
-        @members,
-        topic,
-        result.wielded.keys(),
-        result.displacements,
-      )
-  }
-
-  // Each total is just the weight of the members whom it's about.
   claim if succeeds {
-    entries = @members.entry_list()
-    result.unused == outcome.weight_reaching(
-      entries, result.routes, result.blanks, result.displacements, none,
-    )
-      and result.displaced_unused == outcome.weight_without_room(entries, result.displacements)
-      and every at, weight in result.wielded.values() {
-        weight == outcome.weight_reaching(
-          entries, result.routes, result.blanks, result.displacements, at,
-        )
-      }
-  }
-
-  // Nobody but a member has a chain, or is displaced.
-  claim if succeeds {
-    every name: Text {
-      @members.has(name)
-        or not (result.routes.has(name)
-          or result.blanks.has(name)
-          or result.displacements.has(name))
-    }
-  }
-
-  // The stranded are the members who have no wielder.
-  claim if succeeds {
-    every name: Text {
-      result.stranded.has(name) == (@members.has(name) and outcome.wielder_of(result, name) is none)
-    }
-  }
-
-  // The wielders are in the order of `active`, and the stranded and the displaced are in the order
-  // of the members.
-  claim if succeeds {
-    result.wielded.keys() == without_repeats(active)
-      and result.stranded.keys() == @members.keys().filter(
-        name => outcome.seat_of(result.routes, result.blanks, result.displacements, name) is none
-      )
-      and result.displacements.keys()
-        == @members.keys().filter(name => result.displacements.has(name))
+    names_positions(@members, result.allocation)
+      and has_direct_detours(@members, topic, result.wielded.keys(), result.allocation)
   }
 
   given = Policy { everyone, personal }
@@ -439,40 +287,22 @@ pub fn Association.resolve_within(
   usual = @resolve(topic, active, chair)
   wielders = distinct(active)
   prove wielders.keys() == usual.wielded.keys()
-  prove every name, seat in usual.blanks {
-    @members.has(name) and not usual.routes.has(name) and seat < wielders.size
+  prove every name, seat in usual.allocation.blanks {
+    @members.has(name) and not usual.allocation.routes.has(name) and seat < wielders.size
   }
 
-  prove routing.keeps_active(wielders.keys(), usual.routes)
-  (displacements, store) =
-    find_displacements(@members, topic, wielders, usual.routes, usual.blanks, given)
+  prove routing.keeps_active(wielders.keys(), usual.allocation.routes)
 
   // An importer proves this again without proofs/found, and can fail to without this lemma.
   proof outcome.seats_have_names(usual)
-  if displacements.is_empty() { return usual }
-  proof displacing.none_is_displaced(
-    @members,
-    wielders.keys(),
-    usual.routes,
-    usual.blanks,
-    usual.displacements,
-    given,
-  )
+  limited = apply_limits(@members, topic, wielders, usual.allocation, given) else return usual
 
   // This makes the proof quick.
   prove every name in active {
-    usual.routes.has(name) and usual.routes[name].proxy is none and not displacements.has(name)
+    limited.routes.has(name) and limited.routes[name].proxy is none and not limited.displaces(name)
   }
 
-  vote = outcome.tally(
-    @members,
-    wielders,
-    usual.routes,
-    usual.blanks,
-    displacements,
-    store,
-    @members.keys(),
-  )
+  vote = tally(@members, wielders, limited)
 
   // As above.
   proof outcome.seats_have_names(vote)

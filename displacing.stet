@@ -3,72 +3,72 @@
 
 must not panic
 
+import ./allocation { Allocation, have_same_usual_chains, is_consistent, seat_of, weight_reaching }
 import ./blank_forms { Blanks, is_blank }
+import ./chain_store { ChainStore }
+import ./displacements { Displacement, Displacements }
 import ./instructions { Member, Members, topic_proxies }
 import ./limits { Limits, Policy, Room, pair_for }
 import ./network { Choices, Path, are_choices_of, has_no_repeats, is_path, list_choices, reaches }
-import ./outcome { Displacement, Displacements, seat_of, weight_reaching }
-import ./placement { Detour, Carrier, Share, keep_usual, place }
+import ./placement { Carrier, Detour, Share, keep_usual, place }
 import ./routing { Chain, Routes }
-import ./chain_store { ChainStore }
 
 part terms/displacing, proofs/displacing
 
-pub fn find_displacements(
+// What's known by position once the members who have routes are placed.
+data Placed { carriers: List<Carrier>, shares: List<Share>, store: ChainStore }
+
+// Where the weight goes under these limits. It's none if they displace nobody, so that the usual
+// allocation needn't be copied or tallied again.
+pub fn apply_limits(
   members: Members,
   topic: Str,
   wielders: Set<Text>,
-  routes: Routes,
-  blanks: Blanks,
+  usual: Allocation,
   policy: Policy,
-) -> (Displacements, ChainStore) {
-  proved require are_inputs(members, wielders.keys(), routes, blanks, policy)
-  proved require every name, _ in blanks { is_blank(members, topic, wielders.keys(), name) }
-  claim outcome.are_consistent(wielders.keys(), routes, blanks, result.0, members.keys())
-  claim outcome.are_stored(result.0, result.1)
-  claim result.0.keys() == members.keys().filter(name => result.0.has(name))
-  claim ignores_chair(members, topic, wielders, routes, blanks, result.0, policy)
-  claim has_direct_detours(members, topic, wielders.keys(), result.0)
-  claim are_all_within(members, wielders.keys(), routes, blanks, result.0, policy)
-  claim wastes_no_room(members, topic, wielders.keys(), routes, blanks, result.0, policy)
-  claim fills_chair(members, wielders.keys(), routes, blanks, result.0, policy)
-  claim if are_all_within(members, wielders.keys(), routes, blanks, Displacements(), policy) {
-    result.0.is_empty()
-  }
+) -> Allocation? {
+  proved require are_inputs(members, wielders.keys(), usual.routes, usual.blanks, policy)
+  proved require usual.displaced.by_member.is_empty()
+  proved require every name, _ in usual.blanks { is_blank(members, topic, wielders.keys(), name) }
+
+  spec limited = result else usual
+
+  claim have_same_usual_chains(limited, usual) and is_consistent(wielders.keys(), limited)
+  claim lists_displaced_in_order(members, limited) and names_positions(members, limited)
+  claim ignores_chair(members, topic, wielders, limited, policy)
+  claim has_direct_detours(members, topic, wielders.keys(), limited)
+  claim are_all_within(members, wielders.keys(), limited, policy)
+  claim wastes_no_room(members, topic, wielders.keys(), limited, policy)
+  claim fills_chair(members, wielders.keys(), limited, policy)
+  claim if are_all_within(members, wielders.keys(), usual, policy) { result is none }
 
   spec empty = empty_carriers(members, wielders, policy)
-  spec unplaced = unplaced_shares(members, routes)
-  proof loose_limits_fit(members, wielders, routes, blanks, policy, empty, empty, unplaced)
-  var (carriers, shares, store) = place_routed(members, topic, wielders, routes, policy)
+  spec unplaced = unplaced_shares(members, usual.routes)
+  proof loose_limits_fit(members, wielders, usual, policy, empty, empty, unplaced)
+  var Placed { carriers, shares, store } =
+    place_routed(members, topic, wielders, usual.routes, policy)
 
   // The blank members come after even the displaced, so that they take nobody else's room.
-  blank_members = appoint_chair(members, blanks, edit shares)
-  proof loose_limits_fit(members, wielders, routes, blanks, policy, empty, carriers, shares)
+  blank_members = appoint_chair(members, usual.blanks, edit shares)
+  proof loose_limits_fit(members, wielders, usual, policy, empty, carriers, shares)
   keep_usual(blank_members, edit carriers, edit shares)
-  spec placed = shares
-  displacements = list_displaced(members, shares)
 
-  proof stored_chains_are_listed(members, placed, displacements, store)
+  spec placed = shares
+  by_member = list_displaced(members, shares)
+  proof stored_chains_are_listed(members, placed, by_member, store)
+  changed: Allocation? = if by_member.is_empty() {
+    none
+  } else {
+    Allocation { ..usual, displaced: Displacements.new(by_member, members.keys(), store) }
+  }
+
+  spec after = changed else usual
   spec choices = list_choices(members, topic, wielders)
-  proof detours_are_sound(
-    members, topic, wielders, routes, blanks, displacements, choices, carriers, placed,
-  )
-  proof rooms_match_limits(
-    members,
-    wielders.keys(),
-    routes,
-    blanks,
-    displacements,
-    policy,
-    empty,
-    carriers,
-    placed,
-  )
-  proof chair_is_filled(members, wielders, routes, blanks, displacements, policy, carriers, placed)
-  proof no_room_is_wasted(
-    members, topic, wielders, routes, blanks, displacements, policy, choices, carriers, placed,
-  )
-  (displacements, store)
+  proof detours_are_sound(members, topic, wielders, after, choices, carriers, placed)
+  proof rooms_match_limits(members, wielders.keys(), after, policy, empty, carriers, placed)
+  proof chair_is_filled(members, wielders, after, policy, carriers, placed)
+  proof no_room_is_wasted(members, topic, wielders, after, policy, choices, carriers, placed)
+  changed
 }
 
 // Places the members who have routes. This knows nothing of a chair.
@@ -78,13 +78,13 @@ fn place_routed(
   wielders: Set<Text>,
   routes: Routes,
   policy: Policy,
-) -> (List<Carrier>, List<Share>, ChainStore) {
+) -> Placed {
   proved require are_inputs(members, wielders.keys(), routes, Blanks(), policy)
 
   var carriers = empty_carriers(members, wielders, policy)
   var shares = unplaced_shares(members, routes)
   store = place(list_choices(members, topic, wielders), edit carriers, edit shares)
-  (carriers, shares, store)
+  Placed { carriers, shares, store }
 }
 
 fn empty_carriers(members: Members, wielders: Set<Text>, policy: Policy) -> List<Carrier> {
@@ -162,18 +162,18 @@ fn appoint_chair(members: Members, blanks: Blanks, edit shares: List<Share>) -> 
   positions
 }
 
-fn list_displaced(members: Members, take shares: List<Share>) -> Displacements {
+fn list_displaced(members: Members, take shares: List<Share>) -> Map<Text, Displacement> {
   proved require shares.size == members.size
   claim lists_displaced(members, old shares, result)
   claim result.keys() == members.keys().filter(name => result.has(name))
 
   spec given = shares
-  var displacements = Displacements()
+  var by_member = Map<Text, Displacement>()
   for at, share in take shares {
-    invariant every name, _ in displacements { members.keys()[..at].has(name) }
-    invariant every done in 0..at { is_listed(displacements, members.key_at(done), given[done]) }
+    invariant every name, _ in by_member { members.keys()[..at].has(name) }
+    invariant every done in 0..at { is_listed(by_member, members.key_at(done), given[done]) }
 
-    invariant displacements.keys()
+    invariant by_member.keys()
       == members.keys()[..at].filter(name => is_displaced(members, given, name))
 
     usual_seat = share.usual_seat else continue
@@ -183,13 +183,13 @@ fn list_displaced(members: Members, take shares: List<Share>) -> Displacements {
       :unplaced => none
     }
 
-    displacements[members.key_at(at)] = Displacement { usual_seat, detour }
+    by_member[members.key_at(at)] = Displacement { usual_seat, detour }
   }
 
   proof filter_same(
     members.keys(),
     name => is_displaced(members, given, name),
-    name => displacements.has(name),
+    name => by_member.has(name),
   )
-  displacements
+  by_member
 }

@@ -1,10 +1,11 @@
 // Where the members' weight ends up, and how it gets there.
 
-import ./blank_forms { Blanks }
-import ./instructions { Member, Members, UnknownMember, total_weight }
-import ./placement { Detour }
-import ./routing { Routes, follow }
-import ./chain_store { ChainStore }
+import ./allocation {
+  Allocation, is_sound, seat_of, usual_seat, weight_reaching, weight_without_room,
+}
+import ./displacements { spells }
+import ./instructions { Members, UnknownMember, total_weight }
+import ./routing { follow }
 
 part tally, terms/outcome, proofs/outcome
 
@@ -18,47 +19,24 @@ pub type Outcome {
   pub readonly stranded: Set<Text>,
   // The part of the unused weight that belongs to displaced members.
   pub readonly displaced_unused: Int,
-  // The usual chains share their tails, so only their first steps are kept. Written out, a line of
-  // n members would take n² / 2 names. A seat is a position in `wielded`.
-  internal readonly routes: Routes,
-  // The members who have no route, but whose usual chain goes straight to the chair.
-  internal readonly blanks: Blanks,
-  // The members who don't keep their usual chains, in the order they were given.
-  internal readonly displacements: Displacements,
-  // The chains of their detours.
-  internal readonly store: ChainStore,
-  // The names of the positions on a detour. It's empty if nobody is displaced.
-  internal readonly names: List<Text>,
+  // Its seats are positions in `wielded`.
+  internal readonly allocation: Allocation,
 }
-  claim routing.is_linked(@routes)
-  claim routing.numbers_seats(@wielded.keys(), @routes)
-  claim routing.is_shortest_first(@routes)
-  claim are_consistent(@wielded.keys(), @routes, @blanks, @displacements, @names)
-  claim are_stored(@displacements, @store)
-
-// There's no detour if the member found no room.
-pub data Displacement { usual_seat: Size, detour: Detour? }
-
-pub type Displacements = Map<Text, Displacement>
-
-// The position in `wielded` of whoever carries this member's weight.
-fn find_seat(routes: Routes, blanks: Blanks, displacements: Displacements, name: Str) -> Size? {
-  claim result == seat_of(routes, blanks, displacements, name)
-
-  if displacements.get(name) is some(displacement) { return displacement.detour?.seat }
-  routes.get(name)?.seat else blanks.get(name)
-}
+  claim is_sound(@wielded.keys(), @allocation)
 
 // The active person who carries this member's weight, or none if it's unused.
 pub fn Outcome.wielder(self, name: Str) -> Text? fails UnknownMember {
   claim terminates
   claim never panics
-  claim fails == (not @routes.has(name) and not @blanks.has(name) and not @stranded.has(name))
+  claim fails
+    == (not @allocation.routes.has(name)
+      and not @allocation.blanks.has(name)
+      and not @stranded.has(name))
   claim if fails UnknownMember { name: unknown } { unknown == name }
   claim if succeeds { result == wielder_of(self, name) }
 
   @check_member(name)
-  @wielded.key_at(try find_seat(@routes, @blanks, @displacements, name))
+  @wielded.key_at(try @allocation.find_seat(name))
 }
 
 // Everyone from this member to their wielder, or none if their weight is unused. The chain of
@@ -66,7 +44,10 @@ pub fn Outcome.wielder(self, name: Str) -> Text? fails UnknownMember {
 pub fn Outcome.chain(self, name: Str) -> List<Text>? fails UnknownMember {
   claim terminates
   claim never panics
-  claim fails == (not @routes.has(name) and not @blanks.has(name) and not @stranded.has(name))
+  claim fails
+    == (not @allocation.routes.has(name)
+      and not @allocation.blanks.has(name)
+      and not @stranded.has(name))
   claim if fails UnknownMember { name: unknown } { unknown == name }
   claim if succeeds { (result is not none) == (wielder_of(self, name) is not none) }
   claim if succeeds and result is some(chain) {
@@ -74,26 +55,32 @@ pub fn Outcome.chain(self, name: Str) -> List<Text>? fails UnknownMember {
   }
 
   @check_member(name)
-  if @routes.has(name) { @write_chain(name) } else { @chain_to_chair(name) }
+  if @allocation.routes.has(name) { @write_chain(name) } else { @chain_to_chair(name) }
 }
 
 // The chain of every member who has one, shortest first.
 pub fn Outcome.chains(self) -> Map<Text, List<Text>> {
   claim terminates
   claim never panics
-  claim every name, _ in @routes { result.has(name) == (wielder_of(self, name) is not none) }
-  claim every name, _ in @blanks { result.has(name) == (wielder_of(self, name) is not none) }
+  claim every name, _ in @allocation.routes {
+    result.has(name) == (wielder_of(self, name) is not none)
+  }
+
+  claim every name, _ in @allocation.blanks {
+    result.has(name) == (wielder_of(self, name) is not none)
+  }
+
   claim every name, chain in result { is_chain_of(self, name, chain) }
   claim every at in 1..result.size { result.value_at(at - 1).size <= result.value_at(at).size }
 
   var chains = Map<Text, List<Text>>()
-  for name, _ in @routes {
-    invariant every each, _ in chains { @routes.has(each) and not _rest.has(each) }
-    invariant if @displacements.is_empty() {
-      chains.size <= @routes.size
-        and identical(_rest.entry_list(), @routes.entry_list()[chains.size..])
+  for name, _ in @allocation.routes {
+    invariant every each, _ in chains { @allocation.routes.has(each) and not _rest.has(each) }
+    invariant if @allocation.displaced.by_member.is_empty() {
+      chains.size <= @allocation.routes.size
+        and identical(_rest.entry_list(), @allocation.routes.entry_list()[chains.size..])
         and every at, entry in chains.entry_list() {
-          entry.value.size == @routes.entry_list()[at].value.steps + 1
+          entry.value.size == @allocation.routes.entry_list()[at].value.steps + 1
         }
     }
 
@@ -101,7 +88,7 @@ pub fn Outcome.chains(self) -> Map<Text, List<Text>> {
   }
 
   // The routes are shortest first, but a detour can have any length, and the blanks come last.
-  if @displacements.is_empty() and @blanks.is_empty() { return chains }
+  if @allocation.displaced.by_member.is_empty() and @allocation.blanks.is_empty() { return chains }
 
   @add_chains_to_chair(edit chains)
   shortest_first(chains)
@@ -112,14 +99,14 @@ pub fn Outcome.chains(self) -> Map<Text, List<Text>> {
 pub fn Outcome.displaced(self) -> Map<Text, Text> {
   claim terminates
   claim never panics
-  claim result.keys() == @displacements.keys()
+  claim result.keys() == @allocation.displaced.by_member.keys()
   claim every name, wielder in result {
-    usual_seat(@routes, @blanks, name) is some(seat) and @wielded.keys().get(seat) == wielder
+    usual_seat(@allocation, name) is some(seat) and @wielded.keys().get(seat) == wielder
   }
 
   var displaced = Map<Text, Text>()
-  for name, displacement in @displacements {
-    invariant displaced.keys() + _rest.keys() == @displacements.keys()
+  for name, displacement in @allocation.displaced.by_member {
+    invariant displaced.keys() + _rest.keys() == @allocation.displaced.by_member.keys()
 
     displaced[name] = @wielded.key_at(displacement.usual_seat)
   }
@@ -131,53 +118,58 @@ pub fn Outcome.displaced(self) -> Map<Text, Text> {
 pub fn Outcome.given_to_chair(self) -> List<Text> {
   claim terminates
   claim never panics
-  claim result == @blanks.keys().filter(name => not @displacements.has(name))
+  claim result
+    == @allocation.blanks.keys().filter(name => not @allocation.displaced.by_member.has(name))
 
-  @blanks.keys().filter(name => not @displacements.has(name))
+  @allocation.blanks.keys().filter(name => not @allocation.displaced.by_member.has(name))
 }
 
 // The chain of someone who has a route, or none if they were displaced and found no room.
 fn Outcome.write_chain(self, name: Str) -> List<Text>? {
-  proved require @routes.has(name)
+  proved require @allocation.routes.has(name)
   claim (result is not none) == (wielder_of(self, name) is not none)
   claim if result is some(chain) {
     is_chain_of(self, name, chain) and chain.last() == wielder_of(self, name)
   }
 
-  displacement = @displacements.get(name) else return follow(@routes, name)
-  detour = try displacement.detour
-  @store.write_out(detour.number).map(member => @names[member])
+  displacement =
+    @allocation.displaced.by_member.get(name) else return follow(@allocation.routes, name)
+  @allocation.displaced.write_out(try displacement.detour)
 }
 
 // The chain of someone who has no route. It's none unless they're blank and the chair had room.
 fn Outcome.chain_to_chair(self, name: Str) -> List<Text>? {
-  proved require not @routes.has(name)
+  proved require not @allocation.routes.has(name)
   claim (result is not none) == (wielder_of(self, name) is not none)
   claim if result is some(chain) {
     is_chain_of(self, name, chain) and chain.last() == wielder_of(self, name)
   }
 
-  if @displacements.has(name) { return none }
-  seat = try @blanks.get(name)
+  if @allocation.displaced.by_member.has(name) { return none }
+  seat = try @allocation.blanks.get(name)
   [name, @wielded.key_at(seat)]
 }
 
 fn Outcome.add_chains_to_chair(self, edit chains: Map<Text, List<Text>>) {
   proved require every name, chain in chains {
-    not @blanks.has(name) and is_chain_of(self, name, chain)
+    not @allocation.blanks.has(name) and is_chain_of(self, name, chain)
   }
 
   claim every name, chain in chains { is_chain_of(self, name, chain) }
   claim every name: Text {
     chains.has(name)
-      == if @blanks.has(name) { wielder_of(self, name) is not none } else { (old chains).has(name) }
+      == if @allocation.blanks.has(name) {
+        wielder_of(self, name) is not none
+      } else {
+        (old chains).has(name)
+      }
   }
 
-  for name, _ in @blanks {
+  for name, _ in @allocation.blanks {
     // An importer proves this again without proofs/found, and these make that quick.
     invariant every each, chain in chains { is_chain_of(self, each, chain) }
     invariant every each: Text {
-      is_done = @blanks.has(each) and not _rest.has(each)
+      is_done = @allocation.blanks.has(each) and not _rest.has(each)
       chains.has(each)
         == if is_done { wielder_of(self, each) is not none } else { (old chains).has(each) }
     }
@@ -213,7 +205,9 @@ fn shortest_first(take chains: Map<Text, List<Text>>) -> Map<Text, List<Text>> {
 
 // A misspelled name mustn't pass for a member whose weight is unused.
 fn Outcome.check_member(self, name: Str) fails UnknownMember {
-  if not @routes.has(name) and not @blanks.has(name) and not @stranded.has(name) {
+  if not @allocation.routes.has(name)
+      and not @allocation.blanks.has(name)
+      and not @stranded.has(name) {
     fail UnknownMember { name }
   }
 }

@@ -2,11 +2,12 @@
 // never sees. The claims here are about what a caller does see. They have terms of their own, apart
 // from `are_alike`, which the first one shares with the claims of `resolve`.
 
+import ./allocation { seat_of, weight_reaching }
 import ./delegation { Association, Limits, Member, MisspelledTopic, Outcome }
-import ./displacing { is_direct_chain, spells_direct_chain }
+import ./displacing { is_direct_chain, names_positions, spells_direct_chain }
 import ./limits { Policy }
 import ./repeats { distinct }
-import ./outcome { seat_of, weight_reaching }
+import ./outcome { has_exact_totals, lists_stranded }
 import ./routing { routed_chain_is_unique }
 import ./topics
 
@@ -62,7 +63,7 @@ pub proof fn answers_agree(
   if club.resolve(topic, active, chair) returns vote
       and vote.chain(name) returns some(chain)
       and vote.chains() returns chains {
-    routed_chain_is_unique(vote.routes, name, chain, chains[name])
+    routed_chain_is_unique(vote.allocation.routes, name, chain, chains[name])
   }
 }
 
@@ -97,7 +98,7 @@ pub proof fn weight_only_goes_where_it_was_sent(
   }
 
   if club.resolve(topic, active) returns vote {
-    prove every each, route in vote.routes {
+    prove every each, route in vote.allocation.routes {
       if route.proxy is some(proxy) {
         club.members.has(each) and trusts(club.members[each], topic, proxy)
       }
@@ -123,7 +124,7 @@ pub proof fn proxies_treat_all_weight_alike(
       and vote.chain(name) returns some(chain)
       and chain.size > 1
       and vote.chain(chain[1]) returns some(onward) {
-    routed_chain_is_unique(vote.routes, chain[1], onward, chain[1..])
+    routed_chain_is_unique(vote.allocation.routes, chain[1], onward, chain[1..])
   }
 }
 
@@ -148,9 +149,11 @@ pub proof fn only_members_are_answered_under_limits(
   // These make the proof quick.
   if club.resolve_within(topic, active, everyone, personal, chair) returns vote {
     prove club.members.has(name)
-      == (vote.routes.has(name) or vote.blanks.has(name) or vote.stranded.has(name))
+      == (vote.allocation.routes.has(name)
+        or vote.allocation.blanks.has(name)
+        or vote.stranded.has(name))
     if not club.members.has(name) {
-      prove not vote.displacements.has(name)
+      prove not vote.allocation.displaces(name)
       if vote.displaced() returns displaced { prove not displaced.keys().has(name) }
       if vote.chains() returns chains { prove not chains.has(name) }
     }
@@ -174,10 +177,10 @@ pub proof fn answers_agree_under_limits(
   }
 
   if club.resolve_within(topic, active, everyone, personal, chair) returns vote
-      and not vote.displacements.has(name)
+      and not vote.allocation.displaces(name)
       and vote.chain(name) returns some(chain)
       and vote.chains() returns chains {
-    routed_chain_is_unique(vote.routes, name, chain, chains[name])
+    routed_chain_is_unique(vote.allocation.routes, name, chain, chains[name])
   }
 }
 
@@ -198,8 +201,8 @@ pub proof fn acting_keeps_my_weight_under_limits(
   // These make the proof quick.
   if club.resolve_within(topic, active, everyone, personal, chair) returns vote
       and active.has(name) {
-    prove vote.routes.has(name) and vote.routes[name].proxy is none
-    prove not vote.blanks.has(name) and not vote.displacements.has(name)
+    prove vote.allocation.routes.has(name) and vote.allocation.routes[name].proxy is none
+    prove not vote.allocation.blanks.has(name) and not vote.allocation.displaces(name)
     if vote.displaced() returns displaced { prove not displaced.keys().has(name) }
   }
 }
@@ -226,10 +229,10 @@ pub proof fn nobody_is_moved_silently(
 
   if club.resolve_within(topic, active, everyone, personal, chair) returns vote
       and club.resolve(topic, active, chair) returns usual
-      and not vote.displacements.has(name)
+      and not vote.allocation.displaces(name)
       and vote.chain(name) returns some(chain)
       and usual.chain(name) returns some(usual_chain) {
-    routed_chain_is_unique(vote.routes, name, chain, usual_chain)
+    routed_chain_is_unique(vote.allocation.routes, name, chain, usual_chain)
   }
 }
 
@@ -255,7 +258,7 @@ pub proof fn weight_only_goes_where_it_was_sent_under_limits(
 
   if club.resolve_within(topic, active, everyone, personal) returns vote
       and vote.chain(name) returns some(chain) {
-    if vote.displacements.get(name)?.detour is some(detour) {
+    if vote.allocation.displaced.by_member.get(name)?.detour is some(detour) {
       spells_direct_chain(club.members, topic, vote.wielded.keys(), detour.chain, chain)
       direct_chain_is_trusted(club, topic, vote.wielded.keys(), chain)
     } else {

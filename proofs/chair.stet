@@ -13,33 +13,27 @@ spec fn differ_in_blanks(
   is_tallied(club, plain)
     and is_tallied(club, vote)
     and vote.wielded.keys() == plain.wielded.keys()
-    and identical(vote.routes, plain.routes)
-    and vote.blanks.keys() == club.members.keys().filter(name => vote.blanks.has(name))
-    and (every _, seat in vote.blanks { vote.wielded.keys().get(seat) == chair })
+    and identical(vote.allocation.routes, plain.allocation.routes)
+    and vote.allocation.blanks.keys()
+      == club.members.keys().filter(name => vote.allocation.blanks.has(name))
+    and (every _, seat in vote.allocation.blanks { vote.wielded.keys().get(seat) == chair })
     and every name: Text {
-      not plain.blanks.has(name)
-        and vote.blanks.has(name) == appoints(club, topic, active, chair, name)
-        and (vote.blanks.has(name) or vote.displacements.get(name) == plain.displacements.get(name))
+      not plain.allocation.blanks.has(name)
+        and vote.allocation.blanks.has(name) == appoints(club, topic, active, chair, name)
+        and (vote.allocation.blanks.has(name)
+          or vote.allocation.displaced.by_member.get(name)
+            == plain.allocation.displaced.by_member.get(name))
     }
 }
 
 spec fn is_tallied(club: Association, vote: Outcome) -> Bool {
-  entries = club.members.entry_list()
-  (vote.displacements.is_empty() or vote.names == club.members.keys())
-    and (every at, weight in vote.wielded.values() {
-      weight == weight_reaching(entries, vote.routes, vote.blanks, vote.displacements, at)
-    })
-    and every name: Text {
-      vote.stranded.has(name) == (club.members.has(name) and seat_in(vote, name) is none)
-    }
-}
-
-spec fn seat_in(vote: Outcome, name: Text) -> Int? {
-  seat_of(vote.routes, vote.blanks, vote.displacements, name)
+  names_positions(club.members, vote.allocation)
+    and has_exact_totals(club.members, vote)
+    and lists_stranded(club.members, vote)
 }
 
 spec fn is_given(vote: Outcome, name: Text) -> Bool {
-  vote.blanks.has(name) and not vote.displacements.has(name)
+  vote.allocation.blanks.has(name) and not vote.allocation.displaces(name)
 }
 
 proof fn limits_ignore_chair(
@@ -57,11 +51,11 @@ proof fn limits_ignore_chair(
 
   if club.resolve_within(topic, active, everyone, personal, chair) returns vote
       and club.resolve_within(topic, active, everyone, personal) returns plain {
-    prove every name: Text { not plain.blanks.has(name) }
+    prove every name: Text { not plain.allocation.blanks.has(name) }
     prove is_tallied(club, plain)
     prove is_tallied(club, vote)
     prove every name: Text {
-      vote.blanks.has(name) == appoints(club, topic, active, chair, name)
+      vote.allocation.blanks.has(name) == appoints(club, topic, active, chair, name)
     }
 
     displacing.others_are_displaced_alike(
@@ -69,8 +63,8 @@ proof fn limits_ignore_chair(
       topic,
       distinct(active),
       Policy { everyone, personal },
-      plain,
-      vote,
+      plain.allocation,
+      vote.allocation,
     )
   }
 }
@@ -86,18 +80,18 @@ proof fn compare_chains(
 ) {
   require differ_in_blanks(club, topic, active, chair, plain, vote)
   claim if vote.chain(name) returns chain {
-    if vote.blanks.has(name) {
+    if vote.allocation.blanks.has(name) {
       if chain is some(names) { names.size == 2 and names[0] == name and names[1] == chair }
     } else {
       plain.chain(name) == chain
     }
   }
 
-  if not vote.blanks.has(name)
-      and not vote.displacements.has(name)
+  if not vote.allocation.blanks.has(name)
+      and not vote.allocation.displaces(name)
       and vote.chain(name) returns some(chain)
       and plain.chain(name) returns some(plain_chain) {
-    routed_chain_is_unique(vote.routes, name, chain, plain_chain)
+    routed_chain_is_unique(vote.allocation.routes, name, chain, plain_chain)
   }
 }
 
@@ -133,7 +127,9 @@ proof fn compare_totals(
 }
 
 proof fn filters_combine(vote: Outcome, names: [Text]) {
-  claim names.filter(name => vote.blanks.has(name)).filter(name => not vote.displacements.has(name))
+  claim names
+      .filter(name => vote.allocation.blanks.has(name))
+      .filter(name => not vote.allocation.displaces(name))
     == names.filter(name => is_given(vote, name))
 }
 
@@ -149,16 +145,17 @@ proof fn gain_adds_up(
   require 0 <= count <= club.members.size
   require every name: Text {
     if is_given(vote, name) {
-      seat_in(plain, name) is none and (seat_in(vote, name) == seat) == is_chair
+      seat_of(plain.allocation, name) is none
+        and (seat_of(vote.allocation, name) == seat) == is_chair
     } else {
-      seat_in(vote, name) == seat_in(plain, name)
+      seat_of(vote.allocation, name) == seat_of(plain.allocation, name)
     }
   }
 
   spec entries = club.members.entry_list()[..count]
   spec given = club.members.keys()[..count].filter(name => is_given(vote, name))
-  claim weight_reaching(entries, vote.routes, vote.blanks, vote.displacements, seat)
-    == weight_reaching(entries, plain.routes, plain.blanks, plain.displacements, seat)
+  claim weight_reaching(entries, vote.allocation, seat)
+    == weight_reaching(entries, plain.allocation, seat)
       + if is_chair { weight_of(club, given) } else { 0 }
 
   decreases count

@@ -6,51 +6,50 @@ proof fn detours_are_sound(
   members: Members,
   topic: Str,
   wielders: Set<Text>,
-  routes: Routes,
-  blanks: Blanks,
-  displacements: Displacements,
+  allocation: Allocation,
   choices: [Choices],
   carriers: [Carrier],
   shares: [Share],
 ) {
   require are_choices_of(members, topic, wielders, choices),
     placement.are_well_formed(choices, carriers, shares)
-  require are_carriers_of(members, wielders.keys(), carriers),
-    are_shares_of(members, routes, blanks, shares)
-  require lists_displaced(members, shares, displacements)
-  require every name, seat in blanks { not routes.has(name) and seat < wielders.size }
-  claim outcome.are_consistent(wielders.keys(), routes, blanks, displacements, members.keys())
-  claim has_direct_detours(members, topic, wielders.keys(), displacements)
+  require are_carriers_of(members, wielders.keys(), carriers)
+  require matches_shares(members, allocation, shares) and names_positions(members, allocation)
+  require every name, seat in allocation.blanks {
+    not allocation.routes.has(name) and seat < wielders.size
+  }
 
-  prove every name, _ in displacements {
-    members.position(name) is some(at) and is_listed(displacements, name, shares[at])
+  claim is_consistent(wielders.keys(), allocation)
+  claim has_direct_detours(members, topic, wielders.keys(), allocation)
+
+  by_member = allocation.displaced.by_member
+  prove every name, _ in by_member {
+    members.position(name) is some(at) and is_listed(by_member, name, shares[at])
   }
 }
 
 proof fn stored_chains_are_listed(
   members: Members,
   shares: [Share],
-  displacements: Displacements,
+  by_member: Map<Text, Displacement>,
   store: ChainStore,
 ) {
-  require lists_displaced(members, shares, displacements), placement.are_stored(shares, store)
-  claim outcome.are_stored(displacements, store)
+  require lists_displaced(members, shares, by_member), placement.are_stored(shares, store)
+  claim displacements.are_stored(by_member, store)
 }
 
 // What's left of each carrier's room is their limits, less all that they carry.
 spec fn are_remainders(
   members: Members,
   wielders: [Text],
-  routes: Routes,
-  blanks: Blanks,
-  displacements: Displacements,
+  allocation: Allocation,
   policy: Policy,
   carriers: [Carrier],
 ) -> Bool {
   carriers.size == wielders.size and every seat, wielder in wielders {
     pair = pair_for(policy, wielder)
-    weight = weight_reaching(members.entry_list(), routes, blanks, displacements, seat)
-    others = others_reaching(members.entry_list(), routes, blanks, displacements, seat, wielder)
+    weight = weight_reaching(members.entry_list(), allocation, seat)
+    others = others_reaching(members.entry_list(), allocation, seat, wielder)
     limits.is_left(
       Room { weight: pair.weight, others: pair.others },
       carriers[seat].room,
@@ -63,31 +62,27 @@ spec fn are_remainders(
 proof fn rooms_match_limits(
   members: Members,
   wielders: [Text],
-  routes: Routes,
-  blanks: Blanks,
-  displacements: Displacements,
+  allocation: Allocation,
   policy: Policy,
   empty: [Carrier],
   carriers: [Carrier],
   shares: [Share],
 ) {
-  require are_inputs(members, wielders, routes, blanks, policy)
+  require are_inputs(members, wielders, allocation.routes, allocation.blanks, policy)
   require are_empty(members, wielders, policy, empty),
     placement.accounts_for(empty, carriers, shares)
-  require are_shares_of(members, routes, blanks, shares),
-    lists_displaced(members, shares, displacements)
-  claim are_remainders(members, wielders, routes, blanks, displacements, policy, carriers)
-  claim are_all_within(members, wielders, routes, blanks, displacements, policy)
+  require matches_shares(members, allocation, shares)
+  claim are_remainders(members, wielders, allocation, policy, carriers)
+  claim are_all_within(members, wielders, allocation, policy)
 
   entries = members.entry_list()
   prove every seat, wielder in wielders {
-    weight_reaching(entries, routes, blanks, displacements, seat)
+    weight_reaching(entries, allocation, seat)
         == members[wielder].weight + placement.given_weight(shares, seat)
-      and others_reaching(entries, routes, blanks, displacements, seat, wielder)
-        == placement.given_count(shares, seat)
+      and others_reaching(entries, allocation, seat, wielder) == placement.given_count(shares, seat)
       and placement.given_count(shares, seat) <= placement.given_weight(shares, seat)
   } by {
-    given_adds_up(entries, routes, blanks, displacements, shares, seat, wielder)
+    given_adds_up(entries, allocation, shares, seat, wielder)
   }
 }
 
@@ -102,9 +97,7 @@ proof fn counts_once(members: Members, name: Text) {
 
 proof fn given_adds_up(
   entries: [MapEntry<Text, Member>],
-  routes: Routes,
-  blanks: Blanks,
-  displacements: Displacements,
+  allocation: Allocation,
   shares: [Share],
   seat: Int,
   wielder: Text,
@@ -113,46 +106,21 @@ proof fn given_adds_up(
     shares[at].weight == entry.value.weight
       and entry.value.weight >= 0
       and if entry.key == wielder {
-        seat_of(routes, blanks, displacements, entry.key) == seat
-          and placement.given_seat(shares[at]) != seat
+        seat_of(allocation, entry.key) == seat and placement.given_seat(shares[at]) != seat
       } else {
-        (seat_of(routes, blanks, displacements, entry.key) == seat)
-          == (placement.given_seat(shares[at]) == seat)
+        (seat_of(allocation, entry.key) == seat) == (placement.given_seat(shares[at]) == seat)
       }
   }
 
-  claim weight_reaching(entries, routes, blanks, displacements, seat)
+  claim weight_reaching(entries, allocation, seat)
     == own_weight(entries, wielder) + placement.given_weight(shares, seat)
-  claim others_reaching(entries, routes, blanks, displacements, seat, wielder)
-    == placement.given_count(shares, seat)
+  claim others_reaching(entries, allocation, seat, wielder) == placement.given_count(shares, seat)
   claim placement.given_count(shares, seat) <= placement.given_weight(shares, seat)
   decreases entries.size
 
   if entries.size > 0 {
     last = entries.size - 1
-    given_adds_up(entries[..last], routes, blanks, displacements, shares[..last], seat, wielder)
-  }
-}
-
-// One empty list of displacements is as good as another.
-pub proof fn none_is_displaced(
-  members: Members,
-  wielders: [Text],
-  routes: Routes,
-  blanks: Blanks,
-  displacements: Displacements,
-  policy: Policy,
-) {
-  require displacements.is_empty()
-  claim are_all_within(members, wielders, routes, blanks, displacements, policy)
-    == are_all_within(members, wielders, routes, blanks, Displacements(), policy)
-
-  entries = members.entry_list()
-  prove every seat, wielder in wielders {
-    weight_reaching(entries, routes, blanks, displacements, seat)
-        == weight_reaching(entries, routes, blanks, Displacements(), seat)
-      and others_reaching(entries, routes, blanks, displacements, seat, wielder)
-        == others_reaching(entries, routes, blanks, Displacements(), seat, wielder)
+    given_adds_up(entries[..last], allocation, shares[..last], seat, wielder)
   }
 }
 
@@ -164,44 +132,41 @@ spec fn has_no_detours(shares: [Share]) -> Bool {
 proof fn loose_limits_fit(
   members: Members,
   wielders: Set<Text>,
-  routes: Routes,
-  blanks: Blanks,
+  usual: Allocation,
   policy: Policy,
   empty: [Carrier],
   carriers: [Carrier],
   shares: [Share],
 ) {
-  require are_inputs(members, wielders.keys(), routes, blanks, policy)
+  require usual.displaced.by_member.is_empty()
+  require are_inputs(members, wielders.keys(), usual.routes, usual.blanks, policy)
   require are_empty(members, wielders.keys(), policy, empty),
     placement.accounts_for(empty, carriers, shares)
-  require are_shares_of(members, routes, blanks, shares)
-    or are_shares_of(members, routes, Blanks(), shares)
-  claim if has_no_detours(shares)
-      and are_all_within(members, wielders.keys(), routes, blanks, Displacements(), policy) {
+  require are_shares_of(members, usual.routes, usual.blanks, shares)
+    or are_shares_of(members, usual.routes, Blanks(), shares)
+  claim if has_no_detours(shares) and are_all_within(members, wielders.keys(), usual, policy) {
     placement.all_would_fit(carriers, shares)
   }
 
   if not has_no_detours(shares) { return }
   entries = members.entry_list()
   prove every seat, wielder in wielders.keys() {
-    weight_reaching(entries, routes, blanks, Displacements(), seat)
+    weight_reaching(entries, usual, seat)
         >= members[wielder].weight
           + placement.given_weight(shares, seat)
           + placement.waiting_weight(shares, seat)
-      and others_reaching(entries, routes, blanks, Displacements(), seat, wielder)
+      and others_reaching(entries, usual, seat, wielder)
         >= placement.given_count(shares, seat) + placement.waiting_count(shares, seat)
       and (placement.waiting_count(shares, seat) > 0 or placement.waiting_weight(shares, seat) == 0)
   } by {
     counts_once(members, wielder)
-    waiting_adds_up(entries, routes, blanks, Displacements(), shares, seat, wielder)
+    waiting_adds_up(entries, usual, shares, seat, wielder)
   }
 }
 
 proof fn waiting_adds_up(
   entries: [MapEntry<Text, Member>],
-  routes: Routes,
-  blanks: Blanks,
-  displacements: Displacements,
+  allocation: Allocation,
   shares: [Share],
   seat: Int,
   wielder: Text,
@@ -211,24 +176,24 @@ proof fn waiting_adds_up(
       and entry.value.weight >= 0
       and shares[at].place is not :detour(_)
       and if entry.key == wielder {
-        seat_of(routes, blanks, displacements, entry.key) == seat and shares[at].usual_seat != seat
+        seat_of(allocation, entry.key) == seat and shares[at].usual_seat != seat
       } else {
-        seat_of(routes, blanks, displacements, entry.key) == seat or shares[at].usual_seat != seat
+        seat_of(allocation, entry.key) == seat or shares[at].usual_seat != seat
       }
   }
 
-  claim weight_reaching(entries, routes, blanks, displacements, seat)
+  claim weight_reaching(entries, allocation, seat)
     >= own_weight(entries, wielder)
       + placement.given_weight(shares, seat)
       + placement.waiting_weight(shares, seat)
-  claim others_reaching(entries, routes, blanks, displacements, seat, wielder)
+  claim others_reaching(entries, allocation, seat, wielder)
     >= placement.given_count(shares, seat) + placement.waiting_count(shares, seat)
   claim placement.waiting_count(shares, seat) > 0 or placement.waiting_weight(shares, seat) == 0
   decreases entries.size
 
   if entries.size > 0 {
     last = entries.size - 1
-    waiting_adds_up(entries[..last], routes, blanks, displacements, shares[..last], seat, wielder)
+    waiting_adds_up(entries[..last], allocation, shares[..last], seat, wielder)
   }
 }
 
@@ -236,9 +201,7 @@ proof fn no_room_is_wasted(
   members: Members,
   topic: Str,
   wielders: Set<Text>,
-  routes: Routes,
-  blanks: Blanks,
-  displacements: Displacements,
+  allocation: Allocation,
   policy: Policy,
   choices: [Choices],
   carriers: [Carrier],
@@ -246,30 +209,20 @@ proof fn no_room_is_wasted(
 ) {
   require are_choices_of(members, topic, wielders, choices),
     are_carriers_of(members, wielders.keys(), carriers)
-  require are_remainders(members, wielders.keys(), routes, blanks, displacements, policy, carriers)
-  require are_shares_of(members, routes, blanks, shares),
-    lists_displaced(members, shares, displacements)
+  require are_remainders(members, wielders.keys(), allocation, policy, carriers)
+  require matches_shares(members, allocation, shares)
   require every member, share in shares {
     share.weight >= 0
       and (is_blank(members, topic, wielders.keys(), members.key_at(member))
         or placement.is_settled(choices, carriers, member, share))
   }
 
-  claim wastes_no_room(members, topic, wielders.keys(), routes, blanks, displacements, policy)
+  claim wastes_no_room(members, topic, wielders.keys(), allocation, policy)
 
   prove every chain: Chain {
     if is_direct_chain(members, topic, wielders.keys(), chain.names)
-        and displacements.has(chain.names[0])
-        and displacements[chain.names[0]].detour is none {
-      not wielder_has_room(
-        members,
-        wielders.keys(),
-        routes,
-        blanks,
-        displacements,
-        policy,
-        chain.names,
-      )
+        and allocation.has_no_room_for(chain.names[0]) {
+      not wielder_has_room(members, wielders.keys(), allocation, policy, chain.names)
     }
   } by {
     if members.position(chain.names[0]) is some(start) {
@@ -292,25 +245,22 @@ proof fn no_room_is_wasted(
 proof fn chair_is_filled(
   members: Members,
   wielders: Set<Text>,
-  routes: Routes,
-  blanks: Blanks,
-  displacements: Displacements,
+  allocation: Allocation,
   policy: Policy,
   carriers: [Carrier],
   shares: [Share],
 ) {
-  require are_remainders(members, wielders.keys(), routes, blanks, displacements, policy, carriers)
-  require are_shares_of(members, routes, blanks, shares),
-    lists_displaced(members, shares, displacements)
+  require are_remainders(members, wielders.keys(), allocation, policy, carriers)
+  require matches_shares(members, allocation, shares)
   require every at, share in shares {
-    if blanks.has(members.key_at(at)) {
+    if allocation.blanks.has(members.key_at(at)) {
       share.weight >= 0
-        and not routes.has(members.key_at(at))
+        and not allocation.routes.has(members.key_at(at))
         and not placement.could_be_kept(carriers, share)
     }
   }
 
-  claim fills_chair(members, wielders.keys(), routes, blanks, displacements, policy)
+  claim fills_chair(members, wielders.keys(), allocation, policy)
 }
 
 proof fn chain_is_path(
@@ -359,23 +309,21 @@ pub proof fn spells_direct_chain(
   claim every at, name in names { not names[..at].has(name) }
 }
 
-// Two results that share their routes displace the same members, apart from the blank ones.
+// Two allocations that share their routes displace the same members, apart from the blank ones.
 pub proof fn others_are_displaced_alike(
   members: Members,
   topic: Str,
   wielders: Set<Text>,
   policy: Policy,
-  one: outcome.Outcome,
-  other: outcome.Outcome,
+  one: Allocation,
+  other: Allocation,
 ) {
   require identical(one.routes, other.routes)
-  require ignores_chair(members, topic, wielders, one.routes, one.blanks, one.displacements, policy)
-  require ignores_chair(
-    members, topic, wielders, other.routes, other.blanks, other.displacements, policy,
-  )
+  require ignores_chair(members, topic, wielders, one, policy)
+  require ignores_chair(members, topic, wielders, other, policy)
   claim every name in members.keys() {
     one.blanks.has(name)
       or other.blanks.has(name)
-      or one.displacements.get(name) == other.displacements.get(name)
+      or one.displaced.by_member.get(name) == other.displaced.by_member.get(name)
   }
 }

@@ -1,9 +1,88 @@
-// The definitions that resolve's claims are written in. None of them depends on the search.
+// The definitions that the claims of `resolve` and `resolve_within` are written in. None of them
+// depends on a search.
 
 part of delegation
 
 spec fn is_outsider(members: Members, chair: Text?) -> Bool {
   chair is some(name) and not members.has(name)
+}
+
+// Just the active people carry weight, and they're listed in the order of `active`.
+spec fn are_wielders(active: [Text], vote: Outcome) -> Bool {
+  vote.wielded.keys() == without_repeats(active)
+    and every name in vote.wielded.keys() { active.has(name) }
+}
+
+// Whoever acts directly keeps their own weight.
+spec fn keep_own_weight(members: Members, active: [Text], vote: Outcome) -> Bool {
+  every name in active {
+    wielder_of(vote, name) == name
+      and members.has(name)
+      and vote.wielded.has(name)
+      and vote.wielded[name] >= members[name].weight
+  }
+}
+
+// A member has a route if any chain of topic or general proxies reaches an active person.
+spec fn misses_no_chain(members: Members, topic: Str, active: [Text], routes: Routes) -> Bool {
+  every chain: Chain {
+    if is_named_chain(members, topic, active, chain.names) { routes.has(chain.names[0]) }
+  }
+}
+
+// No chain of applicable proxies is shorter than a member's route.
+spec fn are_shortest(members: Members, topic: Str, active: [Text], routes: Routes) -> Bool {
+  every chain: Chain {
+    if is_applicable_chain(members, topic, active, chain.names) {
+      routes.get(chain.names[0]) is some(route) and route.steps <= chain.names.size - 1
+    }
+  }
+}
+
+// A route ends at an active person. It goes by an applicable proxy, and rank breaks a tie.
+spec fn go_by_rank_to_active(members: Members, topic: Str, active: [Text], vote: Outcome) -> Bool {
+  routes = vote.allocation.routes
+  every name, route in routes {
+    wielder_of(vote, name) is some(wielder)
+      and active.has(wielder)
+      and (route.proxy is none
+        or is_best_ranked(applicable_to(members, topic, active, name), routes, route))
+  }
+}
+
+// Nobody's topic proxies are passed over while first choices lead from one to an active person.
+spec fn put_topic_first(members: Members, topic: Str, active: [Text], routes: Routes) -> Bool {
+  every name, member in members {
+    if topic_proxies(member, topic).size > 0
+        and has_first_choice_chain(members, topic, active, name)
+        and not active.has(name) {
+      routes.get(name)?.proxy is some(proxy) and topic_proxies(member, topic).has(proxy)
+    }
+  }
+}
+
+// Nobody but a member has a usual chain, and the stranded are the members who have no wielder.
+spec fn is_about_members(members: Members, vote: Outcome) -> Bool {
+  every name: Text {
+    (members.has(name)
+        or not (vote.allocation.routes.has(name) or vote.allocation.blanks.has(name)))
+      and vote.stranded.has(name) == (members.has(name) and wielder_of(vote, name) is none)
+  }
+}
+
+// No chain leads from a stranded member to someone who still has room for them.
+spec fn strands_only_for_lack_of_room(
+  members: Members,
+  topic: Str,
+  active: [Text],
+  vote: Outcome,
+  policy: Policy,
+) -> Bool {
+  every chain: Chain {
+    if is_direct_chain(members, topic, active, chain.names) and vote.stranded.has(chain.names[0]) {
+      not wielder_has_room(members, vote.wielded.keys(), vote.allocation, policy, chain.names)
+    }
+  }
 }
 
 spec fn ends_at_active(active: [Text], names: [Text]) -> Bool {

@@ -19,12 +19,12 @@ pub spec fn has_direct_detours(
   members: Members,
   topic: Str,
   active: [Text],
-  displacements: Displacements,
+  allocation: Allocation,
 ) -> Bool {
   // Without this, an importer can fail to prove the claim of `resolve_within` that uses it.
   opaque
 
-  every _, displacement in displacements {
+  every _, displacement in allocation.displaced.by_member {
     if displacement.detour is some(detour) { is_direct_path(members, topic, active, detour.chain) }
   }
 }
@@ -45,14 +45,12 @@ spec fn is_within(pair: Limits, weight: Int, others: Int) -> Bool {
 // How many members of some weight this wielder carries, apart from themselves.
 spec fn others_reaching(
   members: [MapEntry<Text, Member>],
-  routes: Routes,
-  blanks: Blanks,
-  displacements: Displacements,
+  allocation: Allocation,
   seat: Int,
   wielder: Text,
 ) -> Int {
   members.count(
-    entry => seat_of(routes, blanks, displacements, entry.key) == seat
+    entry => seat_of(allocation, entry.key) == seat
       and entry.key != wielder
       and entry.value.weight > 0
   )
@@ -61,14 +59,12 @@ spec fn others_reaching(
 pub spec fn are_all_within(
   members: Members,
   wielders: [Text],
-  routes: Routes,
-  blanks: Blanks,
-  displacements: Displacements,
+  allocation: Allocation,
   policy: Policy,
 ) -> Bool {
   every seat, wielder in wielders {
-    weight = weight_reaching(members.entry_list(), routes, blanks, displacements, seat)
-    others = others_reaching(members.entry_list(), routes, blanks, displacements, seat, wielder)
+    weight = weight_reaching(members.entry_list(), allocation, seat)
+    others = others_reaching(members.entry_list(), allocation, seat, wielder)
     is_within(pair_for(policy, wielder), weight, others)
   }
 }
@@ -77,15 +73,13 @@ pub spec fn are_all_within(
 pub spec fn wielder_has_room(
   members: Members,
   wielders: [Text],
-  routes: Routes,
-  blanks: Blanks,
-  displacements: Displacements,
+  allocation: Allocation,
   policy: Policy,
   chain: [Text],
 ) -> Bool {
   chain.size > 0 and members.get(chain[0]) is some(member) and any seat, wielder in wielders {
-    weight = weight_reaching(members.entry_list(), routes, blanks, displacements, seat)
-    others = others_reaching(members.entry_list(), routes, blanks, displacements, seat, wielder)
+    weight = weight_reaching(members.entry_list(), allocation, seat)
+    others = others_reaching(members.entry_list(), allocation, seat, wielder)
     wielder == chain[chain.size - 1]
       and (member.weight == 0
         or is_within(pair_for(policy, wielder), weight + member.weight, others + 1))
@@ -96,16 +90,13 @@ spec fn wastes_no_room(
   members: Members,
   topic: Str,
   wielders: [Text],
-  routes: Routes,
-  blanks: Blanks,
-  displacements: Displacements,
+  allocation: Allocation,
   policy: Policy,
 ) -> Bool {
   every chain: Chain {
     if is_direct_chain(members, topic, wielders, chain.names)
-        and displacements.has(chain.names[0])
-        and displacements[chain.names[0]].detour is none {
-      not wielder_has_room(members, wielders, routes, blanks, displacements, policy, chain.names)
+        and allocation.has_no_room_for(chain.names[0]) {
+      not wielder_has_room(members, wielders, allocation, policy, chain.names)
     }
   }
 }
@@ -114,16 +105,21 @@ spec fn wastes_no_room(
 pub spec fn fills_chair(
   members: Members,
   wielders: [Text],
-  routes: Routes,
-  blanks: Blanks,
-  displacements: Displacements,
+  allocation: Allocation,
   policy: Policy,
 ) -> Bool {
-  every name, seat in blanks {
-    if displacements.has(name) and wielders.get(seat) is some(chair) {
-      not wielder_has_room(members, wielders, routes, blanks, displacements, policy, [name, chair])
+  every name, seat in allocation.blanks {
+    if allocation.displaces(name) and wielders.get(seat) is some(chair) {
+      not wielder_has_room(members, wielders, allocation, policy, [name, chair])
     }
   }
+}
+
+// Nobody but a member is displaced, and they're listed in the order of the members.
+pub spec fn lists_displaced_in_order(members: Members, allocation: Allocation) -> Bool {
+  by_member = allocation.displaced.by_member
+  by_member.keys() == members.keys().filter(name => by_member.has(name))
+    and every name, _ in by_member { members.has(name) }
 }
 
 // The rest say how names and positions correspond.
@@ -188,10 +184,25 @@ spec fn is_appointed(chair: Size?, before: Share, after: Share) -> Bool {
   after == Share { ..before, usual_seat: chair else before.usual_seat }
 }
 
-spec fn lists_displaced(members: Members, shares: [Share], displacements: Displacements) -> Bool {
+spec fn lists_displaced(
+  members: Members,
+  shares: [Share],
+  by_member: Map<Text, Displacement>,
+) -> Bool {
   shares.size == members.size
-    and (every name, _ in displacements { members.has(name) })
-    and every at, share in shares { is_listed(displacements, members.key_at(at), share) }
+    and (every name, _ in by_member { members.has(name) })
+    and every at, share in shares { is_listed(by_member, members.key_at(at), share) }
+}
+
+// The allocation sends each member's weight where their share says.
+spec fn matches_shares(members: Members, allocation: Allocation, shares: [Share]) -> Bool {
+  are_shares_of(members, allocation.routes, allocation.blanks, shares)
+    and lists_displaced(members, shares, allocation.displaced.by_member)
+}
+
+// The positions on any detours are positions among these members.
+pub spec fn names_positions(members: Members, allocation: Allocation) -> Bool {
+  allocation.displaced.by_member.is_empty() or allocation.displaced.names == members.keys()
 }
 
 // Everyone who isn't blank is where a placement that knows of no chair put them.
@@ -199,22 +210,20 @@ pub spec fn ignores_chair(
   members: Members,
   topic: Str,
   wielders: Set<Text>,
-  routes: Routes,
-  blanks: Blanks,
-  displacements: Displacements,
+  allocation: Allocation,
   policy: Policy,
 ) -> Bool {
   opaque
-  if not are_inputs(members, wielders.keys(), routes, Blanks(), policy) { return false }
-  (_, shares, _) = place_routed(members, topic, wielders, routes, policy)
+  if not are_inputs(members, wielders.keys(), allocation.routes, Blanks(), policy) { return false }
+  shares = place_routed(members, topic, wielders, allocation.routes, policy).shares
   shares.size == members.size and every at, name in members.keys() {
-    blanks.has(name) or is_listed(displacements, name, shares[at])
+    allocation.blanks.has(name) or is_listed(allocation.displaced.by_member, name, shares[at])
   }
 }
 
-spec fn is_listed(displacements: Displacements, name: Text, share: Share) -> Bool {
-  if placement.is_undisturbed(share) { return not displacements.has(name) }
-  displacement = displacements.get(name) else return false
+spec fn is_listed(by_member: Map<Text, Displacement>, name: Text, share: Share) -> Bool {
+  if placement.is_undisturbed(share) { return not by_member.has(name) }
+  displacement = by_member.get(name) else return false
   share.usual_seat == displacement.usual_seat
     and if share.place is :detour(detour) {
       displacement.detour == detour
