@@ -25,3 +25,17 @@ pub fn Allocation.find_seat(self, name: Str) -> Size? {
   if @displaced.by_member.get(name) is some(displacement) { return displacement.detour?.seat }
   @routes.get(name)?.seat else @blanks.get(name)
 }
+
+pub fn Allocation.has_usual_chain(self, name: Str) -> Bool {
+  @routes.has(name) or @blanks.has(name)
+}
+
+// How many members have a usual chain.
+pub fn Allocation.usual_count(self) -> Size { @routes.size + @blanks.size }
+
+// One of those members. They're numbered in the order of the routes, and then of the blanks.
+pub fn Allocation.usual_name(self, number: Size) -> Str {
+  proved require number < @usual_count()
+
+  if number < @routes.size { @routes.key_at(number) } else { @blanks.key_at(number - @routes.size) }
+}

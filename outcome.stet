@@ -28,10 +28,7 @@ pub type Outcome {
 pub fn Outcome.wielder(self, name: Str) -> Text? fails UnknownMember {
   claim terminates
   claim never panics
-  claim fails
-    == (not @allocation.routes.has(name)
-      and not @allocation.blanks.has(name)
-      and not @stranded.has(name))
+  claim fails == not is_member(self, name)
   claim if fails UnknownMember { name: unknown } { unknown == name }
   claim if succeeds { result == wielder_of(self, name) }
 
@@ -44,10 +41,7 @@ pub fn Outcome.wielder(self, name: Str) -> Text? fails UnknownMember {
 pub fn Outcome.chain(self, name: Str) -> List<Text>? fails UnknownMember {
   claim terminates
   claim never panics
-  claim fails
-    == (not @allocation.routes.has(name)
-      and not @allocation.blanks.has(name)
-      and not @stranded.has(name))
+  claim fails == not is_member(self, name)
   claim if fails UnknownMember { name: unknown } { unknown == name }
   claim if succeeds { (result is not none) == (wielder_of(self, name) is not none) }
   claim if succeeds and result is some(chain) {
@@ -55,43 +49,38 @@ pub fn Outcome.chain(self, name: Str) -> List<Text>? fails UnknownMember {
   }
 
   @check_member(name)
-  if @allocation.routes.has(name) { @write_chain(name) } else { @chain_to_chair(name) }
+  @write_chain(name)
 }
 
 // The chain of every member who has one, shortest first.
 pub fn Outcome.chains(self) -> Map<Text, List<Text>> {
   claim terminates
   claim never panics
-  claim every name, _ in @allocation.routes {
-    result.has(name) == (wielder_of(self, name) is not none)
-  }
-
-  claim every name, _ in @allocation.blanks {
-    result.has(name) == (wielder_of(self, name) is not none)
-  }
-
+  claim every name: Text { result.has(name) == (wielder_of(self, name) is not none) }
   claim every name, chain in result { is_chain_of(self, name, chain) }
   claim every at in 1..result.size { result.value_at(at - 1).size <= result.value_at(at).size }
 
+  // The routes are shortest first, but a detour can have any length, and the blanks come last.
+  is_in_order = @allocation.displaced.by_member.is_empty() and @allocation.blanks.is_empty()
+
   var chains = Map<Text, List<Text>>()
-  for name, _ in @allocation.routes {
-    invariant every each, _ in chains { @allocation.routes.has(each) and not _rest.has(each) }
-    invariant if @allocation.displaced.by_member.is_empty() {
-      chains.size <= @allocation.routes.size
-        and identical(_rest.entry_list(), @allocation.routes.entry_list()[chains.size..])
-        and every at, entry in chains.entry_list() {
-          entry.value.size == @allocation.routes.entry_list()[at].value.steps + 1
-        }
+  for at in 0..@allocation.usual_count() {
+    invariant every each, chain in chains { is_chain_of(self, each, chain) }
+    invariant every each: Text {
+      chains.has(each) == (@allocation.is_before(each, at) and wielder_of(self, each) is not none)
     }
 
+    invariant if is_in_order {
+      chains.size == at and every done, entry in chains.entry_list() {
+        entry.value.size == @allocation.routes.entry_list()[done].value.steps + 1
+      }
+    }
+
+    name = @allocation.usual_name(at)
     if @write_chain(name) is some(chain) { chains[name] = chain }
   }
 
-  // The routes are shortest first, but a detour can have any length, and the blanks come last.
-  if @allocation.displaced.by_member.is_empty() and @allocation.blanks.is_empty() { return chains }
-
-  @add_chains_to_chair(edit chains)
-  shortest_first(chains)
+  if is_in_order { chains } else { shortest_first(chains) }
 }
 
 // The members who were displaced by limits, in the order they were given, each with their usual
@@ -124,58 +113,17 @@ pub fn Outcome.given_to_chair(self) -> List<Text> {
   @allocation.blanks.keys().filter(name => not @allocation.displaced.by_member.has(name))
 }
 
-// The chain of someone who has a route, or none if they were displaced and found no room.
 fn Outcome.write_chain(self, name: Str) -> List<Text>? {
-  proved require @allocation.routes.has(name)
   claim (result is not none) == (wielder_of(self, name) is not none)
   claim if result is some(chain) {
     is_chain_of(self, name, chain) and chain.last() == wielder_of(self, name)
   }
 
-  displacement =
-    @allocation.displaced.by_member.get(name) else return follow(@allocation.routes, name)
-  @allocation.displaced.write_out(try displacement.detour)
-}
-
-// The chain of someone who has no route. It's none unless they're blank and the chair had room.
-fn Outcome.chain_to_chair(self, name: Str) -> List<Text>? {
-  proved require not @allocation.routes.has(name)
-  claim (result is not none) == (wielder_of(self, name) is not none)
-  claim if result is some(chain) {
-    is_chain_of(self, name, chain) and chain.last() == wielder_of(self, name)
+  if @allocation.displaced.by_member.get(name) is some(displacement) {
+    return @allocation.displaced.write_out(try displacement.detour)
   }
 
-  if @allocation.displaced.by_member.has(name) { return none }
-  seat = try @allocation.blanks.get(name)
-  [name, @wielded.key_at(seat)]
-}
-
-fn Outcome.add_chains_to_chair(self, edit chains: Map<Text, List<Text>>) {
-  proved require every name, chain in chains {
-    not @allocation.blanks.has(name) and is_chain_of(self, name, chain)
-  }
-
-  claim every name, chain in chains { is_chain_of(self, name, chain) }
-  claim every name: Text {
-    chains.has(name)
-      == if @allocation.blanks.has(name) {
-        wielder_of(self, name) is not none
-      } else {
-        (old chains).has(name)
-      }
-  }
-
-  for name, _ in @allocation.blanks {
-    // An importer proves this again without proofs/found, and these make that quick.
-    invariant every each, chain in chains { is_chain_of(self, each, chain) }
-    invariant every each: Text {
-      is_done = @allocation.blanks.has(each) and not _rest.has(each)
-      chains.has(each)
-        == if is_done { wielder_of(self, each) is not none } else { (old chains).has(each) }
-    }
-
-    if @chain_to_chair(name) is some(chain) { chains[name] = chain }
-  }
+  follow(@allocation.routes, name) else [name, @wielded.key_at(try @allocation.blanks.get(name))]
 }
 
 fn shortest_first(take chains: Map<Text, List<Text>>) -> Map<Text, List<Text>> {
@@ -205,9 +153,10 @@ fn shortest_first(take chains: Map<Text, List<Text>>) -> Map<Text, List<Text>> {
 
 // A misspelled name mustn't pass for a member whose weight is unused.
 fn Outcome.check_member(self, name: Str) fails UnknownMember {
-  if not @allocation.routes.has(name)
-      and not @allocation.blanks.has(name)
-      and not @stranded.has(name) {
+  claim succeeds == is_member(self, name)
+  claim if fails UnknownMember { name: unknown } { unknown == name }
+
+  if not @allocation.has_usual_chain(name) and not @stranded.has(name) {
     fail UnknownMember { name }
   }
 }

@@ -160,15 +160,18 @@ fn best_route(ranked: [Text], routes: Routes, steps: Size) -> Route {
   never
 }
 
-// The chain of someone who has a route, from them to their wielder.
-pub fn follow(routes: Routes, name: Str) -> List<Text> {
-  proved require is_linked(routes) and routes.has(name)
-  claim is_routed_chain(routes, name, result)
+// The chain from this person to their wielder, or none if they have no route.
+pub fn follow(routes: Routes, name: Str) -> List<Text>? {
+  proved require is_linked(routes)
+  claim (result is not none) == routes.has(name)
+  claim if result is some(chain) { is_routed_chain(routes, name, chain) }
   claim terminates
+
+  steps = try routes.get(name)?.steps
 
   // The loop counts its steps, so that an importer's `must terminate` can see that it ends.
   var chain: List<Text> = [name]
-  for step in 0..routes[name].steps {
+  for step in 0..steps {
     invariant starts_routed_chain(routes, name, chain) and chain.size == step + 1
 
     proxy = routes[chain[step]].proxy else never

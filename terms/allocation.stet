@@ -11,6 +11,12 @@ pub spec fn usual_seat(allocation: Allocation, name: Str) -> Int? {
   }
 }
 
+// This member has a usual chain, and `usual_name` gives them a lower number than this.
+pub spec fn Allocation.is_before(self, name: Str, number: Int) -> Bool {
+  (@routes.position(name) is some(route) and route < number)
+    or (@blanks.position(name) is some(blank) and @routes.size + blank < number)
+}
+
 pub spec fn Allocation.displaces(self, name: Str) -> Bool { @displaced.by_member.has(name) }
 
 // This member was displaced, and got no detour.

@@ -2,6 +2,11 @@
 
 part of outcome
 
+// Every member has a usual chain, or is stranded.
+pub spec fn is_member(vote: Outcome, name: Str) -> Bool {
+  usual_seat(vote.allocation, name) is not none or vote.stranded.has(name)
+}
+
 // The name of this member's wielder.
 pub spec fn wielder_of(vote: Outcome, name: Str) -> Text? {
   vote.wielded.keys().get(try seat_of(vote.allocation, name))
