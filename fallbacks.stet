@@ -14,12 +14,13 @@ pub type Fallbacks {
   // For each member, someone whom their first choices lead to, and who had room when last asked.
   leads: List<Size>,
   // For each member, a weight above which their first choices lead to no room.
-  ceilings: List<Int>,
-  // Where each member is among the trials, if they're there at all. It's never cleared.
-  places: List<Size>,
+  first_choice_ceilings: List<Int>,
+  // Where each member is among the trials, if they're there at all. It's never cleared, so an entry
+  // counts only if the trial that it points to is that member's.
+  trial_numbers: List<Size>,
 }
-  claim are_in_range(@choices) and @ceilings.size == @choices.size and @places.size == @choices.size
-  claim are_leads(@choices, @leads)
+  claim are_in_range(@choices) and are_leads(@choices, @leads)
+  claim @first_choice_ceilings.size == @choices.size and @trial_numbers.size == @choices.size
 
 // A member whose first choices are being tried, or who is in a loop with one.
 data Trial {
@@ -32,6 +33,18 @@ data Trial {
   earliest: Size,
 }
 
+// The search for one answer.
+data Walk {
+  weight: Int,
+  trials: List<Trial>,
+  // The most room that anyone who was met may still lead to. It's less than the weight.
+  ceiling: Int,
+}
+
+// Where a trial's first choices have got to: someone with room, someone who needs a trial of their
+// own, or the end of the list.
+type Finding = room(Size) | untried(Size) | exhausted
+
 pub fn Fallbacks.new(choices: [Choices]) -> Fallbacks {
   proved require are_in_range(choices)
   claim result.choices == choices
@@ -39,8 +52,8 @@ pub fn Fallbacks.new(choices: [Choices]) -> Fallbacks {
   Fallbacks {
     choices,
     leads: List.filled_by(choices.size, member => member),
-    ceilings: List.filled(choices.size, Int.max_value()),
-    places: List.filled(choices.size, 0),
+    first_choice_ceilings: List.filled(choices.size, Int.max_value()),
+    trial_numbers: List.filled(choices.size, 0),
   }
 }
 
@@ -55,87 +68,123 @@ pub fn Fallbacks.falls_back(edit self, rooms: [Int], start: Size, weight: Int) -
   claim terminates
 
   if @known_lead(rooms, start, weight) is not none { return false }
-  if @ceilings[start] < weight { return true }
+  if @first_choice_ceilings[start] < weight { return true }
 
-  var trials: List<Trial> = [Trial { member: start, from: 0, earliest: 0 }], at: Size = 0
-  @places[start] = 0
-  proof starts_alone(@choices, trials)
+  first = Trial { member: start, from: 0, earliest: 0 }
+  var walk = Walk { weight, trials: [first], ceiling: rooms[start] }, at: Size = 0
+  @trial_numbers[start] = 0
+  proof starts_alone(@choices, walk.trials)
 
-  // The most room that anyone who was met may still lead to. It's less than the weight.
-  var ceiling = rooms[start]
-
-  // The loop counts its trials, so that an importer's `must terminate` can see that it ends.
+  // The count is only for importers (CONTRIBUTING.md).
   var untried: Size = @choices.size - 1
   spec var is_tried = List.filled(@choices.size, false).with_item_at(start, true)
   loop {
-    invariant @choices == old @choices and @leads == old @leads
-    invariant @ceilings.size == @choices.size and @places.size == @choices.size
-    invariant at < trials.size and trials[0].member == start and are_in_order(@choices, trials)
-    invariant are_at(@choices, trials, at)
-    invariant ceiling < weight and are_unsettled(trials, @places, @ceilings, weight)
+    invariant @choices == old @choices and @is_under_way(walk, at)
+    invariant walk.weight == weight and walk.trials[0].member == start
     invariant is_tried.size == @choices.size and untried == is_tried.count(each => not each)
     invariant every member, was_tried in is_tried {
-      if was_tried {
-        @ceilings[member] < weight or trials.get(@places[member])?.member == member
-      }
+      if was_tried { @has_met(walk, member) }
     }
 
     decreases (untried, at)
 
-    // This member's first choices are tried, up to the next one who needs a trial of their own.
-    var trial = trials[at], next: Size? = none
-    ranked = @choices[trial.member].first
-    proof all_lead_here(@choices, trials, at)
-    for rank in trial.tried..ranked.size {
-      invariant ceiling < weight and next is none and @leads == old @leads
-      invariant trial.member == trials[at].member and trial.from == trials[at].from
-      invariant leads_to(@choices, trial.member, trials[trial.earliest].member)
-
-      proxy = ranked[rank]
-      proof leads_to_choice(@choices, trial.member, proxy)
-      trial.tried = rank + 1
-      place = @places[proxy]
-      if @known_lead(rooms, proxy, weight) is some(lead) {
-        for each in trials { @leads[each.member] = lead }
+    match @try_choices(rooms, at, edit walk) {
+      :room(lead) => {
+        for trial in walk.trials { @leads[trial.member] = lead }
         return false
-      } else if @ceilings[proxy] < weight {
-        ceiling = max(ceiling, @ceilings[proxy])
-      } else if trials.get(place)?.member == proxy {
-        trial.earliest = min(trial.earliest, place)
-      } else {
-        next = proxy
-        break
+      }
+      :untried(proxy) => {
+        at = @start_trial(rooms, at, proxy, edit walk)
+        untried -= 1
+        spec is_tried = is_tried.with_item_at(proxy, true)
+      }
+      :exhausted => {
+        from = walk.trials[at].from
+        @back_out(at, edit walk)
+        if from >= at { return true }  // Only the start came from no earlier trial.
+        at = from
       }
     }
+  }
+}
 
-    proof stays_at(@choices, trials, at, trial)
-    trials[at] = trial
-    if next is some(proxy) {
-      started = Trial { member: proxy, from: at, earliest: trials.size }
-      proof goes_on(@choices, trials, at, started)
-      trials.push(started)
-      ceiling = max(ceiling, rooms[proxy])
-      at = trials.size - 1
-      @places[proxy] = at
-      untried -= 1
-      spec is_tried = is_tried.with_item_at(proxy, true)
-      continue
-    }
+// Goes on through this trial's first choices, past those who are known to lead to no room and those
+// who are already on trial.
+fn Fallbacks.try_choices(self, rooms: [Int], at: Size, edit walk: Walk) -> Finding {
+  proved require rooms.size == @choices.size and @is_under_way(walk, at)
+  claim @is_under_way(walk, at) and tries_same_members(old walk, walk)
+  claim if result is :room(lead) {
+    lead < rooms.size
+      and rooms[lead] >= walk.weight
+      and every trial in walk.trials { leads_to(@choices, trial.member, lead) }
+  }
 
-    proof backs_out(@choices, trials, at)
-    if trial.earliest < at {
-      // They're in a loop with an earlier trial, and will get the same answer.
-      spec before = trials
-      trials[trial.from].earliest = min(trials[trial.from].earliest, trial.earliest)
-      proof stays_at(@choices, before, trial.from, trials[trial.from])
+  claim if result is :untried(proxy) { @needs_trial(rooms, walk, at, proxy) }
+
+  var trial = walk.trials[at], finding = Finding.exhausted
+  ranked = @choices[trial.member].first
+  proof all_lead_here(@choices, walk.trials, at)
+  for rank in trial.tried..ranked.size {
+    invariant walk.weight == old walk.weight and walk.trials == old walk.trials
+    invariant walk.ceiling < walk.weight and finding is :exhausted and trial.earliest <= at
+    invariant trial.member == walk.trials[at].member and trial.from == walk.trials[at].from
+    invariant leads_to(@choices, trial.member, walk.trials[trial.earliest].member)
+
+    proxy = ranked[rank]
+    proof leads_to_choice(@choices, trial.member, proxy)
+    trial.tried = rank + 1
+    number = @trial_numbers[proxy]
+    if @known_lead(rooms, proxy, walk.weight) is some(lead) {
+      return :room(lead)
+    } else if @first_choice_ceilings[proxy] < walk.weight {
+      walk.ceiling = max(walk.ceiling, @first_choice_ceilings[proxy])
+    } else if walk.trials.get(number)?.member == proxy {
+      trial.earliest = min(trial.earliest, number)
     } else {
-      // They and the later trials have run out of first choices.
-      settle(trials[at..], ceiling, edit @ceilings)
-      trials.truncate(at)
+      finding = :untried(proxy)
+      break
     }
+  }
 
-    if trial.from >= at { return true }  // Only the start came from no earlier trial.
-    at = trial.from
+  proof stays_at(@choices, walk.trials, at, trial)
+  walk.trials[at] = trial
+  finding
+}
+
+// Goes deeper, from this trial to one of its first choices. Returns the new trial's number.
+fn Fallbacks.start_trial(edit self, rooms: [Int], at: Size, proxy: Size, edit walk: Walk) -> Size {
+  proved require @is_under_way(walk, at) and @needs_trial(rooms, walk, at, proxy)
+  claim @choices == old @choices and @is_under_way(walk, result) and @has_met(walk, proxy)
+  claim goes_on_from(old self, old walk, self, walk)
+
+  number = walk.trials.size
+  started = Trial { member: proxy, from: at, earliest: number }
+  proof goes_on(@choices, walk.trials, at, started)
+  walk.trials.push(started)
+  walk.ceiling = max(walk.ceiling, rooms[proxy])
+  @trial_numbers[proxy] = number
+  number
+}
+
+// Leaves a trial whose first choices have run out.
+fn Fallbacks.back_out(edit self, at: Size, edit walk: Walk) {
+  proved require @is_under_way(walk, at)
+  claim @choices == old @choices
+  claim if at > 0 {
+    @is_under_way(walk, (old walk).trials[at].from) and goes_on_from(old self, old walk, self, walk)
+  }
+
+  trial = walk.trials[at]
+  proof backs_out(@choices, walk.trials, at)
+  if trial.earliest < at {
+    // They're in a loop with an earlier trial, and will get the same answer.
+    spec before = walk.trials
+    walk.trials[trial.from].earliest = min(walk.trials[trial.from].earliest, trial.earliest)
+    proof stays_at(@choices, before, trial.from, walk.trials[trial.from])
+  } else {
+    // Neither they nor the later trials lead to room.
+    settle(walk.trials[at..], walk.ceiling, edit @first_choice_ceilings)
+    walk.trials.truncate(at)
   }
 }
 

@@ -41,6 +41,47 @@ spec fn are_leads(choices: [Choices], leads: [Size]) -> Bool {
 
 // The rest describe a search that's under way.
 
+// The walk has got to the trial with this number.
+spec fn Fallbacks.is_under_way(self, walk: Walk, at: Int) -> Bool {
+  0 <= at < walk.trials.size
+    and walk.ceiling < walk.weight
+    and are_in_order(@choices, walk.trials)
+    and are_at(@choices, walk.trials, at)
+    and are_unsettled(walk.trials, @trial_numbers, @first_choice_ceilings, walk.weight)
+}
+
+// This member is known to lead to no room, or is on trial.
+spec fn Fallbacks.has_met(self, walk: Walk, member: Int) -> Bool {
+  0 <= member < @choices.size
+    and (@first_choice_ceilings[member] < walk.weight
+      or walk.trials.get(@trial_numbers[member])?.member == member)
+}
+
+// The trial with this number leads to the proxy, who has no room and hasn't been met.
+spec fn Fallbacks.needs_trial(self, rooms: [Int], walk: Walk, at: Int, proxy: Size) -> Bool {
+  0 <= at < walk.trials.size
+    and proxy < @choices.size
+    and proxy < rooms.size
+    and rooms[proxy] < walk.weight
+    and not @has_met(walk, proxy)
+    and leads_to(@choices, walk.trials[at].member, proxy)
+}
+
+spec fn tries_same_members(before: Walk, after: Walk) -> Bool {
+  after.weight == before.weight
+    and after.trials.size == before.trials.size
+    and every at, trial in after.trials { trial.member == before.trials[at].member }
+}
+
+// The walk has the same weight and start, and whoever had been met still has.
+spec fn goes_on_from(knew: Fallbacks, before: Walk, knows: Fallbacks, after: Walk) -> Bool {
+  after.weight == before.weight
+    and after.trials.first()?.member == before.trials.first()?.member
+    and every member in 0..knew.choices.size {
+      if knew.has_met(before, member) { knows.has_met(after, member) }
+    }
+}
+
 spec fn are_in_order(choices: [Choices], trials: [Trial]) -> Bool {
   every at, trial in trials {
     trial.member < choices.size and trial.earliest <= at and (at == 0 or trial.from < at)
@@ -68,9 +109,9 @@ spec fn are_at(choices: [Choices], trials: [Trial], at: Int) -> Bool {
 }
 
 // Each of these members is here once, and isn't yet known to lead to no room.
-spec fn are_unsettled(trials: [Trial], places: [Size], ceilings: [Int], weight: Int) -> Bool {
+spec fn are_unsettled(trials: [Trial], numbers: [Size], ceilings: [Int], weight: Int) -> Bool {
   every at, trial in trials {
-    places.get(trial.member) == at
+    numbers.get(trial.member) == at
       and trial.member < ceilings.size
       and ceilings[trial.member] >= weight
   }
