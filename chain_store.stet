@@ -4,7 +4,7 @@
 
 must not panic
 
-import ./network { has_no_repeats }
+import ./network { has_no_repeats, member_limit }
 
 pub type ChainStore {
   // The chains are numbered in the order that they were added.
@@ -34,7 +34,7 @@ pub fn ChainStore.new(member_count: Size) -> ChainStore {
 pub fn ChainStore.add(edit self, chain: [Size]) -> Size {
   proved require chain.size > 0 and has_no_repeats(chain)
   proved require every member in chain { member < @member_count() }
-  proved require @member_count() < 1 << 32 and @chains.size < 1 << 32
+  proved require @member_count() < member_limit and @chains.size < member_limit
   claim @chains == old @chains + [chain] and result == old @chains.size
   claim @member_count() == (old self).member_count()
 

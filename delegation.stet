@@ -293,7 +293,7 @@ pub fn Association.resolve_within(
 
   prove routing.keeps_active(wielders.keys(), usual.allocation.routes)
 
-  // An importer proves this again without proofs/found, and can fail to without this lemma.
+  // This step is for importers (CONTRIBUTING.md).
   proof outcome.seats_have_names(usual)
   limited = apply_limits(@members, topic, wielders, usual.allocation, given) else return usual
 
@@ -304,7 +304,7 @@ pub fn Association.resolve_within(
 
   vote = tally(@members, wielders, limited)
 
-  // As above.
+  // This step is for importers (CONTRIBUTING.md).
   proof outcome.seats_have_names(vote)
   vote
 }

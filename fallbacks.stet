@@ -75,7 +75,7 @@ pub fn Fallbacks.falls_back(edit self, rooms: [Int], start: Size, weight: Int) -
   @trial_numbers[start] = 0
   proof starts_alone(@choices, walk.trials)
 
-  // The count is only for importers (CONTRIBUTING.md).
+  // The loop counts its trials, for importers (CONTRIBUTING.md).
   var untried: Size = @choices.size - 1
   spec var is_tried = List.filled(@choices.size, false).with_item_at(start, true)
   loop {

@@ -7,6 +7,10 @@ import ./instructions { Members, all_choices, first_choices, topic_proxies }
 
 part terms/network, proofs/network
 
+// There are fewer members than this, since they're kept in a Map, which holds at most 2³² - 1
+// entries. That lets the ChainStore keep a position, or a count of displaced members, in a u32.
+pub const member_limit = 1 << 32
+
 // A member's first choices, and the proxies that apply if they fall back. Both are best first.
 pub data Choices { first: List<Size> = [], all: List<Size> = [] }
 

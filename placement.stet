@@ -3,7 +3,7 @@
 must not panic
 
 import ./limits { Room, can_hold, is_left }
-import ./network { Choices, are_in_range, has_no_repeats, is_path, reaches }
+import ./network { Choices, are_in_range, has_no_repeats, is_path, member_limit, reaches }
 import ./search { Search }
 import ./chain_store { ChainStore }
 
@@ -36,7 +36,7 @@ pub fn place(
   edit shares: List<Share>,
 ) -> ChainStore {
   proved require are_in_range(choices) and are_well_formed(choices, carriers, shares)
-  proved require shares.size < 1 << 32 and every share in shares { share.place is :unplaced }
+  proved require shares.size < member_limit and every share in shares { share.place is :unplaced }
   proved require are_distinct(carriers)
   claim are_well_formed(choices, carriers, shares) and are_same_members(old shares, shares)
   claim accounts_for(old carriers, carriers, shares) and are_stored(shares, result)

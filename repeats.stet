@@ -1,7 +1,6 @@
 // Drops the repeats from a list of names.
 
-// `Set.of`, with the two facts about it that the proofs of `resolve` need. An importer proves
-// them again without proofs/found, and can fail to if this just calls `Set.of`.
+// `Set.of`, written out for importers (CONTRIBUTING.md).
 pub fn distinct(names: [Text]) -> Set<Text> {
   claim result.keys() == without_repeats(names)
   claim every name: Text { result.keys().has(name) == names.has(name) }

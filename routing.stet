@@ -1,9 +1,8 @@
-// Finds each person's shortest chain of proxies to someone who is active. This module knows nothing
-// of weights or topics.
+// Finds each person's shortest chain of proxies to someone who is active, for everyone in one pass.
+// This module knows nothing of weights or topics. search.stet chooses a displaced member's chain by
+// the same rules, and says why it's separate and what keeps the two in step.
 
-// delegation.stet's line covers this module too, but without this one `stet add` tells importers
-// that the search's step counter could overflow.
-must not panic
+must not panic  // For importers (CONTRIBUTING.md).
 
 part terms/routing, proofs/routing
 
@@ -54,7 +53,9 @@ pub fn find_routes(proxies: Proxies, active: [Text]) -> Routes {
     invariant is_shortest_below(proxies, routes, steps)
     invariant have_routes(proxies, is_met, routes)
     invariant steps + frontier.size <= routes.size
-    decreases (1 << 56) - steps
+
+    // The count only grows, and can't pass the largest Size.
+    decreases Size.largest() - steps
 
     spec before = routes
     frontier = add_level(proxies, delegators, edit routes, edit is_met, frontier, steps)
@@ -169,7 +170,7 @@ pub fn follow(routes: Routes, name: Str) -> List<Text>? {
 
   steps = try routes.get(name)?.steps
 
-  // The loop counts its steps, so that an importer's `must terminate` can see that it ends.
+  // The loop counts its steps, for importers (CONTRIBUTING.md).
   var chain: List<Text> = [name]
   for step in 0..steps {
     invariant starts_routed_chain(routes, name, chain) and chain.size == step + 1

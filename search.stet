@@ -1,6 +1,12 @@
-// Finds the displaced members' chains, one after another, while the active people fill up. The
-// rules are those of `resolve`. A search costs only as much as the members whom it meets, so
-// nothing here may be set up or cleared for everyone in each search.
+// Finds the displaced members' chains, one after another, while the active people fill up.
+//
+// routing.stet chooses chains by the same rules, but for everyone at once. Here each member has
+// different people to end at, so that would take a pass over everyone for each. This searches
+// outward from the one member, and costs only as much as those whom it meets. So nothing here may
+// be set up or cleared for everyone in each search.
+//
+// Only test/model.tests keeps the two in step: it compares both with one slow model, and in larger
+// associations this one with `resolve`. So change the rules in both, and in the model.
 
 must not panic
 
@@ -77,7 +83,8 @@ pub fn Search.find_chain(edit self, start: Size, weight: Int) -> List<Size>? {
       is_passed(@choices, @rooms, @ceilings, @is_met, visits[at].member, weight)
     }
 
-    decreases (1 << 56) - next
+    // The list grows as it's read, so the bound on `next` is the largest Size, and not its size.
+    decreases Size.largest() - next
 
     member = visits[next].member
     own = @choices[member]
@@ -173,7 +180,7 @@ fn retrace(visits: [Visit], last: Size) -> List<Size> {
   claim has_no_repeats(result)
   claim every step in 1..result.size { is_step(visits, result[step - 1], result[step]) }
 
-  // This passes every earlier visit, so that an importer's `must terminate` can see that it ends.
+  // This counts down past every earlier visit, for importers (CONTRIBUTING.md).
   var backward: List<Size> = [visits[last].member], at = last
   for next in reverse 0..last {
     invariant next <= at <= last and backward.size > 0

@@ -27,8 +27,7 @@ pub proof fn stays_in(choices: [Choices], group: Group, start: Int, end: Int) {
   claim group.includes.get(end) == true
 }
 
-// The rest take the search a step at a time. An importer proves it again without proofs/found, and
-// they make that quick.
+// The rest take the search a step at a time, for importers (CONTRIBUTING.md).
 
 proof fn starts_alone(choices: [Choices], trials: [Trial]) {
   require trials.size == 1 and are_in_order(choices, trials)

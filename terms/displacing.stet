@@ -21,7 +21,7 @@ pub spec fn has_direct_detours(
   active: [Text],
   allocation: Allocation,
 ) -> Bool {
-  // Without this, an importer can fail to prove the claim of `resolve_within` that uses it.
+  // This is opaque for importers (CONTRIBUTING.md).
   opaque
 
   every _, displacement in allocation.displaced.by_member {
