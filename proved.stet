@@ -11,7 +11,25 @@ import ./outcome { has_exact_totals, lists_stranded }
 import ./routing { routed_chain_is_unique }
 import ./topics
 
-part proofs/chair
+part proofs/chains, proofs/chair
+
+// The limits that `resolve_within` takes.
+pub data AllLimits { everyone: Limits, personal: Map<Text, Limits> }
+
+// Makes one call or the other, so that a claim about this function covers both.
+fn either_call(
+  club: Association,
+  topic: Str,
+  active: [Text],
+  given: AllLimits?,
+  chair: Text? = none,
+) -> Outcome {
+  if given is some(all) {
+    club.resolve_within(topic, active, all.everyone, all.personal, chair)
+  } else {
+    club.resolve(topic, active, chair)
+  }
+}
 
 // If I have a list for a topic, a vote under another spelling of it goes ahead only if some member
 // uses that spelling too. And a vote on my own spelling is never refused as a slip.
@@ -36,13 +54,25 @@ pub proof fn only_members_are_answered(
   club: Association,
   topic: Str,
   active: [Text],
+  given: AllLimits?,
   chair: Text?,
   name: Text,
 ) {
-  claim if club.resolve(topic, active, chair) returns vote {
+  claim if either_call(club, topic, active, given, chair) returns vote {
     (vote.wielder(name) succeeds) == club.members.has(name)
       and (vote.chain(name) succeeds) == club.members.has(name)
-      and (club.members.has(name) or not (vote.chains().has(name) or vote.stranded.has(name)))
+      and (club.members.has(name)
+        or not (vote.chains().has(name) or vote.stranded.has(name) or vote.displaced().has(name)))
+  }
+
+  // These make the proof quick.
+  if either_call(club, topic, active, given, chair) returns vote {
+    prove club.members.has(name) == outcome.is_member(vote, name)
+    if not club.members.has(name) {
+      prove not vote.allocation.displaces(name)
+      if vote.displaced() returns displaced { prove not displaced.keys().has(name) }
+      if vote.chains() returns chains { prove not chains.has(name) }
+    }
   }
 }
 
@@ -51,16 +81,19 @@ pub proof fn answers_agree(
   club: Association,
   topic: Str,
   active: [Text],
+  given: AllLimits?,
   chair: Text?,
   name: Text,
 ) {
-  claim if club.resolve(topic, active, chair) returns vote and vote.chain(name) returns chain {
+  claim if either_call(club, topic, active, given, chair) returns vote
+      and vote.chain(name) returns chain {
     vote.wielder(name) == chain?.last()
       and vote.chains().get(name) == chain
       and vote.stranded.has(name) == (chain is none)
   }
 
-  if club.resolve(topic, active, chair) returns vote
+  if either_call(club, topic, active, given, chair) returns vote
+      and not vote.allocation.displaces(name)
       and vote.chain(name) returns some(chain)
       and vote.chains() returns chains {
     routed_chain_is_unique(vote.allocation.routes, name, chain, chains[name])
@@ -72,11 +105,19 @@ pub proof fn acting_keeps_my_weight(
   club: Association,
   topic: Str,
   active: [Text],
+  given: AllLimits?,
   chair: Text?,
   name: Text,
 ) {
-  claim if club.resolve(topic, active, chair) returns vote and active.has(name) {
-    vote.wielder(name) == name and vote.chain(name) == [name]
+  claim if either_call(club, topic, active, given, chair) returns vote and active.has(name) {
+    vote.wielder(name) == name and vote.chain(name) == [name] and not vote.displaced().has(name)
+  }
+
+  // These make the proof quick.
+  if either_call(club, topic, active, given, chair) returns vote and active.has(name) {
+    prove vote.allocation.routes.has(name) and vote.allocation.routes[name].proxy is none
+    prove not vote.allocation.blanks.has(name) and not vote.allocation.displaces(name)
+    if vote.displaced() returns displaced { prove not displaced.keys().has(name) }
   }
 }
 
@@ -86,27 +127,33 @@ pub proof fn weight_only_goes_where_it_was_sent(
   club: Association,
   topic: Str,
   active: [Text],
+  given: AllLimits?,
   name: Text,
 ) {
-  claim if club.resolve(topic, active) returns vote and vote.chain(name) returns some(chain) {
-    chain.first() == name
-      and (every at in 1..chain.size {
-        club.members.get(chain[at - 1]) is some(holder) and trusts(holder, topic, chain[at])
-      })
-      and (every at, each in chain { not chain[..at].has(each) })
-      and every at, each in chain { active.has(each) == (at == chain.size - 1) }
+  claim if either_call(club, topic, active, given) returns vote
+      and vote.chain(name) returns some(chain) {
+    chain.first() == name and was_sent(club, topic, active, chain)
   }
 
-  if club.resolve(topic, active) returns vote {
-    prove every each, route in vote.allocation.routes {
-      if route.proxy is some(proxy) {
-        club.members.has(each) and trusts(club.members[each], topic, proxy)
-      }
-    }
+  usual_chain_was_sent(club, topic, active, name)
+  if given is some(all) {
+    limited_chain_was_sent(club, topic, active, all.everyone, all.personal, name)
   }
 }
 
-// My proxy passes my weight on the same way as their own.
+spec fn was_sent(club: Association, topic: Str, active: [Text], chain: [Text]) -> Bool {
+  (every at in 1..chain.size {
+    club.members.get(chain[at - 1]) is some(holder) and trusts(holder, topic, chain[at])
+  })
+    and (every at, each in chain { not chain[..at].has(each) })
+    and every at, each in chain { active.has(each) == (at == chain.size - 1) }
+}
+
+spec fn trusts(member: Member, topic: Str, proxy: Text) -> Bool {
+  member.general.has(proxy) or (member.by_topic.get(topic) is some(ranked) and ranked.has(proxy))
+}
+
+// Without limits, my proxy passes my weight on the same way as their own.
 pub proof fn proxies_treat_all_weight_alike(
   club: Association,
   topic: Str,
@@ -128,86 +175,7 @@ pub proof fn proxies_treat_all_weight_alike(
   }
 }
 
-// The next few are about resolving under limits.
-
-pub proof fn only_members_are_answered_under_limits(
-  club: Association,
-  topic: Str,
-  active: [Text],
-  everyone: Limits,
-  personal: Map<Text, Limits>,
-  chair: Text?,
-  name: Text,
-) {
-  claim if club.resolve_within(topic, active, everyone, personal, chair) returns vote {
-    (vote.wielder(name) succeeds) == club.members.has(name)
-      and (vote.chain(name) succeeds) == club.members.has(name)
-      and (club.members.has(name)
-        or not (vote.chains().has(name) or vote.stranded.has(name) or vote.displaced().has(name)))
-  }
-
-  // These make the proof quick.
-  if club.resolve_within(topic, active, everyone, personal, chair) returns vote {
-    prove club.members.has(name)
-      == (vote.allocation.routes.has(name)
-        or vote.allocation.blanks.has(name)
-        or vote.stranded.has(name))
-    if not club.members.has(name) {
-      prove not vote.allocation.displaces(name)
-      if vote.displaced() returns displaced { prove not displaced.keys().has(name) }
-      if vote.chains() returns chains { prove not chains.has(name) }
-    }
-  }
-}
-
-pub proof fn answers_agree_under_limits(
-  club: Association,
-  topic: Str,
-  active: [Text],
-  everyone: Limits,
-  personal: Map<Text, Limits>,
-  chair: Text?,
-  name: Text,
-) {
-  claim if club.resolve_within(topic, active, everyone, personal, chair) returns vote
-      and vote.chain(name) returns chain {
-    vote.wielder(name) == chain?.last()
-      and vote.chains().get(name) == chain
-      and vote.stranded.has(name) == (chain is none)
-  }
-
-  if club.resolve_within(topic, active, everyone, personal, chair) returns vote
-      and not vote.allocation.displaces(name)
-      and vote.chain(name) returns some(chain)
-      and vote.chains() returns chains {
-    routed_chain_is_unique(vote.allocation.routes, name, chain, chains[name])
-  }
-}
-
-pub proof fn acting_keeps_my_weight_under_limits(
-  club: Association,
-  topic: Str,
-  active: [Text],
-  everyone: Limits,
-  personal: Map<Text, Limits>,
-  chair: Text?,
-  name: Text,
-) {
-  claim if club.resolve_within(topic, active, everyone, personal, chair) returns vote
-      and active.has(name) {
-    vote.wielder(name) == name and vote.chain(name) == [name] and not vote.displaced().has(name)
-  }
-
-  // These make the proof quick.
-  if club.resolve_within(topic, active, everyone, personal, chair) returns vote
-      and active.has(name) {
-    prove vote.allocation.routes.has(name) and vote.allocation.routes[name].proxy is none
-    prove not vote.allocation.blanks.has(name) and not vote.allocation.displaces(name)
-    if vote.displaced() returns displaced { prove not displaced.keys().has(name) }
-  }
-}
-
-// Either I keep my usual chain, or I'm listed as displaced from my usual wielder.
+// Under limits, either I keep my usual chain, or I'm listed as displaced from my usual wielder.
 pub proof fn nobody_is_moved_silently(
   club: Association,
   topic: Str,
@@ -234,51 +202,6 @@ pub proof fn nobody_is_moved_silently(
       and usual.chain(name) returns some(usual_chain) {
     routed_chain_is_unique(vote.allocation.routes, name, chain, usual_chain)
   }
-}
-
-// Limits never send my weight to someone whom its holder didn't name, around a loop, or past an
-// active person.
-pub proof fn weight_only_goes_where_it_was_sent_under_limits(
-  club: Association,
-  topic: Str,
-  active: [Text],
-  everyone: Limits,
-  personal: Map<Text, Limits>,
-  name: Text,
-) {
-  claim if club.resolve_within(topic, active, everyone, personal) returns vote
-      and vote.chain(name) returns some(chain) {
-    chain.first() == name
-      and (every at in 1..chain.size {
-        club.members.get(chain[at - 1]) is some(holder) and trusts(holder, topic, chain[at])
-      })
-      and (every at, each in chain { not chain[..at].has(each) })
-      and every at, each in chain { active.has(each) == (at == chain.size - 1) }
-  }
-
-  if club.resolve_within(topic, active, everyone, personal) returns vote
-      and vote.chain(name) returns some(chain) {
-    if vote.allocation.displaced.by_member.get(name)?.detour is some(detour) {
-      spells_direct_chain(club.members, topic, vote.wielded.keys(), detour.chain, chain)
-      direct_chain_is_trusted(club, topic, vote.wielded.keys(), chain)
-    } else {
-      nobody_is_moved_silently(club, topic, active, everyone, personal, none, name)
-      weight_only_goes_where_it_was_sent(club, topic, active, name)
-    }
-  }
-}
-
-proof fn direct_chain_is_trusted(club: Association, topic: Str, active: [Text], chain: [Text]) {
-  require is_direct_chain(club.members, topic, active, chain)
-  claim every at in 1..chain.size {
-    club.members.get(chain[at - 1]) is some(holder) and trusts(holder, topic, chain[at])
-  }
-
-  claim every at, each in chain { active.has(each) == (at == chain.size - 1) }
-}
-
-spec fn trusts(member: Member, topic: Str, proxy: Text) -> Bool {
-  member.general.has(proxy) or (member.by_topic.get(topic) is some(ranked) and ranked.has(proxy))
 }
 
 // The rest are about naming a chair. Each compares the result with the one that has no chair.
