@@ -48,8 +48,9 @@ pub fn Outcome.chain(self, name: Str) -> List<Text>? fails UnknownMember {
     is_chain_of(self, name, chain) and chain.last() == wielder_of(self, name)
   }
 
-  @check_member(name)
-  @write_chain(name)
+  chain = @write_chain(name)
+  if chain is none { @check_member(name) }
+  chain
 }
 
 // The chain of every member who has one, shortest first.
@@ -123,7 +124,8 @@ fn Outcome.write_chain(self, name: Str) -> List<Text>? {
     return @allocation.displaced.write_out(try displacement.detour)
   }
 
-  follow(@allocation.routes, name) else [name, @wielded.key_at(try @allocation.blanks.get(name))]
+  if @allocation.blanks.get(name) is some(chair) { return [name, @wielded.key_at(chair)] }
+  follow(@allocation.routes, name)
 }
 
 fn shortest_first(take chains: Map<Text, List<Text>>) -> Map<Text, List<Text>> {

@@ -169,9 +169,11 @@ pub fn follow(routes: Routes, name: Str) -> List<Text>? {
   claim terminates
 
   steps = try routes.get(name)?.steps
+  var chain = List<Text>()
+  chain.reserve_exact(steps + 1)
+  chain.push(name)
 
   // The loop counts its steps, for importers (CONTRIBUTING.md).
-  var chain: List<Text> = [name]
   for step in 0..steps {
     invariant starts_routed_chain(routes, name, chain) and chain.size == step + 1
 
