@@ -6,7 +6,7 @@ import ./displacements { Displacement, Displacements }
 import ./instructions { Member }
 import ./routing { Routes }
 
-part terms/allocation
+part terms/allocation, proofs/allocation
 
 pub data Allocation {
   // The usual chains share their tails, so only their first steps are kept. Written out, a line of

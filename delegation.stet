@@ -144,17 +144,12 @@ pub fn Association.resolve(self, topic: Str, active: [Text], chair: Text? = none
 
   // The weight wielded and the weight unused add up to the total.
   claim if succeeds { result.wielded.values().sum() + result.unused == @total }
-  claim if succeeds {
-    has_exact_totals(@members, result) and lists_stranded(@members, result)
-  }
-
-  claim if succeeds {
-    are_wielders(active, result) and keep_own_weight(@members, active, result)
-  }
+  claim if succeeds { accounts_for_everyone(@members, active, result) }
 
   // Without limits, everyone keeps their usual chain.
-  claim if succeeds { result.allocation.displaced.by_member.is_empty() }
-  claim if succeeds { result.displaced_unused == 0 }
+  claim if succeeds {
+    result.allocation.displaced.by_member.is_empty() and result.displaced_unused == 0
+  }
 
   // The routes don't depend on the chair.
   claim if succeeds {
@@ -174,15 +169,9 @@ pub fn Association.resolve(self, topic: Str, active: [Text], chair: Text? = none
   // The routes are those of "How a chain is chosen", in README.md.
   claim if succeeds {
     misses_no_chain(@members, topic, active, result.allocation.routes)
-  }
-
-  claim if succeeds {
-    are_shortest(@members, topic, active, result.allocation.routes)
-  }
-
-  claim if succeeds { go_by_rank_to_active(@members, topic, active, result) }
-  claim if succeeds {
-    put_topic_first(@members, topic, active, result.allocation.routes)
+      and are_shortest(@members, topic, active, result.allocation.routes)
+      and go_by_rank_to_active(@members, topic, active, result)
+      and put_topic_first(@members, topic, active, result.allocation.routes)
   }
 
   if active.first_where(name => not @members.has(name)) is some(name) {
@@ -197,7 +186,11 @@ pub fn Association.resolve(self, topic: Str, active: [Text], chair: Text? = none
   routes = find_routes(proxies, wielders.keys())
   proof covers_every_chain(@members, topic, active, proxies, routes)
   blanks = find_blanks(@members, topic, wielders, chair)
-  tally(@members, wielders, Allocation { routes, blanks })
+  vote = tally(@members, wielders, Allocation { routes, blanks })
+  proof tally_accounts_for_everyone(@members, active, wielders, vote)
+  proof allocation.none_lacks_room(@members.entry_list(), vote.allocation)
+  proof best_routes_go_by_rank(@members, topic, active, proxies, vote)
+  vote
 }
 
 // Like `resolve`, with limits on what each active person may carry. A member's personal pair
@@ -231,15 +224,7 @@ pub fn Association.resolve_within(
 
   // The weight wielded and the weight unused add up to the total.
   claim if succeeds { result.wielded.values().sum() + result.unused == @total }
-  claim if succeeds {
-    has_exact_totals(@members, result) and lists_stranded(@members, result)
-  }
-
-  claim if succeeds {
-    are_wielders(active, result) and keep_own_weight(@members, active, result)
-  }
-
-  claim if succeeds { is_about_members(@members, result) }
+  claim if succeeds { accounts_for_everyone(@members, active, result) }
 
   // Nobody is given weight that leaves them over a limit.
   claim if succeeds {
@@ -250,10 +235,7 @@ pub fn Association.resolve_within(
   // that's the chair.
   claim if succeeds {
     strands_only_for_lack_of_room(@members, topic, active, result, policy)
-  }
-
-  claim if succeeds {
-    fills_chair(@members, result.wielded.keys(), result.allocation, policy)
+      and fills_chair(@members, result.wielded.keys(), result.allocation, policy)
   }
 
   // Limits that nobody would exceed change nothing.
@@ -274,6 +256,7 @@ pub fn Association.resolve_within(
     ignores_chair(@members, topic, distinct(active), result.allocation, policy)
   }
 
+  // Only members are displaced, and they're listed in their order.
   claim if succeeds { lists_displaced_in_order(@members, result.allocation) }
 
   // On a detour, everyone named the next, nobody appears twice, and only the last is active.
@@ -293,19 +276,12 @@ pub fn Association.resolve_within(
 
   prove routing.keeps_active(wielders.keys(), usual.allocation.routes)
 
-  // This step is for importers (CONTRIBUTING.md).
-  proof outcome.seats_have_names(usual)
-  limited = apply_limits(@members, topic, wielders, usual.allocation, given) else return usual
-
-  // This makes the proof quick.
-  prove every name in active {
-    limited.routes.has(name) and limited.routes[name].proxy is none and not limited.displaces(name)
-  }
-
-  vote = tally(@members, wielders, limited)
-
-  // This step is for importers (CONTRIBUTING.md).
-  proof outcome.seats_have_names(vote)
+  limited = apply_limits(@members, topic, wielders, usual.allocation, given)
+  spec after = limited else usual.allocation
+  vote = if take limited is some(changed) { tally(@members, wielders, changed) } else { usual }
+  prove identical(vote.allocation, after)
+  proof tally_accounts_for_everyone(@members, active, wielders, vote)
+  proof stranded_lack_room(@members, topic, active, vote, given)
   vote
 }
 

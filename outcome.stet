@@ -7,7 +7,7 @@ import ./displacements { spells }
 import ./instructions { Members, UnknownMember, total_weight }
 import ./routing { follow }
 
-part tally, terms/outcome, proofs/outcome
+part tally, terms/outcome
 
 // Who wields the members' weight on one topic.
 pub type Outcome {

@@ -202,6 +202,16 @@ pub proof fn nobody_is_moved_silently(
       and usual.chain(name) returns some(usual_chain) {
     routed_chain_is_unique(vote.allocation.routes, name, chain, usual_chain)
   }
+
+  if club.resolve_within(topic, active, everyone, personal, chair) returns vote
+      and club.resolve(topic, active, chair) returns usual {
+    prove vote.wielded.keys() == usual.wielded.keys()
+    prove not usual.allocation.displaces(name)
+    prove allocation.usual_seat(vote.allocation, name) == seat_of(usual.allocation, name)
+    if vote.displaced() returns displaced {
+      prove displaced.has(name) == vote.allocation.displaces(name)
+    }
+  }
 }
 
 // The rest are about naming a chair. Each compares the result with the one that has no chair.

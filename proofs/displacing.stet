@@ -26,6 +26,28 @@ proof fn detours_are_sound(
   prove every name, _ in by_member {
     members.position(name) is some(at) and is_listed(by_member, name, shares[at])
   }
+
+  prove every _, displacement in by_member {
+    if displacement.detour is some(detour) {
+      is_direct_path(members, topic, wielders.keys(), detour.chain)
+    }
+  } by {
+    if displacement.detour is some(detour) {
+      path_is_direct(members, topic, wielders, choices, detour.chain)
+    }
+  }
+}
+
+proof fn path_is_direct(
+  members: Members,
+  topic: Str,
+  wielders: Set<Text>,
+  choices: [Choices],
+  path: [Size],
+) {
+  require are_choices_of(members, topic, wielders, choices)
+  require is_path(choices, path) and has_no_repeats(path)
+  claim is_direct_path(members, topic, wielders.keys(), path)
 }
 
 proof fn stored_chains_are_listed(
@@ -321,7 +343,8 @@ pub proof fn others_are_displaced_alike(
   require identical(one.routes, other.routes)
   require ignores_chair(members, topic, wielders, one, policy)
   require ignores_chair(members, topic, wielders, other, policy)
-  claim every name in members.keys() {
+  require lists_displaced_in_order(members, one) and lists_displaced_in_order(members, other)
+  claim every name: Text {
     one.blanks.has(name)
       or other.blanks.has(name)
       or one.displaced.by_member.get(name) == other.displaced.by_member.get(name)

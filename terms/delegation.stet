@@ -7,6 +7,23 @@ spec fn is_outsider(members: Members, chair: Text?) -> Bool {
   chair is some(name) and not members.has(name)
 }
 
+// What every result promises, with or without limits.
+spec fn accounts_for_everyone(members: Members, active: [Text], vote: Outcome) -> Bool {
+  has_exact_totals(members, vote)
+    and lists_stranded(members, vote)
+    and is_about_members(members, vote)
+    and are_wielders(active, vote)
+    and keep_own_weight(members, active, vote)
+}
+
+// The outcome knows just the members, and the stranded are those who have no wielder.
+spec fn is_about_members(members: Members, vote: Outcome) -> Bool {
+  every name: Text {
+    outcome.is_member(vote, name) == members.has(name)
+      and vote.stranded.has(name) == (members.has(name) and wielder_of(vote, name) is none)
+  }
+}
+
 // Just the active people carry weight, and they're listed in the order of `active`.
 spec fn are_wielders(active: [Text], vote: Outcome) -> Bool {
   vote.wielded.keys() == without_repeats(active)
@@ -58,15 +75,6 @@ spec fn put_topic_first(members: Members, topic: Str, active: [Text], routes: Ro
         and not active.has(name) {
       routes.get(name)?.proxy is some(proxy) and topic_proxies(member, topic).has(proxy)
     }
-  }
-}
-
-// Nobody but a member has a usual chain, and the stranded are the members who have no wielder.
-spec fn is_about_members(members: Members, vote: Outcome) -> Bool {
-  every name: Text {
-    (members.has(name)
-        or not (vote.allocation.routes.has(name) or vote.allocation.blanks.has(name)))
-      and vote.stranded.has(name) == (members.has(name) and wielder_of(vote, name) is none)
   }
 }
 

@@ -86,7 +86,8 @@ pub spec fn wielder_has_room(
   }
 }
 
-spec fn wastes_no_room(
+// No chain leads from a displaced member who got no detour to someone who has room for them.
+pub spec fn wastes_no_room(
   members: Members,
   topic: Str,
   wielders: [Text],
