@@ -40,8 +40,10 @@ pub fn ChainStore.add(edit self, chain: [Size]) -> Size {
 
   number = @spans.size
   for step in 1..chain.size {
-    // Each step so far is noted, and no earlier chain has changed.
+    // Each step so far is noted.
     invariant every done in 1..step { hands_to(@handovers[chain[done - 1]], number, chain[done]) }
+
+    // No earlier chain has changed.
     invariant every member, own in @handovers { keeps_past((old @handovers)[member], own, number) }
     invariant every later in step - 1..chain.size { are_in_order(@handovers[chain[later]], number) }
 

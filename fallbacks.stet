@@ -73,12 +73,12 @@ pub fn Fallbacks.falls_back(edit self, rooms: [Int], start: Size, weight: Int) -
   first = Trial { member: start, from: 0, earliest: 0 }
   var walk = Walk { weight, trials: [first], ceiling: rooms[start] }, at: Size = 0
   @trial_numbers[start] = 0
-  proof starts_alone(@choices, walk.trials)
 
   // The loop counts its trials, for importers (CONTRIBUTING.md).
   var untried: Size = @choices.size - 1
   spec var is_tried = List.filled(@choices.size, false).with_item_at(start, true)
   loop {
+    // Every trial leads to the one at `at`, so any room that it finds is theirs too.
     invariant @choices == old @choices and @is_under_way(walk, at)
     invariant walk.weight == weight and walk.trials[0].member == start
     invariant is_tried.size == @choices.size and untried == is_tried.count(each => not each)
@@ -123,12 +123,8 @@ fn Fallbacks.try_choices(self, rooms: [Int], at: Size, edit walk: Walk) -> Findi
 
   var trial = walk.trials[at], finding = Finding.exhausted
   ranked = @choices[trial.member].first
-  proof all_lead_here(@choices, walk.trials, at)
   for rank in trial.tried..ranked.size {
-    invariant walk.weight == old walk.weight and walk.trials == old walk.trials
     invariant walk.ceiling < walk.weight and finding is :exhausted and trial.earliest <= at
-    invariant trial.member == walk.trials[at].member and trial.from == walk.trials[at].from
-    invariant leads_to(@choices, trial.member, walk.trials[trial.earliest].member)
 
     proxy = ranked[rank]
     proof leads_to_choice(@choices, trial.member, proxy)
@@ -159,7 +155,6 @@ fn Fallbacks.start_trial(edit self, rooms: [Int], at: Size, proxy: Size, edit wa
 
   number = walk.trials.size
   started = Trial { member: proxy, from: at, earliest: number }
-  proof goes_on(@choices, walk.trials, at, started)
   walk.trials.push(started)
   walk.ceiling = max(walk.ceiling, rooms[proxy])
   @trial_numbers[proxy] = number
@@ -175,7 +170,6 @@ fn Fallbacks.back_out(edit self, at: Size, edit walk: Walk) {
   }
 
   trial = walk.trials[at]
-  proof backs_out(@choices, walk.trials, at)
   if trial.earliest < at {
     // They're in a loop with an earlier trial, and will get the same answer.
     spec before = walk.trials

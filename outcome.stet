@@ -66,6 +66,7 @@ pub fn Outcome.chains(self) -> Map<Text, List<Text>> {
 
   var chains = Map<Text, List<Text>>()
   for at in 0..@allocation.usual_count() {
+    // Each chain so far is the right one.
     invariant every each, chain in chains { is_chain_of(self, each, chain) }
     invariant every each: Text {
       chains.has(each) == (@allocation.is_before(each, at) and wielder_of(self, each) is not none)

@@ -195,6 +195,7 @@ pub proof fn nobody_is_moved_silently(
     }
   }
 
+  // Someone who isn't displaced has the same route in both, and a route spells only one chain.
   if club.resolve_within(topic, active, everyone, personal, chair) returns vote
       and club.resolve(topic, active, chair) returns usual
       and not vote.allocation.displaces(name)
@@ -203,13 +204,14 @@ pub proof fn nobody_is_moved_silently(
     routed_chain_is_unique(vote.allocation.routes, name, chain, usual_chain)
   }
 
+  // These make the proof quick.
   if club.resolve_within(topic, active, everyone, personal, chair) returns vote
       and club.resolve(topic, active, chair) returns usual {
     prove vote.wielded.keys() == usual.wielded.keys()
     prove not usual.allocation.displaces(name)
     prove allocation.usual_seat(vote.allocation, name) == seat_of(usual.allocation, name)
     if vote.displaced() returns displaced {
-      prove displaced.has(name) == vote.allocation.displaces(name)
+      prove displaced.keys().has(name) == vote.allocation.displaces(name)
     }
   }
 }

@@ -52,8 +52,6 @@ proof fn limits_ignore_chair(
   if club.resolve_within(topic, active, everyone, personal, chair) returns vote
       and club.resolve_within(topic, active, everyone, personal) returns plain {
     prove every name: Text { not plain.allocation.blanks.has(name) }
-    prove is_tallied(club, plain)
-    prove is_tallied(club, vote)
     prove every name: Text {
       vote.allocation.blanks.has(name) == appoints(club, topic, active, chair, name)
     }

@@ -222,13 +222,6 @@ proof fn stranded_lack_room(
   require every name: Text { vote.wielded.keys().has(name) == active.has(name) }
   require displacing.wastes_no_room(members, topic, vote.wielded.keys(), vote.allocation, policy)
   claim strands_only_for_lack_of_room(members, topic, active, vote, policy)
-
-  prove every chain: Chain {
-    if is_direct_chain(members, topic, active, chain.names) {
-      is_direct_chain(members, topic, vote.wielded.keys(), chain.names)
-        and is_named_chain(members, topic, active, chain.names)
-    }
-  }
 }
 
 proof fn seats_have_names(vote: Outcome) {

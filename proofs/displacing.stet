@@ -22,12 +22,7 @@ proof fn detours_are_sound(
   claim is_consistent(wielders.keys(), allocation)
   claim has_direct_detours(members, topic, wielders.keys(), allocation)
 
-  by_member = allocation.displaced.by_member
-  prove every name, _ in by_member {
-    members.position(name) is some(at) and is_listed(by_member, name, shares[at])
-  }
-
-  prove every _, displacement in by_member {
+  prove every _, displacement in allocation.displaced.by_member {
     if displacement.detour is some(detour) {
       is_direct_path(members, topic, wielders.keys(), detour.chain)
     }
