@@ -8,8 +8,8 @@ must terminate
 import ./allocation { Allocation, have_same_usual_chains }
 import ./blank_forms { are_blanks_of, find_blanks }
 import ./displacing {
-  apply_limits, are_all_within, fills_chair, has_direct_detours, ignores_chair, is_direct_chain,
-  lists_displaced_in_order, names_positions, wielder_has_room,
+  are_all_within, fills_chair, find_displacements, has_direct_detours, ignores_chair,
+  is_direct_chain, lists_displaced_in_order, names_positions, wielder_has_room,
 }
 import ./instructions {
   Members, all_choices, first_choices, has_named, names_only, first_choices_of, topic_proxies,
@@ -276,9 +276,14 @@ pub fn Association.resolve_within(
 
   prove routing.keeps_active(wielders.keys(), usual.allocation.routes)
 
-  limited = apply_limits(@members, topic, wielders, usual.allocation, given)
-  spec after = limited else usual.allocation
-  vote = if take limited is some(changed) { tally(@members, wielders, changed) } else { usual }
+  found = find_displacements(@members, topic, wielders, usual.allocation, given)
+  spec after = usual.allocation.with_displaced(found)
+  vote = if take found is some(displaced) {
+    tally(@members, wielders, Allocation { ..usual.allocation, displaced })
+  } else {
+    usual
+  }
+
   prove identical(vote.allocation, after)
   proof tally_accounts_for_everyone(@members, active, wielders, vote)
   proof stranded_lack_room(@members, topic, active, vote, given)

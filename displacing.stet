@@ -3,7 +3,7 @@
 
 must not panic
 
-import ./allocation { Allocation, have_same_usual_chains, is_consistent, seat_of, weight_reaching }
+import ./allocation { Allocation, is_consistent, seat_of, weight_reaching }
 import ./blank_forms { Blanks, is_blank }
 import ./chain_store { ChainStore }
 import ./displacements { Displacement, Displacements }
@@ -18,22 +18,21 @@ part terms/displacing, proofs/displacing
 // What's known by position once the members who have routes are placed.
 data Placed { carriers: List<Carrier>, shares: List<Share>, store: ChainStore }
 
-// Where the weight goes under these limits. It's none if they displace nobody, so that the usual
-// allocation needn't be copied or tallied again.
-pub fn apply_limits(
+// Who is displaced from the usual allocation by these limits, or none if nobody is.
+pub fn find_displacements(
   members: Members,
   topic: Str,
   wielders: Set<Text>,
   usual: Allocation,
   policy: Policy,
-) -> Allocation? {
+) -> Displacements? {
   proved require are_inputs(members, wielders.keys(), usual.routes, usual.blanks, policy)
   proved require usual.displaced.by_member.is_empty()
   proved require every name, _ in usual.blanks { is_blank(members, topic, wielders.keys(), name) }
 
-  spec limited = result else usual
+  spec limited = usual.with_displaced(result)
 
-  claim have_same_usual_chains(limited, usual) and is_consistent(wielders.keys(), limited)
+  claim is_consistent(wielders.keys(), limited)
   claim lists_displaced_in_order(members, limited) and names_positions(members, limited)
   claim ignores_chair(members, topic, wielders, limited, policy)
   claim has_direct_detours(members, topic, wielders.keys(), limited)
@@ -56,19 +55,19 @@ pub fn apply_limits(
   spec placed = shares
   by_member = list_displaced(members, shares)
   proof stored_chains_are_listed(members, placed, by_member, store)
-  changed: Allocation? = if by_member.is_empty() {
+  displaced: Displacements? = if by_member.is_empty() {
     none
   } else {
-    Allocation { ..usual, displaced: Displacements.new(by_member, members.keys(), store) }
+    Displacements.new(by_member, members.keys(), store)
   }
 
-  spec after = changed else usual
+  spec after = usual.with_displaced(displaced)
   spec choices = list_choices(members, topic, wielders)
   proof detours_are_sound(members, topic, wielders, after, choices, carriers, placed)
   proof rooms_match_limits(members, wielders.keys(), after, policy, empty, carriers, placed)
   proof chair_is_filled(members, wielders, after, policy, carriers, placed)
   proof no_room_is_wasted(members, topic, wielders, after, policy, choices, carriers, placed)
-  changed
+  displaced
 }
 
 // Places the members who have routes. This knows nothing of a chair.

@@ -46,6 +46,10 @@ pub spec fn weight_without_room(members: [MapEntry<Text, Member>], allocation: A
   members.sum(entry => if allocation.has_no_room_for(entry.key) { entry.value.weight } else { 0 })
 }
 
+pub spec fn Allocation.with_displaced(self, found: Displacements?) -> Allocation {
+  if found is some(displaced) { Allocation { ..self, displaced } } else { self }
+}
+
 // The two differ only in who is displaced.
 pub spec fn have_same_usual_chains(one: Allocation, other: Allocation) -> Bool {
   identical(one.routes, other.routes) and identical(one.blanks, other.blanks)
