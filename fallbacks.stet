@@ -108,9 +108,11 @@ pub fn Fallbacks.falls_back(edit self, rooms: [Int], start: Size, weight: Int) -
   }
 }
 
+// The three steps of a walk are inline, since a search can take millions of them.
+
 // Goes on through this trial's first choices, past those who are known to lead to no room and those
 // who are already on trial.
-fn Fallbacks.try_choices(self, rooms: [Int], at: Size, edit walk: Walk) -> Finding {
+inline fn Fallbacks.try_choices(self, rooms: [Int], at: Size, edit walk: Walk) -> Finding {
   proved require rooms.size == @choices.size and @is_under_way(walk, at)
   claim @is_under_way(walk, at) and tries_same_members(old walk, walk)
   claim if result is :room(lead) {
@@ -148,7 +150,13 @@ fn Fallbacks.try_choices(self, rooms: [Int], at: Size, edit walk: Walk) -> Findi
 }
 
 // Goes deeper, from this trial to one of its first choices. Returns the new trial's number.
-fn Fallbacks.start_trial(edit self, rooms: [Int], at: Size, proxy: Size, edit walk: Walk) -> Size {
+inline fn Fallbacks.start_trial(
+  edit self,
+  rooms: [Int],
+  at: Size,
+  proxy: Size,
+  edit walk: Walk,
+) -> Size {
   proved require @is_under_way(walk, at) and @needs_trial(rooms, walk, at, proxy)
   claim @choices == old @choices and @is_under_way(walk, result) and @has_met(walk, proxy)
   claim goes_on_from(old self, old walk, self, walk)
@@ -162,7 +170,7 @@ fn Fallbacks.start_trial(edit self, rooms: [Int], at: Size, proxy: Size, edit wa
 }
 
 // Leaves a trial whose first choices have run out.
-fn Fallbacks.back_out(edit self, at: Size, edit walk: Walk) {
+inline fn Fallbacks.back_out(edit self, at: Size, edit walk: Walk) {
   proved require @is_under_way(walk, at)
   claim @choices == old @choices
   claim if at > 0 {
