@@ -1,7 +1,16 @@
 # delegation
-A Stet package that works out who wields each member's weight, when members delegate by topic to ranked proxies. It routes around loops and absentees, shows every chain, can limit what one person carries, and can give blank proxy forms to the chair.
+This Stet package works out who wields each member's weight in a vote, when the members of an association can either act for themselves or entrust their say to proxies. A member ranks their proxies, in general or for one topic, and a proxy who is absent passes the weight on. The package routes around loops and absentees, and shows every chain. It can also limit what one person carries, and give blank proxy forms to the chair.
 
-Add it to your project with `stet add DIR local/delegation`, where DIR is this folder.
+## Resolving a vote
+Make an `Association` from the members. Then call `resolve` with the topic and the *active* members, who are those acting directly.
+
+Each example on this page is a whole program. To run one, make a project as below, where DIR is this package's folder. Then save the example as src/main.stet, and run `stet run src/main.stet`.
+
+```sh
+stet new voting tool empty
+cd voting
+stet add DIR local/delegation
+```
 
 ```stet
 import local/delegation { Association, Member }
@@ -16,13 +25,24 @@ fn main() {
   ])
 
   vote = club.resolve("budget", active: ["Cy", "Di"])
-  Console.print("{vote.wielded["Cy"]}")  // 6
-  Console.print("{vote.unused}")  // 4
-  if vote.chain("Ann") is some(chain) { Console.print(chain.join(" > ")) }  // Ann > Bo > Cy
+  for name, weight in vote.wielded { Console.print("{name} carries {weight}") }
+  Console.print("{vote.unused} is unused")
+  if vote.chain("Ann") is some(chain) { Console.print(chain.join(" > ")) }
 }
 ```
 
-demo/main.stet is a longer example. Build it with `stet build demo/main.stet -o tmp/demo`, and run `tmp/demo`.
+It prints:
+
+```text
+Cy carries 6
+Di carries 1
+4 is unused
+Ann > Bo > Cy
+```
+
+Cy is Ann's *wielder*, the active person at the end of her chain. Ed has no chain, so he is *stranded*, and his weight is unused.
+
+demo/main.stet is a longer example. In this folder, run it with `stet run demo/main.stet`.
 
 ## How a chain is chosen
 1. An active member keeps their weight, and passes on none that they're given.
@@ -36,13 +56,33 @@ A topic is *known* if any member, active or not, has a list for it, even an empt
 **Other slips aren't caught.** "budgte" resolves as a topic that nobody has mentioned: the general proxies apply, and a chair gets the weight of the members who have none. Nor is a member's own misspelling caught. If Bo has a list for "Budget", that's a known topic, separate from "budget", and a vote on either passes over the lists for the other.
 
 ## Limits
-`resolve_within` limits the `weight` that an active person may carry, their own included, and how many `others` they may carry weight for. Either can be left out, and passing weight on counts toward neither. A member's personal pair replaces the one for everyone whole, and has no effect unless they're active. With `Limits` imported too:
+`resolve_within` limits the `weight` that an active person may carry, their own included, and how many `others` they may carry weight for. Either can be left out, and passing weight on counts toward neither. A member's personal pair replaces the one for everyone whole, so a limit that it leaves out is lifted. It has no effect unless they're active.
 
 ```stet
-personal: Map<Text, Limits> = Map.of_pairs([("Di", Limits { others: 1 })])
-limited = club.resolve_within("budget", ["Cy", "Di"], Limits { weight: 3 }, personal)
-Console.print("{limited.wielded["Cy"]} {limited.wielded["Di"]}")  // 3 4
-for name, usual in limited.displaced() { Console.print("{name} from {usual}") }  // Ann from Cy
+import local/delegation { Association, Limits, Member }
+
+fn main() {
+  club = Association.new([
+    Member { name: "Ann", weight: 2, general: ["Cy", "Di"] },
+    Member { name: "Bo", weight: 3, general: ["Cy", "Di"] },
+    Member { name: "Cy", weight: 1 },
+    Member { name: "Di", weight: 1 },
+  ])
+
+  // Nobody may carry more than 3, except Di, who may carry one other member of any weight.
+  personal: Map<Text, Limits> = Map.of_pairs([("Di", Limits { others: 1 })])
+  vote = club.resolve_within("budget", ["Cy", "Di"], Limits { weight: 3 }, personal)
+  for name, weight in vote.wielded { Console.print("{name} carries {weight}") }
+  for name, usual in vote.displaced() { Console.print("{name} is displaced from {usual}") }
+}
+```
+
+It prints:
+
+```text
+Cy carries 3
+Di carries 4
+Bo is displaced from Cy
 ```
 
 An active person has *room* for a member if adding them leaves that person within both limits. A member's weight is never split. A member of weight 0 always fits, and isn't counted. An active person keeps all their own weight, even above the limit, and passes nothing on, even when full.
@@ -53,18 +93,39 @@ The members who delegate and have a chain without limits, their *usual* chain, a
 
 So under limits, a chain's tail needn't be the next person's chain.
 
+**The order of the members matters under limits.** It can change who is stranded and how much is unused, even where another order would use all the weight. But `==` on associations ignores that order, so two equal associations can give different results.
+
 ## The chair
-Either call can name a `chair`. A member is *blank* if they aren't active, and have no proxies for the topic and no general ones. Someone who named only absentees, or only themselves, isn't blank.
+Both `resolve` and `resolve_within` can name a `chair`. A member is *blank* if they aren't active, and have no proxies for the topic and no general ones. Someone who named only absentees, or only themselves, isn't blank.
 
 ```stet
-chaired = club.resolve("budget", ["Cy", "Di"], chair: "Di")
-Console.print("{chaired.wielded["Di"]}")  // 5
-Console.print(chaired.given_to_chair().join(", "))  // Ed
+import local/delegation { Association, Member }
+
+fn main() {
+  club = Association.new([
+    Member { name: "Ann", weight: 3, general: ["Cy"] },
+    Member { name: "Cy", weight: 1 },
+    Member { name: "Di", weight: 1 },
+    Member { name: "Ed", weight: 4 },
+  ])
+
+  vote = club.resolve("budget", ["Cy", "Di"], chair: "Di")
+  for name, weight in vote.wielded { Console.print("{name} carries {weight}") }
+  for name in vote.given_to_chair() { Console.print("{name} left a blank form") }
+}
+```
+
+It prints:
+
+```text
+Cy carries 4
+Di carries 5
+Ed left a blank form
 ```
 
 A blank member's chain is just themselves and the chair, even if their weight is 0. Nobody else's weight passes through them, so nobody else's chain changes. If the chair isn't active, the result is as with no chair.
 
-The chair's limits cover blank members too. They come after both of the steps above, in the order of the members, and each goes to the chair if there's still room. One who doesn't fit is displaced from the chair, and stranded.
+The chair's limits cover blank members too. They come after both of the steps under "Limits", in the order of the members, and each goes to the chair if there's still room. One who doesn't fit is displaced from the chair, and stranded.
 
 ## Calls
 | Call or field | What it gives |
@@ -76,82 +137,49 @@ The chair's limits cover blank members too. They come after both of the steps ab
 | `vote.unused`, `vote.stranded` | The weight that reaches nobody or finds no room, and whose it is, in the order of the members. |
 | `vote.wielder(name)` | Who carries a member's weight, or none if it's unused. |
 | `vote.chain(name)` | Everyone from a member to their wielder, or none if their weight is unused. |
-| `vote.chains()` | All the chains by member, shortest first. |
+| `vote.chains()` | All the chains by member, shortest first. Those of the same length come in no promised order. |
 | `vote.displaced()` | Each displaced member's usual wielder, in the order of the members. |
 | `vote.displaced_unused` | How much of the unused weight is displaced members'. |
 | `vote.given_to_chair()` | For the minutes, the blank members whose weight the chair carries, in the order of the members. |
 
-`resolve`, `resolve_within`, `wielder` and `chain` fail with `UnknownMember` for a name that isn't a member's. `resolve` and `resolve_within` fail with `MisspelledTopic` for a slip in the topic.
+`resolve`, `resolve_within`, `wielder` and `chain` fail with `UnknownMember` for any name that isn't a member's, even a chair who isn't needed. `resolve` and `resolve_within` fail with `MisspelledTopic` for a slip in the topic. If the input has several faults, only one is reported.
 
 - Weights are whole numbers, so scale fractions first. To let an outsider be a proxy, make them a member with a weight of 0.
 - Names are compared exactly, and so is a topic that isn't refused. On a topic that nobody has mentioned, the general proxies apply.
 - Naming yourself, or repeating a proxy or an active person, is allowed.
-- Without limits, resolving takes time and memory in proportion to the size of its input, however long any one name or topic is. Chains are only written out when you ask, which takes as much room as they have names: about n² / 2 for `chains()` on one line of n members.
-- A chair costs no search. With 100,000 members of whom half are blank, it adds 5 to 25 ms to a call of 65 to 100 ms.
 - Your program can say `must terminate`. To prove that it can't panic, put `claim never panics` on `main`. `must only panic explicitly` works too. But expect `must not panic` to be refused if you call `resolve`, since Stet doesn't apply this package's proofs there.
 
-## Time and memory under limits
-Each displaced member costs a search, which goes outward from them until it meets someone with room. Dead ends are remembered from one search to the next. These votes have 100,000 members, and each takes under half a second with no limits:
+## Time and memory
+Without limits, resolving takes time and memory in proportion to the size of its input, however long any one name or topic is. A vote of 100,000 members takes under half a second, and a chair adds little to that. Chains are only written out when you ask. `chains()` needs room for every name on every chain, which is about n² / 2 names for one line of n members.
 
-| Vote | Displaced | Time |
-|-|-|-|
-| Random proxies, weights from 1 to 100, a tenth active, and a weight limit of 300 | 49,000 | 6 s |
-| Random proxies, and every active person is full | 70,000 | 0.5 s |
-| Everyone ranks the same slate of 20 | 95,000 | 0.5 s |
-| Everyone names the same person, and then another who is active | 90,000 | 0.1 s |
-
-**It's still slow when many displaced members are each far from the room that they get,** since each search then covers much of the association. The time grows with the square of the members.
-- With 100,000 members and random proxies, it takes 30 s if only 100 are active and they have just enough room between them. It takes 90 s if only one person has room.
-- One line of 40,000 members, of whom half are displaced, takes 9 s. One of 100,000 takes 45 s.
-
-The new chains share their steps, so that line of 40,000 takes under 50 MB. A step costs 8 bytes, but only if that member last handed a displaced weight to someone else.
-
-**It still takes much memory when long chains keep changing all along their length,** as when light members follow a line of topic proxies, and heavy ones, in turn with them, fall back on a line of general ones. That grows with the square of the members too, and is about 200 MB for a line of 10,000. Those chains are also slower to write out. And `chains()` always needs room for every name on every chain.
+Under limits, each displaced member costs a search. With 100,000 members, of whom a tenth are active and half are displaced, a vote takes a few seconds. Two kinds of vote cost much more, and that cost grows with the square of the members:
+- **It's slow when many displaced members are each far from the room that they get.** With 100,000 members, that can take from 30 to 90 seconds, as when only 100 are active or everyone stands in one line.
+- **It takes much memory when the displaced have long chains that differ all along their length.** That happens when light members follow a line of topic proxies, and heavy ones, in turn with them, fall back on a line of general ones. A line of 10,000 then takes about 200 MB, and its chains are slower to write out.
 
 ## What's proved
-For every association, topic and list of active members, with or without limits or a chair:
-- The weight wielded and the weight unused add up exactly to the total.
-- Anyone who acts directly keeps their own weight.
-- Only active people carry weight, and each carries exactly the weights of the members whose chains end at them. The unused weight is exactly that of the stranded members.
-- On a chain, nobody appears twice, and only the last is active. Everyone on it named the next, for this topic or in general, except a blank member who goes to the chair.
-- `wielder`, `chain`, `chains()` and `stranded` agree about every member, and have no answer for anyone else.
-- The results come in the orders given under "Calls".
-- The calls fail in just the cases listed there. When one fails, the problem is really there, and any name in it is the right one.
-- A topic is refused as a slip just when "Slips in the topic" says so, and the failure gives that topic and a known one that matches it.
-- Every call ends, and none can panic.
+These hold for every association, topic and list of active members. Each holds with or without limits or a chair, unless it says otherwise.
 
-With no limits and no chair:
-- A member's weight goes unused only when no chain of topic or general proxies reaches an active person.
-- Each chain is the shortest that the applicable proxies allow, and ties go by rank.
-- An absent member's chain goes first to one of their topic proxies, whenever a chain of first choices leads from any of those proxies to an active person.
-- Whoever is handed weight passes it on the same way as their own.
+1. The weight wielded and the weight unused add up exactly to the total.
+2. Anyone who acts directly keeps their own weight.
+3. Only active people carry weight, and each carries exactly the weights of the members whose chains end at them. `unused` is exactly the weight of the stranded members, and `displaced_unused` that of those among them who were displaced.
+4. On a chain, nobody appears twice, and only the last is active. Everyone on it named the next, for this topic or in general, except a blank member who goes to the chair.
+5. A member is stranded only if no active person whom they can reach has room for them at the end. That counts every chain of topic or general proxies, as far as its first active person. Without limits, everyone has room.
+6. Without limits, the chain of a member who isn't blank is the shortest that the applicable proxies allow, and ties go by rank. If they're absent, it goes first to one of their topic proxies whenever a chain of first choices leads from any of those to an active person.
+7. Without limits, whoever is handed weight passes it on the same way as their own.
+8. Under limits, nobody is given weight that leaves them over a limit, not even the chair.
+9. Under limits, each member either has the same chain as without them, or is listed as displaced, with their usual wielder. If nobody would exceed the limits, the result is identical to that of `resolve`.
+10. With an active chair, a blank member's chain is just themselves and the chair. They go without it only under limits, when the chair has no room for them at the end. `given_to_chair()` has just the members who got that chain.
+11. Naming a chair changes only the blank members' chains, and an absent chair changes none at all. Nobody's total changes but the chair's, which grows by exactly the weight of those in `given_to_chair()`.
+12. `wielder`, `chain`, `chains()` and `stranded` agree about every member, and have no answer for anyone else. The results come in the orders given under "Calls".
+13. The calls fail in just the cases given under "Calls" and "Slips in the topic". When one fails, the problem is really there, and any name or topic in it is the right one.
+14. Every call ends, and none can panic, though it could run out of memory.
 
-Under any limits, with no chair:
-- Nobody is given weight that leaves them over a limit.
-- If a member's weight goes unused, no active person whom they can reach has room for them at the end. That counts every chain of topic or general proxies, as far as its first active person.
-- Limits that nobody would exceed change nothing: the result is identical to `resolve`'s.
-- Each member either has the same chain as without limits, or is listed as displaced, with their usual wielder.
-- `displaced_unused` is exactly the weight of the members who are both displaced and stranded.
-
-With any chair, with or without limits:
-- Unless a member is blank and the chair is active, they have the same chain as with no chair, or none if they had none.
-- If the chair is active, a blank member's chain is just themselves and the chair. They go without one only under limits, when the chair has no room for them at the end, and then they're listed as displaced from the chair.
-- `given_to_chair()` has just the blank members who got that chain.
-- Nobody's total changes but the chair's, which grows by exactly the weight of those members.
-- Nobody is given weight that leaves them over a limit, not even the chair. Limits that nobody would exceed still change nothing.
-
-The claims are on the calls themselves, and in proved.stet. They stop here:
-- They don't cover running out of memory, or how long a call takes.
-- They don't say that limits leave as little weight unused as possible. Listing the members in another order can change who is stranded, and how much is unused.
-- "Applicable" means what "How a chain is chosen" says. The owner has settled on that reading of the spec.
-- They assume that Stet's own library, such as its sort, does what it claims.
-- They say nothing of the order in `chains()` of two chains of the same length, or of which problem is reported when there are several.
+The claims are on the calls themselves, and in proved.stet. They assume that Stet's own library, such as its sort, does what it claims. They don't say that limits leave as little weight unused as possible.
 
 ## What's only tested
-- Who gets the room when there's too little for everyone: the order in which members are placed, blank ones included, and that each keeps their usual chain if its wielder has room at their turn.
-- Which of the possible chains a displaced member gets. That includes its being the shortest, ties going by rank, and topic proxies coming first.
-- The error messages.
-- The speed and the memory. test/no_limits_awkward_shapes.stet resolves four awkward shapes of 500,000 members, each within a time limit. test/limits_half_displaced.stet, test/limits_every_mix.stet and test/limits_largest_votes.stet do the same under limits, for up to 100,000 members. test/limits_long_lines.stet limits the memory of long lines. test/chair_adds_little.stet compares the time with and without a chair. test/long_names.stet limits the time and memory when one name is huge, and test/long_topics.stet when a topic is.
-- That `stet add` warns of no panic or endless loop, and that an importer can prove as much for itself (test/importer.sh).
+- The tests check who gets the room when there's too little for everyone. That's the order in which members are placed, blank ones included, and that each keeps their usual chain if its wielder has room at their turn.
+- They check which of the possible chains a displaced member gets, including its being the shortest, ties going by rank, and topic proxies coming first. For both of these, test/model.tests compares random associations with a model that lists every chain, and larger ones with `resolve`.
+- The scripts in test/ limit the time and memory of large and awkward votes, of up to 500,000 members without limits and 100,000 with them. They also run the examples on this page, and check that an importer can prove that it never panics or loops forever.
+- The error messages, and `==` on associations, are checked by examples.
 
-The tests also compare random associations, with and without limits and a chair, against a model that lists every chain, and larger ones against `resolve`. No rule relies on a check at run time.
+No rule relies on a check at run time. To change the package, start with CONTRIBUTING.md.
