@@ -2,10 +2,10 @@
 
 must not panic
 
+import ./chain_store { ChainStore }
 import ./limits { Room, can_hold, is_left }
 import ./network { Choices, are_in_range, has_no_repeats, is_path, member_limit, reaches }
 import ./search { Search }
-import ./chain_store { ChainStore }
 
 part terms/placement
 

@@ -6,26 +6,23 @@ import ./allocation { seat_of, weight_reaching }
 import ./delegation { Association, Limits, Member, MisspelledTopic, Outcome }
 import ./displacing { is_direct_chain, names_positions, spells_direct_chain }
 import ./limits { Policy }
-import ./repeats { distinct }
 import ./outcome { has_exact_totals, lists_stranded }
+import ./repeats { distinct }
 import ./routing { routed_chain_is_unique }
 import ./topics
 
 part proofs/chains, proofs/chair
 
-// The limits that `resolve_within` takes.
-pub data AllLimits { everyone: Limits, personal: Map<Text, Limits> }
-
-// Makes one call or the other, so that a claim about this function covers both.
+// Calls `resolve_within` if there are limits, and `resolve` if not, so that a claim covers both.
 fn either_call(
   club: Association,
   topic: Str,
   active: [Text],
-  given: AllLimits?,
+  policy: Policy?,
   chair: Text? = none,
 ) -> Outcome {
-  if given is some(all) {
-    club.resolve_within(topic, active, all.everyone, all.personal, chair)
+  if policy is some(given) {
+    club.resolve_within(topic, active, given.everyone, given.personal, chair)
   } else {
     club.resolve(topic, active, chair)
   }
@@ -54,11 +51,11 @@ pub proof fn only_members_are_answered(
   club: Association,
   topic: Str,
   active: [Text],
-  given: AllLimits?,
+  policy: Policy?,
   chair: Text?,
   name: Text,
 ) {
-  claim if either_call(club, topic, active, given, chair) returns vote {
+  claim if either_call(club, topic, active, policy, chair) returns vote {
     (vote.wielder(name) succeeds) == club.members.has(name)
       and (vote.chain(name) succeeds) == club.members.has(name)
       and (club.members.has(name)
@@ -66,7 +63,7 @@ pub proof fn only_members_are_answered(
   }
 
   // These make the proof quick.
-  if either_call(club, topic, active, given, chair) returns vote {
+  if either_call(club, topic, active, policy, chair) returns vote {
     prove club.members.has(name) == outcome.is_member(vote, name)
     if not club.members.has(name) {
       prove not vote.allocation.displaces(name)
@@ -81,18 +78,18 @@ pub proof fn answers_agree(
   club: Association,
   topic: Str,
   active: [Text],
-  given: AllLimits?,
+  policy: Policy?,
   chair: Text?,
   name: Text,
 ) {
-  claim if either_call(club, topic, active, given, chair) returns vote
+  claim if either_call(club, topic, active, policy, chair) returns vote
       and vote.chain(name) returns chain {
     vote.wielder(name) == chain?.last()
       and vote.chains().get(name) == chain
       and vote.stranded.has(name) == (chain is none)
   }
 
-  if either_call(club, topic, active, given, chair) returns vote
+  if either_call(club, topic, active, policy, chair) returns vote
       and not vote.allocation.displaces(name)
       and vote.chain(name) returns some(chain)
       and vote.chains() returns chains {
@@ -105,16 +102,16 @@ pub proof fn acting_keeps_my_weight(
   club: Association,
   topic: Str,
   active: [Text],
-  given: AllLimits?,
+  policy: Policy?,
   chair: Text?,
   name: Text,
 ) {
-  claim if either_call(club, topic, active, given, chair) returns vote and active.has(name) {
+  claim if either_call(club, topic, active, policy, chair) returns vote and active.has(name) {
     vote.wielder(name) == name and vote.chain(name) == [name] and not vote.displaced().has(name)
   }
 
   // These make the proof quick.
-  if either_call(club, topic, active, given, chair) returns vote and active.has(name) {
+  if either_call(club, topic, active, policy, chair) returns vote and active.has(name) {
     prove vote.allocation.routes.has(name) and vote.allocation.routes[name].proxy is none
     prove not vote.allocation.blanks.has(name) and not vote.allocation.displaces(name)
     if vote.displaced() returns displaced { prove not displaced.keys().has(name) }
@@ -127,17 +124,17 @@ pub proof fn weight_only_goes_where_it_was_sent(
   club: Association,
   topic: Str,
   active: [Text],
-  given: AllLimits?,
+  policy: Policy?,
   name: Text,
 ) {
-  claim if either_call(club, topic, active, given) returns vote
+  claim if either_call(club, topic, active, policy) returns vote
       and vote.chain(name) returns some(chain) {
     chain.first() == name and was_sent(club, topic, active, chain)
   }
 
   usual_chain_was_sent(club, topic, active, name)
-  if given is some(all) {
-    limited_chain_was_sent(club, topic, active, all.everyone, all.personal, name)
+  if policy is some(given) {
+    limited_chain_was_sent(club, topic, active, given.everyone, given.personal, name)
   }
 }
 
