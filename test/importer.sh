@@ -57,3 +57,24 @@ sed -e '/claim never panics/,/^$/d' -e 's/^must terminate$/must only panic expli
   -e 's/vote.wielded\["Bo"\]/vote.unused/' src/main.stet > "$scratch/main.stet"
 mv "$scratch/main.stet" src/main.stet
 stet prove --thorough
+
+# A program can also build claims of its own on those of both calls.
+cat > src/main.stet <<'END'
+import local/delegation { Association, Limits, Outcome }
+
+fn hold_vote(club: Association, active: [Text], pair: Limits?, name: Text) -> Outcome {
+  claim if succeeds { result.wielded.values().sum() + result.unused == club.total }
+  claim if succeeds { (result.wielder(name) succeeds) == club.members.has(name) }
+  claim if succeeds and active.has(name) {
+    result.wielder(name) == name and result.wielded[name] >= club.members[name].weight
+  }
+
+  Console.print("{name} asks for a vote")
+  everyone = pair else return club.resolve("budget", active)
+  club.resolve_within("budget", active, everyone)
+}
+
+fn main() { Console.print("{hold_vote(Association.new([]), [], none, "Ann").unused}") }
+END
+
+stet prove --thorough
