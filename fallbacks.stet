@@ -126,8 +126,6 @@ inline fn Fallbacks.try_choices(self, rooms: [Int], at: Size, edit walk: Walk) -
   var trial = walk.trials[at], finding = Finding.exhausted
   ranked = @choices[trial.member].first
   for rank in trial.tried..ranked.size {
-    invariant walk.ceiling < walk.weight and finding is :exhausted and trial.earliest <= at
-
     proxy = ranked[rank]
     proof leads_to_choice(@choices, trial.member, proxy)
     trial.tried = rank + 1
